@@ -49,4 +49,4 @@ pub fn merge(a: Drop, b: Drop) -> Drop {
   merged
 }
 
-pub fn water_in(drops: [Drop]) -> Int { drops.sum(each => each.water) }
+pub spec fn water_in(drops: [Drop]) -> Int { drops.sum(each => each.water) }
