@@ -1,0 +1,63 @@
+// The surface that a designer draws, as a grid of square cells. Lengths here are in cells.
+import ./shape { Shape }
+
+pub const cell_size = 100  // In micrometers.
+
+// `catch_percent` is how much of the mist that meets a bare cell sticks to it.
+// `grip` is the nanoliters that each millimeter of a drop's width holds up on an upright surface.
+// `appeal` is how much a running drop prefers this cell to a plain one.
+pub table Material | catch_percent: Int | grip: Size | appeal: Int {
+  hole             | 0                  | 0          | -160
+  repel            | 40                 | 900        | -60
+  plain            | 70                 | 2000       | 0
+  attract          | 100                | 3000       | 60
+}
+
+pub type Side = Int where 10 <= it <= 5000
+pub type Slope = Int where 0 <= it <= 90  // In degrees, where 90 is upright.
+
+// A square weave, with a thread every `pitch`.
+pub data Mesh { pitch: Int, thread: Int } where 1 <= thread < pitch
+
+// The stretch of the bottom edge that has a gutter below it.
+pub data Gutter { from: Int, to: Int }
+
+pub data Patch { coating: Material, shape: Shape }
+
+pub data Design {
+  width: Side,
+  height: Side,
+  slope: Slope,
+  gutter: Gutter,
+  mesh: Mesh? = none,         // Without this, it's a solid pane.
+  patches: List<Patch> = [],  // Later ones cover earlier ones.
+}
+
+pub type Surface { pub readonly design: Design, cells: List<Material> }
+
+// Each hole is framed by half a thread on every side, so that the mesh has no loose ends.
+pub fn Mesh.has_thread_at(self, position: Int) -> Bool {
+  (position + @thread / 2) % @pitch < @thread
+}
+
+fn Design.material_at(self, column: Int, row: Int) -> Material {
+  if @mesh is some(mesh) and not mesh.has_thread_at(column) and not mesh.has_thread_at(row) {
+    return :hole
+  }
+
+  @patches.last_where(patch => patch.shape.covers(column, row))?.coating else :plain
+}
+
+pub fn Surface.new(take design: Design) -> Surface {
+  cells = List.filled_by(
+    design.width * design.height,
+    at => design.material_at(at % design.width, at / design.width),
+  )
+  Surface { design, cells }
+}
+
+pub fn Surface.material(self, column: Int, row: Int) -> Material {
+  require 0 <= column < @design.width, 0 <= row < @design.height
+
+  @cells[row * @design.width + column]
+}
