@@ -61,3 +61,7 @@ pub fn Surface.material(self, column: Int, row: Int) -> Material {
 
   @cells[row * @design.width + column]
 }
+
+// These two are in micrometers, as drops are.
+pub fn Surface.width(self) -> Size { @design.width * cell_size }
+pub fn Surface.height(self) -> Size { @design.height * cell_size }

@@ -1,0 +1,97 @@
+// One surface in the mist, and the account of all the water that it has caught.
+import random
+import ./crowd { Crowd }
+import ./drop { Drop, Water, water_in }
+import ./surface { Surface, cell_size }
+
+pub const ticks_per_second = 60
+
+// Nanoliters that blow toward each square millimeter in a second.
+pub type Mist = Int where 0 <= it <= 1000
+
+// Nanoliters that a drop loses in a second, for each millimeter of its radius.
+pub type Drying = Int where 0 <= it <= 1000
+
+pub data Weather { mist: Mist, drying: Drying, seed: Int }
+
+// Air flows through a mesh, but it has to go around a pane, and takes some of the mist with it.
+const percent_reaching_pane = 60
+
+pub type World {
+  pub readonly surface: Surface,
+  pub readonly weather: Weather,
+  pub readonly ticks: Size = 0,
+  pub readonly drops: List<Drop> = [],
+  pub readonly caught: Size = 0,
+  pub readonly evaporated: Size = 0,
+
+  // The mist has a generator to itself, so that surfaces of one size meet the very same specks.
+  mist_rng: random.Rng,
+  rng: random.Rng,
+}
+  // All the water that was caught is accounted for.
+  claim @caught == water_in(@drops) + @evaporated
+
+pub fn World.new(take surface: Surface, weather: Weather) -> World {
+  World {
+    surface,
+    weather,
+    mist_rng: random.stream(weather.seed, 0),
+    rng: random.stream(weather.seed, 1),
+  }
+}
+
+// Advances by one sixtieth of a second.
+pub fn World.tick(edit self) {
+  @catch_mist()
+  @evaporate()
+  @drops = crowd.merge_touching(@drops, @surface.width(), @surface.height())
+  @ticks += 1
+}
+
+// Returns the nanoliters that have blown toward the surface after this many ticks.
+pub fn World.mist_after(self, ticks: Int) -> Int {
+  square_micrometers = @surface.width() * @surface.height()
+  @weather.mist * ticks * (square_micrometers / 10_000) / (100 * ticks_per_second)
+}
+
+// Mist comes in specks of one nanoliter. A speck that meets a drop joins it, even over a hole.
+fn World.catch_mist(edit self) {
+  index = Crowd.of(@drops, @surface.width(), @surface.height())
+  reach = if @surface.design.mesh is none { percent_reaching_pane } else { 100 }
+  for _ in @mist_after(@ticks)..@mist_after(@ticks + 1) {
+    invariant @caught == water_in(@drops) + @evaporated
+
+    speck = Drop(@mist_rng.below(@surface.width()), @mist_rng.below(@surface.height()), 1)
+    luck = @mist_rng.below(100 * 100)
+    if luck >= reach * 100 { continue }
+    if index.find_touching(speck) is some(slot) {
+      @drops[slot] = @drops[slot].holding(@drops[slot].water + 1)
+      @caught += 1
+    } else if luck
+        < reach * @surface.material(speck.x / cell_size, speck.y / cell_size).catch_percent {
+      @drops.push(speck)
+      @caught += 1
+    }
+  }
+}
+
+fn World.evaporate(edit self) {
+  var remaining = List<Drop>(), vapor = 0
+  for at, each in @drops {
+    invariant vapor >= 0 and water_in(remaining) + vapor == water_in(@drops[..at])
+
+    // A tick's loss is mostly less than a unit, so the fraction is the chance of losing one more.
+    whole = 1000 * ticks_per_second
+    loss = min((@weather.drying * each.radius + @rng.below(whole)) / whole, each.water)
+    vapor += loss
+    if loss == 0 {
+      remaining.push(each)
+    } else if Water.of(each.water - loss) is some(left) {
+      remaining.push(each.holding(left))
+    }
+  }
+
+  @drops = remaining
+  @evaporated += vapor
+}

@@ -1,0 +1,53 @@
+import ./design_file
+
+fn world_of(design: Str, mist: Mist = 0, drying: Drying = 0, seed: Int = 1) -> World {
+  World(Surface(design_file.parse(design)), Weather { mist, drying, seed })
+}
+
+fn World.add(edit self, new: Drop) {
+  @drops.push(new)
+  @caught += new.water
+}
+
+fn World.run(edit self, ticks: Int) {
+  for _ in 0..ticks { @tick() }
+}
+
+fn World.on_surface(self) -> Int { @drops.sum(each => each.water) }
+
+fn caught_in_a_tick(design: Str) -> Int {
+  var world = world_of("size 50 40\n{design}", mist: 300)
+  world.tick()
+  expect world.mist_after(1) == 10_000
+  world.caught
+}
+
+test "each material catches its share of the mist" {
+  expect 5850 <= caught_in_a_tick("attract all") <= 6150
+  expect 4050 <= caught_in_a_tick("") <= 4350
+  expect 2250 <= caught_in_a_tick("repel all") <= 2550
+
+  // Threads cover 36% of this mesh, and none of the mist goes around it.
+  expect 3450 <= caught_in_a_tick("mesh 1 0.2\nattract all") <= 3750
+}
+
+test "mist too thin for a speck each tick still arrives" {
+  expect world_of("size 1 1", mist: 1).mist_after(600) == 10
+}
+
+test "mist grows a drop where it is" {
+  var world = world_of("size 2 2", mist: 100)
+  world.add(Drop(1000, 1000, 7000))
+  world.run(60)
+  expect world.drops == [Drop(1000, 1000, world.caught)]
+  expect 7200 <= world.caught <= 7280
+}
+
+test "a drop dries at a rate set by its radius, until it's gone" {
+  var world = world_of("size 4 4", drying: 100)
+  world.add(Drop(2000, 2000, 2094))
+  world.run(60)
+  expect 90 <= world.evaporated <= 108
+  world.run(40 * 60)
+  expect world.drops.is_empty() and world.evaporated == 2094
+}
