@@ -8,6 +8,7 @@ pub type Drop {
   pub y: Int,
   pub readonly water: Water,
   pub readonly radius: Size,  // This follows from `water`, and is kept to save a cube root.
+  pub speed: Size = 0,        // In micrometers a tick. It's 0 for a resting drop.
 }
 
 // A drop is a hemisphere, so one nanoliter has this radius.
@@ -31,7 +32,8 @@ pub fn Drop.touches(self, other: Drop) -> Bool {
   across * across + down * down <= reach * reach
 }
 
-// Returns the drop that two drops make, which is centered on their water.
+// Returns the drop that two drops make, which is centered on their water. It moves on, or rests, as
+// the larger one did.
 pub fn merge(a: Drop, b: Drop) -> Drop {
   claim result.water == a.water + b.water
 

@@ -65,3 +65,25 @@ pub fn Surface.material(self, column: Int, row: Int) -> Material {
 // These two are in micrometers, as drops are.
 pub fn Surface.width(self) -> Size { @design.width * cell_size }
 pub fn Surface.height(self) -> Size { @design.height * cell_size }
+
+// Returns the thousandths of a drop's weight that pull it down the slope.
+pub fn Surface.pull(self) -> Size { pulls[@design.slope] }
+
+const pulls: List<Size> = List.filled_by(91, degrees => sine_in_thousandths(degrees))
+
+fn sine_in_thousandths(degrees: Int) -> Size {
+  (1000.0 * F64(degrees).to_radians().sin()).round().to_int() else panic("a sine is finite")
+}
+
+// Calls `visit` with the column and row of each cell whose center is in a circle, which is given in
+// micrometers.
+pub fn Surface.each_cell_in(self, x: Int, y: Int, radius: Size, visit: fn(Int, Int)) {
+  for row in max((y - radius) / cell_size, 0)..min((y + radius) / cell_size + 1, @design.height) {
+    down = row * cell_size + cell_size / 2 - y
+    left = max((x - radius) / cell_size, 0)
+    for column in left..min((x + radius) / cell_size + 1, @design.width) {
+      across = column * cell_size + cell_size / 2 - x
+      if across * across + down * down <= radius * radius { visit(column, row) }
+    }
+  }
+}

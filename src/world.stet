@@ -2,6 +2,7 @@
 import random
 import ./crowd { Crowd }
 import ./drop { Drop, Water, water_in }
+import ./running
 import ./surface { Surface, cell_size }
 
 pub const ticks_per_second = 60
@@ -24,13 +25,15 @@ pub type World {
   pub readonly drops: List<Drop> = [],
   pub readonly caught: Size = 0,
   pub readonly evaporated: Size = 0,
+  pub readonly collected: Size = 0,
+  pub readonly lost: Size = 0,
 
   // The mist has a generator to itself, so that surfaces of one size meet the very same specks.
   mist_rng: random.Rng,
   rng: random.Rng,
 }
   // All the water that was caught is accounted for.
-  claim @caught == water_in(@drops) + @evaporated
+  claim @caught == water_in(@drops) + @evaporated + @collected + @lost
 
 pub fn World.new(take surface: Surface, weather: Weather) -> World {
   World {
@@ -45,6 +48,7 @@ pub fn World.new(take surface: Surface, weather: Weather) -> World {
 pub fn World.tick(edit self) {
   @catch_mist()
   @evaporate()
+  @move_drops()
   @drops = crowd.merge_touching(@drops, @surface.width(), @surface.height())
   @ticks += 1
 }
@@ -60,7 +64,7 @@ fn World.catch_mist(edit self) {
   index = Crowd.of(@drops, @surface.width(), @surface.height())
   reach = if @surface.design.mesh is none { percent_reaching_pane } else { 100 }
   for _ in @mist_after(@ticks)..@mist_after(@ticks + 1) {
-    invariant @caught == water_in(@drops) + @evaporated
+    invariant @caught == water_in(@drops) + @evaporated + @collected + @lost
 
     speck = Drop(@mist_rng.below(@surface.width()), @mist_rng.below(@surface.height()), 1)
     luck = @mist_rng.below(100 * 100)
@@ -94,4 +98,22 @@ fn World.evaporate(edit self) {
 
   @drops = remaining
   @evaporated += vapor
+}
+
+fn World.move_drops(edit self) {
+  var remaining = List<Drop>(), collected = 0, lost = 0
+  for at, each in @drops {
+    invariant collected >= 0 and lost >= 0
+    invariant water_in(remaining) + collected + lost == water_in(@drops[..at])
+
+    match running.advance(@surface, each) {
+      :stays(moved) => remaining.push(moved)
+      :collected => collected += each.water
+      :lost => lost += each.water
+    }
+  }
+
+  @drops = remaining
+  @collected += collected
+  @lost += lost
 }

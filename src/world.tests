@@ -36,7 +36,7 @@ test "mist too thin for a speck each tick still arrives" {
 }
 
 test "mist grows a drop where it is" {
-  var world = world_of("size 2 2", mist: 100)
+  var world = world_of("size 2 2\nslope 0", mist: 100)
   world.add(Drop(1000, 1000, 7000))
   world.run(60)
   expect world.drops == [Drop(1000, 1000, world.caught)]
@@ -50,4 +50,27 @@ test "a drop dries at a rate set by its radius, until it's gone" {
   expect 90 <= world.evaporated <= 108
   world.run(40 * 60)
   expect world.drops.is_empty() and world.evaporated == 2094
+}
+
+test "a running drop swallows those in its way, and takes them to the gutter" {
+  var world = world_of("size 20 30")
+  world.add(Drop(10_000, 3000, 9000))
+  for y in 8..28 by 2 { world.add(Drop(10_000, y * 1000, 100)) }
+  world.add(Drop(1000, 15_000, 100))
+  world.run(300)
+  expect world.collected == 10_000
+  expect world.drops == [Drop(1000, 15_000, 100)]
+}
+
+test "water that misses the gutter is lost" {
+  var world = world_of("size 20 10\ngutter 0 4")
+  world.add(Drop(12_000, 3000, 9000))
+  world.run(300)
+  expect world.collected == 0 and world.lost == 9000
+}
+
+test "a level surface keeps all that it catches" {
+  var world = world_of("size 4 4\nslope 0", mist: 1000)
+  world.run(300)
+  expect world.on_surface() == world.caught > 40_000
 }

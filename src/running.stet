@@ -1,0 +1,71 @@
+// When a drop breaks loose, and where it goes. A weight or a grip is in thousandths of the weight
+// of a nanoliter.
+import ./drop { Drop }
+import ./surface { Surface, cell_size }
+
+// Returns the part of a drop's weight that pulls it down the slope.
+pub fn weight(surface: Surface, drop: Drop) -> Int { drop.water * surface.pull() }
+
+// Returns the drop's width times the mean grip of the solid cells beneath it, or none if there are
+// no such cells, as in the hole of a mesh.
+pub fn grip_beneath(surface: Surface, drop: Drop) -> Size? {
+  var total = 0, cells = 0
+  surface.each_cell_in(drop.x, drop.y, drop.radius, (column, row) => {
+    material = surface.material(column, row)
+    if material != :hole {
+      total += material.grip
+      cells += 1
+    }
+  })
+
+  if cells == 0 { none } else { 2 * drop.radius * total / cells }
+}
+
+pub type Fate = stays(Drop) | collected | lost
+
+// Returns what becomes of a drop in one tick.
+pub fn advance(surface: Surface, drop: Drop) -> Fate {
+  spec beneath = grip_beneath(surface, drop)
+
+  // A drop that doesn't outweigh its grip rests just where it is.
+  claim if beneath is some(grip) and weight(surface, drop) <= grip {
+    result is :stays(same) and same.x == drop.x and same.y == drop.y and same.speed == 0
+  }
+
+  // One that does outweigh it runs downhill, unless it leaves the surface.
+  claim if beneath is some(grip) and weight(surface, drop) > grip and result is :stays(moved) {
+    moved.y > drop.y
+  }
+
+  claim if result is :stays(moved) { moved.water == drop.water }
+
+  grip = grip_beneath(surface, drop) else return :lost
+  var moved = drop
+  pulling = weight(surface, drop)
+  if pulling <= grip {
+    moved.speed = 0
+    return :stays(moved)
+  }
+
+  moved.speed = next_speed(surface, drop, (pulling - grip) * 1000 / pulling)
+  moved.y += moved.speed
+  fate_at(surface, moved)
+}
+
+// A drop eases toward a speed that's set by `surplus`, the thousandths of its weight that the grip
+// doesn't hold. It never covers much more than half its radius in a tick, so it can't jump over
+// another drop.
+fn next_speed(surface: Surface, drop: Drop, surplus: Size) -> Size {
+  claim result >= 1
+
+  cruising = drop.radius * surplus * (1000 + surface.pull()) / 4_000_000
+  1 + (7 * drop.speed + cruising) / 8
+}
+
+// A drop leaves the surface when its center does.
+fn fate_at(surface: Surface, drop: Drop) -> Fate {
+  if drop.x < 0 or drop.x >= surface.width() { return :lost }
+  if drop.y < surface.height() { return :stays(drop) }
+  gutter = surface.design.gutter
+  if gutter.from <= drop.x / cell_size < gutter.to { :collected } else { :lost }
+}

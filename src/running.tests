@@ -1,0 +1,71 @@
+import ./design_file
+
+fn surface_of(design: Str) -> Surface { Surface(design_file.parse("size 10 10\n{design}")) }
+
+// Returns the least water that makes a drop in the middle of the surface move.
+fn release_size(design: Str) -> Int? {
+  surface = surface_of(design)
+  for water in 1..60_000 {
+    resting = Drop(5000, 5000, water)
+    if advance(surface, resting) != :stays(resting) { return water }
+  }
+
+  none
+}
+
+test "a drop breaks loose sooner where it's repelled, and where the surface is steeper" {
+  // By hand, V sin(slope) = 2 r grip gives V = (0.15632 grip / sin(slope)) ^ 1.5.
+  expect release_size("repel all") is some(1665..=1672)
+  expect release_size("") is some(5524..=5532)
+  expect release_size("attract all") is some(10_150..=10_160)
+  expect release_size("slope 30") is some(15_630..=15_642)
+  expect release_size("slope 0") is none
+}
+
+test "a drop whose weight equals its grip stays" {
+  surface = surface_of("")
+  drop = Drop(5000, 5000, 5528)
+  expect grip_beneath(surface, drop) == weight(surface, drop)
+  expect advance(surface, drop) == :stays(drop)
+}
+
+type Position = Int where 0 <= it < 10_000
+type Amount = Int where 1 <= it <= 30_000
+
+test "the grip agrees with a look at every cell" (x: Position, y: Position, water: Amount) {
+  surface = surface_of("mesh 2 0.4\nattract disc 3 3 3\nrepel rect 6 0 4 10")
+  drop = Drop(x, y, water)
+  var grips = List<Int>()
+  for row in 0..100 {
+    for column in 0..100 {
+      if (column * 100 + 50 - x).pow(2) + (row * 100 + 50 - y).pow(2) > drop.radius.pow(2) {
+        continue
+      }
+
+      match surface.material(column, row) {
+        :hole => {}
+        :repel => grips.push(900)
+        :plain => grips.push(2000)
+        :attract => grips.push(3000)
+      }
+    }
+  }
+
+  if grips.is_empty() {
+    expect grip_beneath(surface, drop) is none
+  } else {
+    expect grip_beneath(surface, drop) == 2 * drop.radius * grips.sum() / grips.size
+  }
+}
+
+test "a drop with nothing beneath it falls through the mesh" {
+  expect advance(surface_of("mesh 5 1"), Drop(2500, 2500, 100)) == :lost
+}
+
+test "only the gutter collects" {
+  surface = surface_of("gutter 2 6")
+  expect fate_at(surface, Drop(each(2000, 5999), 10_000, 1)) == :collected
+  expect fate_at(surface, Drop(each(1999, 6000), 10_000, 1)) == :lost
+  expect fate_at(surface, Drop(each(-1, 10_000), 5000, 1)) == :lost
+  expect fate_at(surface, Drop(3000, 9999, 1)) is :stays(_)
+}
