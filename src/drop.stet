@@ -3,12 +3,16 @@
 
 pub type Water = Int where it >= 1
 
+// How far a drop moves to the right, for each thousand that it moves down.
+pub type Heading = Int where -1200 <= it <= 1200
+
 pub type Drop {
   pub x: Int,
   pub y: Int,
   pub readonly water: Water,
   pub readonly radius: Size,  // This follows from `water`, and is kept to save a cube root.
   pub speed: Size = 0,        // In micrometers a tick. It's 0 for a resting drop.
+  pub heading: Heading = 0,
 }
 
 // A drop is a hemisphere, so one nanoliter has this radius.

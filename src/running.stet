@@ -1,19 +1,25 @@
 // When a drop breaks loose, and where it goes. A weight or a grip is in thousandths of the weight
 // of a nanoliter.
 import ./drop { Drop }
+import ./steering
 import ./surface { Surface, cell_size }
+import ./trails { Trails }
+
+// A cell that has just been wetted has this much less grip. That includes the cells beneath a
+// running drop, so it takes less weight to keep going than to break loose.
+const wet_relief_percent = 45
 
 // Returns the part of a drop's weight that pulls it down the slope.
 pub fn weight(surface: Surface, drop: Drop) -> Int { drop.water * surface.pull() }
 
 // Returns the drop's width times the mean grip of the solid cells beneath it, or none if there are
 // no such cells, as in the hole of a mesh.
-pub fn grip_beneath(surface: Surface, drop: Drop) -> Size? {
+pub fn grip_beneath(surface: Surface, trails: Trails, drop: Drop) -> Size? {
   var total = 0, cells = 0
   surface.each_cell_in(drop.x, drop.y, drop.radius, (column, row) => {
     material = surface.material(column, row)
     if material != :hole {
-      total += material.grip
+      total += material.grip * (10_000 - wet_relief_percent * trails.wetness(column, row)) / 10_000
       cells += 1
     }
   })
@@ -24,8 +30,8 @@ pub fn grip_beneath(surface: Surface, drop: Drop) -> Size? {
 pub type Fate = stays(Drop) | collected | lost
 
 // Returns what becomes of a drop in one tick.
-pub fn advance(surface: Surface, drop: Drop) -> Fate {
-  spec beneath = grip_beneath(surface, drop)
+pub fn advance(surface: Surface, trails: Trails, drop: Drop) -> Fate {
+  spec beneath = grip_beneath(surface, trails, drop)
 
   // A drop that doesn't outweigh its grip rests just where it is.
   claim if beneath is some(grip) and weight(surface, drop) <= grip {
@@ -39,22 +45,24 @@ pub fn advance(surface: Surface, drop: Drop) -> Fate {
 
   claim if result is :stays(moved) { moved.water == drop.water }
 
-  grip = grip_beneath(surface, drop) else return :lost
+  grip = grip_beneath(surface, trails, drop) else return :lost
   var moved = drop
   pulling = weight(surface, drop)
   if pulling <= grip {
     moved.speed = 0
+    moved.heading = 0
     return :stays(moved)
   }
 
   moved.speed = next_speed(surface, drop, (pulling - grip) * 1000 / pulling)
+  moved.heading = steering.next_heading(surface, trails, drop)
+  moved.x += moved.speed * moved.heading / 1000
   moved.y += moved.speed
   fate_at(surface, moved)
 }
 
 // A drop eases toward a speed that's set by `surplus`, the thousandths of its weight that the grip
-// doesn't hold. It never covers much more than half its radius in a tick, so it can't jump over
-// another drop.
+// doesn't hold. That's less than its radius in a tick, so it doesn't jump over other drops.
 fn next_speed(surface: Surface, drop: Drop, surplus: Size) -> Size {
   claim result >= 1
 

@@ -5,9 +5,10 @@ fn surface_of(design: Str) -> Surface { Surface(design_file.parse("size 10 10\n{
 // Returns the least water that makes a drop in the middle of the surface move.
 fn release_size(design: Str) -> Int? {
   surface = surface_of(design)
+  dry = Trails(surface)
   for water in 1..60_000 {
     resting = Drop(5000, 5000, water)
-    if advance(surface, resting) != :stays(resting) { return water }
+    if advance(surface, dry, resting) != :stays(resting) { return water }
   }
 
   none
@@ -25,8 +26,8 @@ test "a drop breaks loose sooner where it's repelled, and where the surface is s
 test "a drop whose weight equals its grip stays" {
   surface = surface_of("")
   drop = Drop(5000, 5000, 5528)
-  expect grip_beneath(surface, drop) == weight(surface, drop)
-  expect advance(surface, drop) == :stays(drop)
+  expect grip_beneath(surface, Trails(surface), drop) == weight(surface, drop)
+  expect advance(surface, Trails(surface), drop) == :stays(drop)
 }
 
 type Position = Int where 0 <= it < 10_000
@@ -52,14 +53,16 @@ test "the grip agrees with a look at every cell" (x: Position, y: Position, wate
   }
 
   if grips.is_empty() {
-    expect grip_beneath(surface, drop) is none
+    expect grip_beneath(surface, Trails(surface), drop) is none
   } else {
-    expect grip_beneath(surface, drop) == 2 * drop.radius * grips.sum() / grips.size
+    expect grip_beneath(surface, Trails(surface), drop)
+      == 2 * drop.radius * grips.sum() / grips.size
   }
 }
 
 test "a drop with nothing beneath it falls through the mesh" {
-  expect advance(surface_of("mesh 5 1"), Drop(2500, 2500, 100)) == :lost
+  surface = surface_of("mesh 5 1")
+  expect advance(surface, Trails(surface), Drop(2500, 2500, 100)) == :lost
 }
 
 test "only the gutter collects" {
@@ -68,4 +71,13 @@ test "only the gutter collects" {
   expect fate_at(surface, Drop(each(1999, 6000), 10_000, 1)) == :lost
   expect fate_at(surface, Drop(each(-1, 10_000), 5000, 1)) == :lost
   expect fate_at(surface, Drop(3000, 9999, 1)) is :stays(_)
+}
+
+test "a wet trail grips less" {
+  surface = surface_of("")
+  var trails = Trails(surface), earlier = Drop(5000, 5000, 9000)
+  earlier.speed = 1
+  trails.wet_beneath(surface, [earlier])
+  expect grip_beneath(surface, trails, Drop(5000, 5000, 2094)) == 2000 * 1100
+  expect advance(surface, trails, Drop(5000, 5000, 3000)) is :stays(moved) and moved.y > 5000
 }

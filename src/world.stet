@@ -4,6 +4,7 @@ import ./crowd { Crowd }
 import ./drop { Drop, Water, water_in }
 import ./running
 import ./surface { Surface, cell_size }
+import ./trails { Trails }
 
 pub const ticks_per_second = 60
 
@@ -21,6 +22,7 @@ const percent_reaching_pane = 60
 pub type World {
   pub readonly surface: Surface,
   pub readonly weather: Weather,
+  pub readonly trails: Trails,
   pub readonly ticks: Size = 0,
   pub readonly drops: List<Drop> = [],
   pub readonly caught: Size = 0,
@@ -37,6 +39,7 @@ pub type World {
 
 pub fn World.new(take surface: Surface, weather: Weather) -> World {
   World {
+    trails: Trails(surface),
     surface,
     weather,
     mist_rng: random.stream(weather.seed, 0),
@@ -50,6 +53,8 @@ pub fn World.tick(edit self) {
   @evaporate()
   @move_drops()
   @drops = crowd.merge_touching(@drops, @surface.width(), @surface.height())
+  @trails.dry_for_a_tick()
+  @trails.wet_beneath(@surface, @drops)
   @ticks += 1
 }
 
@@ -106,7 +111,7 @@ fn World.move_drops(edit self) {
     invariant collected >= 0 and lost >= 0
     invariant water_in(remaining) + collected + lost == water_in(@drops[..at])
 
-    match running.advance(@surface, each) {
+    match running.advance(@surface, @trails, each) {
       :stays(moved) => remaining.push(moved)
       :collected => collected += each.water
       :lost => lost += each.water

@@ -1,0 +1,46 @@
+// Which way a running drop turns. It feels the surface ahead of it, and favors what's wet or
+// attracts water.
+import splitmix
+import ./drop { Drop, Heading }
+import ./surface { Surface, cell_size }
+import ./trails { Trails }
+
+// A way to go, with its sine and cosine in thousandths, and what it costs in appeal to leave the
+// straight way down.
+table Way    | sine: Int | cosine: Int | heading: Heading | cost: Int {
+  down       | 0         | 1000        | 0                | 0
+  left       | -423      | 906         | -466             | 5
+  right      | 423       | 906         | 466              | 5
+  hard_left  | -766      | 643         | -1192            | 18
+  hard_right | 766       | 643         | 1192             | 18
+}
+
+// Returns the drop's heading for this tick, which eases toward the most appealing way.
+pub fn next_heading(surface: Surface, trails: Trails, drop: Drop) -> Heading {
+  best = Way.all.max_by(way => appeal_ahead(surface, trails, drop, way) - way.cost)
+    else panic("there are ways to go")
+  (3 * drop.heading + best.heading) / 4
+}
+
+// Returns the mean appeal of a small circle just past the drop's rim. What's beyond the surface's
+// edges counts as the cell at that edge.
+fn appeal_ahead(surface: Surface, trails: Trails, drop: Drop, way: Way) -> Int {
+  reach = max(drop.radius * 2 / 5, cell_size)
+  x = (drop.x + (drop.radius + reach) * way.sine / 1000).clamp(0, surface.width() - 1)
+  y = (drop.y + (drop.radius + reach) * way.cosine / 1000).clamp(0, surface.height() - 1)
+  var total = 0, cells = 0
+  surface.each_cell_in(x, y, reach, (column, row) => {
+    material = surface.material(column, row)
+    total += material.appeal + flaw(column, row)
+    if material != :hole { total += trails.wetness(column, row) }
+    cells += 1
+  })
+
+  total / cells
+}
+
+// No surface is perfectly even. Each square millimeter is a little more or less appealing, which
+// makes drops meander.
+fn flaw(column: Int, row: Int) -> Int {
+  Int(splitmix.mix(u64((row / 10) * 1000 + column / 10)) % 33) - 16
+}

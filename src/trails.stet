@@ -1,0 +1,34 @@
+// Where drops have run lately. A trail changes how the surface grips, but it holds no water.
+import ./drop { Drop }
+import ./surface { Surface }
+
+const ticks_to_dry = 400
+
+pub type Wetness = Int where 0 <= it <= 100  // In percent.
+
+pub type Trails {
+  columns: Int,
+  now: u32 = 0,
+  dry_at: List<u32>,  // For each cell, the tick when it's dry again.
+}
+
+pub fn Trails.new(surface: Surface) -> Trails {
+  design = surface.design
+  Trails { columns: design.width, dry_at: List.filled(design.width * design.height, u32(0)) }
+}
+
+pub fn Trails.wetness(self, column: Int, row: Int) -> Wetness {
+  max(Int(@dry_at[row * @columns + column]) - Int(@now), 0) * 100 / ticks_to_dry
+}
+
+// Wets the cells beneath each drop that's running.
+pub fn Trails.wet_beneath(edit self, surface: Surface, drops: [Drop]) {
+  for each in drops {
+    if each.speed == 0 { continue }
+    surface.each_cell_in(each.x, each.y, each.radius, (column, row) => {
+      @dry_at[row * @columns + column] = @now + ticks_to_dry
+    })
+  }
+}
+
+pub fn Trails.dry_for_a_tick(edit self) { @now += 1 }
