@@ -1,6 +1,7 @@
 // When a drop breaks loose, and where it goes. A weight or a grip is in thousandths of the weight
 // of a nanoliter.
-import ./drop { Drop }
+import random
+import ./drop { Drop, Water }
 import ./steering
 import ./surface { Surface, cell_size }
 import ./trails { Trails }
@@ -76,4 +77,25 @@ fn fate_at(surface: Surface, drop: Drop) -> Fate {
   if drop.y < surface.height() { return :stays(drop) }
   gutter = surface.design.gutter
   if gutter.from <= drop.x / cell_size < gutter.to { :collected } else { :lost }
+}
+
+// Now and then a running drop pinches off a bead, which rests just clear of its back. Returns the
+// bead, whose water is taken from the drop.
+pub fn shed_bead(surface: Surface, edit drop: Drop, edit rng: random.Rng) -> Drop? {
+  claim drop.water + (result?.water else 0) == old drop.water
+  claim drop.x == old drop.x and drop.y == old drop.y
+  claim if old drop.speed == 0 { result is none and drop == old drop }
+
+  if drop.speed == 0 { return none }
+  water = try Water.of(drop.water * rng.between(2, 20) / 1000)
+  var bead = Drop(drop.x, drop.y, water)
+  gap = drop.radius + 2 * bead.radius
+  bead.x += rng.between(-200, 200) * drop.radius / 1000 - gap * drop.heading / 2000
+  bead.y -= gap
+  if bead.x < 0 or bead.x >= surface.width() or bead.y < 0 { return none }
+
+  chance = surface.material(bead.x / cell_size, bead.y / cell_size).bead_percent
+  if rng.below(100 * 1000) >= chance * drop.speed { return none }
+  drop = drop.holding(drop.water - water)
+  bead
 }

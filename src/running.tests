@@ -81,3 +81,26 @@ test "a wet trail grips less" {
   expect grip_beneath(surface, trails, Drop(5000, 5000, 2094)) == 2000 * 1100
   expect advance(surface, trails, Drop(5000, 5000, 3000)) is :stays(moved) and moved.y > 5000
 }
+
+// Counts the beads that a drop sheds in 1,000 tries, each of which stands for half a millimeter.
+fn count_beads(design: Str) -> Int {
+  surface = surface_of(design)
+  var rng = random.new(1), count = 0
+  for _ in 0..1000 {
+    var drop = Drop(5000, 5000, 9000)
+    drop.speed = 500
+    if shed_bead(surface, edit drop, edit rng) is some(bead) {
+      expect bead.y < drop.y and bead.speed == 0 and not bead.touches(drop)
+      count += 1
+    }
+  }
+
+  count
+}
+
+test "beads are left behind a drop, most of all where the surface attracts them" {
+  expect count_beads("attract all") is 165..=235
+  expect count_beads("") is 85..=135
+  expect count_beads("repel all") is 8..=32
+  expect count_beads("mesh 10 0.2") == 0
+}

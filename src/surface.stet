@@ -6,11 +6,12 @@ pub const cell_size = 100  // In micrometers.
 // `catch_percent` is how much of the mist that meets a bare cell sticks to it.
 // `grip` is the nanoliters that each millimeter of a drop's width holds up on an upright surface.
 // `appeal` is how much a running drop prefers this cell to a plain one.
-pub table Material | catch_percent: Int | grip: Size | appeal: Int {
-  hole             | 0                  | 0          | -160
-  repel            | 40                 | 900        | -60
-  plain            | 70                 | 2000       | 0
-  attract          | 100                | 3000       | 60
+// `bead_percent` is the chance that a running drop leaves a bead in each millimeter.
+pub table Material | catch_percent: Int | grip: Size | appeal: Int | bead_percent: Int {
+  hole             | 0                  | 0          | -160        | 0
+  repel            | 40                 | 900        | -60         | 4
+  plain            | 70                 | 2000       | 0           | 22
+  attract          | 100                | 3000       | 60          | 40
 }
 
 pub type Side = Int where 10 <= it <= 5000

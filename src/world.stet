@@ -112,7 +112,14 @@ fn World.move_drops(edit self) {
     invariant water_in(remaining) + collected + lost == water_in(@drops[..at])
 
     match running.advance(@surface, @trails, each) {
-      :stays(moved) => remaining.push(moved)
+      :stays(moved) => {
+        var runner = moved
+        if running.shed_bead(@surface, edit runner, edit @rng) is some(bead) {
+          remaining.push(bead)
+        }
+
+        remaining.push(runner)
+      }
       :collected => collected += each.water
       :lost => lost += each.water
     }

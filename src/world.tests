@@ -58,15 +58,19 @@ test "a running drop swallows those in its way, and takes them to the gutter" {
   for y in 8..28 by 2 { world.add(Drop(10_000, y * 1000, 100)) }
   world.add(Drop(1000, 15_000, 100))
   world.run(300)
-  expect world.collected == 10_000
-  expect world.drops == [Drop(1000, 15_000, 100)]
+  expect world.drops.has(Drop(1000, 15_000, 100))
+
+  // The rest is the beads of its trail.
+  expect world.drops.all(each => each.x != 10_000 or each.water != 100)
+  expect world.collected == 10_100 - world.on_surface()
+  expect world.collected > 9000
 }
 
 test "water that misses the gutter is lost" {
   var world = world_of("size 20 10\ngutter 0 4")
   world.add(Drop(12_000, 3000, 9000))
   world.run(300)
-  expect world.collected == 0 and world.lost == 9000
+  expect world.collected == 0 and world.lost == 9000 - world.on_surface() and world.lost > 8500
 }
 
 test "a level surface keeps all that it catches" {
