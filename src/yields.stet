@@ -1,0 +1,73 @@
+// The tables that say where each surface's water went.
+import unicode
+import ./world { World }
+
+// A surface's totals so far, in nanoliters.
+pub type Tally {
+  pub readonly seconds: Int,
+  pub readonly mist: Int,
+  pub readonly caught: Int,
+  pub readonly on_surface: Int,
+  pub readonly evaporated: Int,
+  pub readonly collected: Int,
+  pub readonly lost: Int,
+  pub readonly drops: Int,
+}
+  // Every row of every table adds up.
+  claim @caught == @on_surface + @evaporated + @collected + @lost
+
+pub fn Tally.of(state: World) -> Tally {
+  claim result.caught == state.caught and result.evaporated == state.evaporated
+  claim result.collected == state.collected and result.lost == state.lost
+
+  Tally {
+    seconds: state.ticks / world.ticks_per_second,
+    mist: state.mist_after(state.ticks),
+    caught: state.caught,
+    on_surface: state.drops.sum(each => each.water),
+    evaporated: state.evaporated,
+    collected: state.collected,
+    lost: state.lost,
+    drops: state.drops.size,
+  }
+}
+
+// Returns one surface's yield table, as CSV.
+pub fn history(tallies: [Tally]) -> Text {
+  var text = "seconds,mist_nl,caught_nl,on_surface_nl,evaporated_nl,collected_nl,lost_nl,drops\n"
+  for row in tallies {
+    text.add("{row.seconds},{row.mist},{row.caught},{row.on_surface},")
+    text.add("{row.evaporated},{row.collected},{row.lost},{row.drops}\n")
+  }
+
+  text
+}
+
+pub data Outcome { name: Text, tally: Tally }
+
+// Returns the share of the mist that reached the gutter, which doesn't favor a larger surface.
+fn Tally.yield_percent(self) -> F64? {
+  if @mist == 0 { none } else { 100.0 * F64(@collected) / F64(@mist) }
+}
+
+// Returns the table that compares the surfaces, with the best yield first.
+pub fn comparison(outcomes: [Outcome]) -> Text {
+  var rows: List<List<Text>> = [
+    ["surface", "caught", "on surface", "evaporated", "lost", "collected", "yield"],
+  ]
+  for outcome in outcomes.sorted_by(each => -(each.tally.yield_percent() else 0.0)) {
+    tally = outcome.tally
+    rows.push([
+      outcome.name,
+      tally.caught.with_commas(),
+      tally.on_surface.with_commas(),
+      tally.evaporated.with_commas(),
+      tally.lost.with_commas(),
+      tally.collected.with_commas(),
+      if tally.yield_percent() is some(percent) { "{percent.to_fixed(1)}%" } else { "-" },
+    ])
+  }
+
+  columns = unicode.format_table(rows, [:left, :right, :right, :right, :right, :right, :right])
+  "{columns}\nWater is in nanoliters. Yield is the share of the mist that reached the gutter.\n"
+}

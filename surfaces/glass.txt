@@ -1,0 +1,2 @@
+# Untreated glass, to measure the others against.
+size 48 32
