@@ -1,0 +1,52 @@
+// The parts of the picture that never move: the landscape, and the patches and threads before it.
+// Lengths are in micrometers.
+import shading { Rgb, rgb, smoothstep }
+import ./image { blend_cells }
+import ./surface { Mesh, Surface, cell_size }
+
+// Returns `behind`, as it looks through the dry surface at a point. `pixel` is a pixel's width.
+pub fn through_surface(surface: Surface, behind: Rgb, x: F32, y: F32, pixel: F32) -> Rgb {
+  // This is 1 on a patch that attracts, and -1 on one that repels.
+  coating = blend_cells(
+    x / F32(cell_size),
+    y / F32(cell_size),
+    surface.design.width,
+    surface.design.height,
+    (column, row) => match surface.material(column, row) {
+      :attract => F32(1.0)
+      :repel => -1.0
+      :plain | :hole => 0.0
+    },
+    (a, b, t) => shading.mix(a, b, t),
+  )
+  tint = if coating > 0.0 { rgb(0.1, 0.72, 0.8) } else { rgb(0.36, 0.2, 0.06) }
+  mesh = surface.design.mesh else return behind.mix(tint, 0.27 * coating.abs())
+
+  // Of the two threads that cross here, the one on top alternates, as in a weave.
+  color = rgb(0.2, 0.22, 0.24).mix(tint, 0.7 * coating.abs())
+  (warp, weft) = (thread_near(mesh, x), thread_near(mesh, y))
+  (under, over) = if (warp.index + weft.index) % 2 == 0 { (warp, weft) } else { (weft, warp) }
+  over.drawn_on(under.drawn_on(behind, color * 0.7, pixel), color, pixel)
+}
+
+// A thread, as seen from a point that's `offset` from its axis.
+type Thread { index: Int, offset: F32, radius: F32 }
+
+fn thread_near(mesh: Mesh, position: F32) -> Thread {
+  // A thread that's an odd number of cells wide is centered on a cell, and not between two.
+  from_first = position - F32(mesh.thread % 2 * cell_size / 2)
+  pitch = F32(mesh.pitch * cell_size)
+  index = (from_first / pitch).round()
+  Thread {
+    index: index.to_int() else panic("a position is finite"),
+    offset: from_first - index * pitch,
+    radius: F32(mesh.thread * cell_size / 2),
+  }
+}
+
+fn Thread.drawn_on(self, behind: Rgb, color: Rgb, pixel: F32) -> Rgb {
+  across = @offset / @radius
+  sheen = smoothstep(0.55, 0.0, (across + 0.35).abs())
+  lit = color * (1.0 - 0.6 * across * across) + rgb(0.24, 0.22, 0.19) * sheen
+  behind.mix(lit, shading.saturate((@radius - @offset.abs()) / pixel + 0.5))
+}
