@@ -3,6 +3,7 @@ import cli
 import io
 import system
 import unicode
+import ./camera { Camera, Pixels }
 import ./design_file
 import ./surface { Design, Slope, Surface }
 import ./world { Drying, Mist, Weather, World, ticks_per_second }
@@ -17,12 +18,17 @@ data Options {
   drying: Drying = 6,     // nanoliters a second, from each millimeter of a drop's radius
   slope: Slope?,          // degrees from level, in place of each design's own
   seed: Int = 1,          // another seed gives other drops
-}
+  fps: FrameRate = 30,    // frames for each second
+  pixels: Pixels = 800,   // the longer side of a frame
+  skip: Size = 0,         // seconds to wait before the first frame
+  no_frames: Bool,        // write only the yield tables
+} where skip < seconds, "--skip has to be less than --seconds"
 
 Options is cli.Cli { designs as "DESIGN", out as "-o --out FOLDER" }
 
 type DesignFiles = List<cli.File> where it.size > 0
 type Seconds = Int where 1 <= it <= 3600
+type FrameRate = Int where 1 <= it <= ticks_per_second
 
 // Something is wrong with a design, or with how it's named.
 type BadInput { message: Text }
@@ -64,15 +70,46 @@ fn read_trials(options: Options) -> List<Trial> {
   trials
 }
 
+fn frame_name(number: Int) -> Text { "frame-{number.zero_pad(6)}.ppm" }
+
+fn is_frame_name(name: Str) -> Bool {
+  digits = name.trim_prefix("frame-").trim_suffix(".ppm")
+  digits.size == 6 and digits.bytes.all(byte => byte.is_digit()) and name == "frame-{digits}.ppm"
+}
+
+// The frames of an earlier, longer run would otherwise play on after the end of this one's.
+fn remove_old_frames(folder: Path) {
+  for name in io.list_names(folder) {
+    if is_frame_name(name) { io.remove("{folder}/{name}", durable: false) }
+  }
+}
+
+// Returns how many frames should have been taken after this many ticks.
+fn frames_due(options: Options, ticks: Int) -> Int {
+  max(ticks - options.skip * ticks_per_second, 0) * options.fps / ticks_per_second
+}
+
 fn run_trial(trial: Trial, options: Options) -> Outcome {
   folder: Path = "{options.out.path()}/{trial.name}"
   io.make_folders(folder)
 
   weather = Weather { mist: options.mist, drying: options.drying, seed: options.seed }
-  var state = World(Surface(trial.design), weather), tallies = List<Tally>()
-  for _ in 0..options.seconds {
-    for _ in 0..ticks_per_second { state.tick() }
-    tallies.push(Tally.of(state))
+  var state = World(Surface(trial.design), weather)
+  last_tick = options.seconds * ticks_per_second
+  var filming: Camera? = none
+  if not options.no_frames {
+    remove_old_frames(folder)
+    filming = Camera(state.surface, options.pixels, gutter_capacity: state.mist_after(last_tick))
+  }
+
+  var tallies = List<Tally>()
+  for tick in 1..=last_tick {
+    state.tick()
+    if tick % ticks_per_second == 0 { tallies.push(Tally.of(state)) }
+    frame = frames_due(options, tick)
+    if filming is some(ready) and frame > frames_due(options, tick - 1) {
+      io.save("{folder}/{frame_name(frame)}", ready.shoot(state).to_ppm(), durable: false)
+    }
   }
 
   io.save("{folder}/yield.csv", yields.history(tallies))

@@ -1,5 +1,5 @@
 // These tests run the real main on a simulated machine.
-import server/scenarios { CommandResult, read_file, run_command, write_file }
+import server/scenarios { CommandResult, read_file, read_file_bytes, run_command, write_file }
 
 fn with_tool(scene: fn()) {
   files: List<(Str, [u8])> = [
@@ -10,7 +10,7 @@ fn with_tool(scene: fn()) {
   scenarios.run(main, autostart: false, files: files, scene)
 }
 
-const downpour = "--seconds 3 --mist 1000"
+const downpour = "--seconds 3 --mist 1000 --no-frames"
 
 fn yield_table(folder: Str) -> Text { read_file("{folder}/yield.csv") else panic("it's missing") }
 
@@ -62,7 +62,10 @@ test "bad input is refused before anything is written" with scenarios {
     expect run_command("glass.txt bad.txt -o o") == refusal("bad.txt:2: expected disc X Y RADIUS")
     expect run_command("glass.txt x -o o") == refusal("x: no such file or folder")
     expect run_command("glass.txt Glass.design -o o") == refusal("two designs are both named Glass")
-    for option in ["--mist 1001", "--drying -1", "--slope 91", "--seconds 0"] {
+    for option in [
+      "--mist 1001", "--drying -1", "--slope 91", "--seconds 0", "--fps 61", "--pixels 15",
+      "--skip 20",
+    ] {
       expect run_command("glass.txt -o o {option}").exit_code == 2
     }
 
@@ -76,3 +79,38 @@ test "output that can't be saved is reported" with scenarios {
 
 expect ["a/b.c/net.v2.txt", "net", ".net", "..txt"].map(file => surface_name(file))
   == ["net.v2", "net", ".net", "..txt"]
+
+fn frame(number: Int) -> List<u8>? { read_file_bytes("o/wax/frame-00000{number}.ppm") }
+
+const short_film = "wax.txt --out o --seconds 3 --mist 1000 --pixels 36"
+
+test "frames are numbered from 1, and filming doesn't change the yield" with scenarios {
+  with_tool(() => {
+    expect run_command("{short_film} --fps 2") == run_command("wax.txt --out unfilmed {downpour}")
+    expect yield_table("o/wax") == yield_table("unfilmed/wax")
+    for number in 1..=6 {
+      bytes = frame(number) else panic("it's missing")
+      expect bytes.starts_with("P6\n32 36\n255\n") and bytes.size == 13 + 32 * 36 * 3
+    }
+
+    expect frame(0) is none and frame(7) is none
+    expect read_file_bytes("unfilmed/wax/frame-000001.ppm") is none
+  })
+}
+
+test "a shorter film replaces the whole of a longer one, and nothing else" with scenarios {
+  with_tool(() => {
+    _ = run_command("{short_film} --fps 2")
+    ending = frame(6)
+    others = ["frame-1.ppm", "frame-000009.ppm.bak", "frame-poster.ppm", "000009"]
+    for name in others { write_file("o/wax/{name}", "mine") }
+
+    _ = run_command("{short_film} --no-frames")
+    expect frame(6) is not none
+
+    _ = run_command("{short_film} --fps 1 --skip 1")
+    expect frame(2) == ending and frame(1) != ending
+    expect frame(3) is none and frame(6) is none
+    for name in others { expect read_file("o/wax/{name}") == "mine" }
+  })
+}

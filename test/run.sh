@@ -3,9 +3,12 @@
 set -eu
 
 printf 'size 48 32\n' > glass.txt
-"$PROGRAM" glass.txt --out out > comparison
+"$PROGRAM" glass.txt --out out --fps 1 > comparison
 grep -q '^glass .*%$' comparison
 
 # There's a row for each second, each adds up, and some water has reached the gutter by the last.
 awk -F, 'NR > 1 && $3 != $4 + $5 + $6 + $7 { bad = 1 } END { exit bad || NR != 21 || $6 == 0 }' \
   out/glass/yield.csv
+
+[ "$(ls out/glass/frame-*.ppm | wc -l)" -eq 20 ]
+[ "$(wc -c < out/glass/frame-000020.ppm)" -eq $((15 + 800 * 600 * 3)) ]
