@@ -1,7 +1,8 @@
 // Takes the picture of a surface, with the gutter below it. Lengths are in micrometers.
-import shading { Rgb, rgb, saturate, smoothstep }
+import shading { Rgb, rgb, saturate, smoothstep, vec2 }
 import ./backdrop { through_surface }
 import ./image { Image, blend_cells }
+import ./lens { Lens, add_reflections, refract }
 import ./scenery { Scenery }
 import ./surface { Surface, cell_size }
 import ./world { World }
@@ -46,6 +47,52 @@ pub fn Camera.new(surface: Surface, longer_side: Pixels, gutter_capacity: Int) -
 fn even(pixels: Int) -> Size { max(pixels - pixels % 2, 2) }
 
 pub fn Camera.shoot(self, state: World) -> Image {
+  // Running drops are drawn last, so that their tails pass over the beads that they shed.
+  lenses =
+    state.drops.sorted_by(each => each.speed > 0).map(each => Lens.of(each, state.surface.pull()))
+  var picture = @without_drops(state)
+  picture.pixels.parallel_chunks(16 * @clear.width, (first, edit band) => {
+    for each in lenses {
+      @draw_drop(state.surface, each, first / @clear.width, edit band)
+    }
+  })
+
+  picture
+}
+
+// Draws the part of a drop that's in a band of rows, which starts at `first_row`.
+fn Camera.draw_drop(self, surface: Surface, drop: Lens, first_row: Int, edit band: [Rgb]) {
+  (low, high) = drop.bounds()
+  (columns, end_row) = (@clear.width, first_row + band.size / @clear.width)
+  top = (low.y / @pixel - 1.0).to_int_clamped(first_row, end_row)
+  bottom = (high.y / @pixel + 2.0).to_int_clamped(first_row, end_row)
+  if top == bottom { return }
+
+  left = (low.x / @pixel - 1.0).to_int_clamped(0, columns)
+  right = (high.x / @pixel + 2.0).to_int_clamped(0, columns)
+  pixels = drop.radius / @pixel
+  behind = drop.center.over(vec2(F32(columns), F32(@clear.height)) * @pixel)
+  for row in top..bottom {
+    for column in left..right {
+      point = vec2(F32(column) + 0.5, F32(row) + 0.5) * @pixel
+      at = drop.locate(point)
+      coverage = saturate((1.0 - at.length()) * pixels + 0.5)
+      if coverage == 0.0 { continue }
+
+      // What's right under the drop is magnified, and faint beside the landscape.
+      view = refract(@scenery, at, behind, pixels)
+      under = drop.center.mix(point, 0.6 + 0.25 * at.length_squared())
+      seen = view.mix(through_surface(surface, view, under.x, under.y, 2.0 * @pixel), 0.55)
+
+      // The smallest drops fade into the haze.
+      opacity = drop.opacity(at) * saturate(pixels / 3.5)
+      edit pixel = band[(row - first_row) * columns + column]
+      pixel = pixel.mix(add_reflections(seen, at, pixels), coverage * opacity)
+    }
+  }
+}
+
+fn Camera.without_drops(self, state: World) -> Image {
   // The glass clouds over with the first 30 or so nanoliters on each square millimeter.
   area = F32(state.surface.width()) * F32(state.surface.height()) / 1_000_000.0
   haze = saturate(F32(state.caught - state.evaporated) / area / 30.0)

@@ -24,3 +24,20 @@ test "the gutter fills as it collects" {
   for _ in 0..180 { state.tick() }
   expect camera.shoot(state).sample(0.5, 0.98).b > 0.4
 }
+
+test "drops are drawn where they are, and nowhere else" {
+  var state = World(surface_of("size 16 16\nrepel all"), Weather { mist: 2, drying: 0, seed: 1 })
+  for _ in 0..6 { state.tick() }
+  camera = Camera(state.surface, 360, 1)  // A pixel is 50 micrometers.
+  (picture, empty) = (camera.shoot(state), camera.without_drops(state))
+  expect state.drops.size > 5
+  for at, color in picture.pixels {
+    (x, y) = (at % 320 * 50 + 25, at / 320 * 50 + 25)
+    gap = state.drops
+        .map(each => ((each.x - x).pow(2) + (each.y - y).pow(2)).isqrt() - each.radius)
+        .min()
+      else panic("there are drops")
+    if gap < 0 { expect color != empty.pixels[at] }
+    if gap > 50 { expect color == empty.pixels[at] }
+  }
+}
