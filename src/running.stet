@@ -92,9 +92,9 @@ pub fn shed_bead(surface: Surface, edit drop: Drop, edit rng: random.Rng) -> Dro
   gap = drop.radius + 2 * bead.radius
   bead.x += rng.between(-200, 200) * drop.radius / 1000 - gap * drop.heading / 2000
   bead.y -= gap
-  if bead.x < 0 or bead.x >= surface.width() or bead.y < 0 { return none }
+  if not surface.contains(bead.x, bead.y) { return none }
 
-  chance = surface.material(bead.x / cell_size, bead.y / cell_size).bead_percent
+  chance = surface.material_under(bead.x, bead.y).bead_percent
   if rng.below(100 * 1000) >= chance * drop.speed { return none }
   drop = drop.holding(drop.water - water)
   bead

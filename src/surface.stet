@@ -63,9 +63,15 @@ pub fn Surface.material(self, column: Int, row: Int) -> Material {
   @cells[row * @design.width + column]
 }
 
-// These two are in micrometers, as drops are.
+// These four are in micrometers, as drops are.
 pub fn Surface.width(self) -> Size { @design.width * cell_size }
 pub fn Surface.height(self) -> Size { @design.height * cell_size }
+
+pub fn Surface.contains(self, x: Int, y: Int) -> Bool { 0 <= x < @width() and 0 <= y < @height() }
+
+pub fn Surface.material_under(self, x: Int, y: Int) -> Material {
+  @material(x / cell_size, y / cell_size)
+}
 
 // Returns the thousandths of a drop's weight that pull it down the slope.
 pub fn Surface.pull(self) -> Size { pulls[@design.slope] }

@@ -3,7 +3,7 @@ import random
 import ./crowd { Crowd }
 import ./drop { Drop, Water, water_in }
 import ./running
-import ./surface { Surface, cell_size }
+import ./surface { Surface }
 import ./trails { Trails }
 
 pub const ticks_per_second = 60
@@ -18,6 +18,8 @@ pub data Weather { mist: Mist, drying: Drying, seed: Int }
 
 // Air flows through a mesh, but it has to go around a pane, and takes some of the mist with it.
 const percent_reaching_pane = 60
+
+const attraction_range = 2000  // In micrometers.
 
 pub type World {
   pub readonly surface: Surface,
@@ -71,18 +73,36 @@ fn World.catch_mist(edit self) {
   for _ in @mist_after(@ticks)..@mist_after(@ticks + 1) {
     invariant @caught == water_in(@drops) + @evaporated + @collected + @lost
 
-    speck = Drop(@mist_rng.below(@surface.width()), @mist_rng.below(@surface.height()), 1)
+    (x, y) = (@mist_rng.below(@surface.width()), @mist_rng.below(@surface.height()))
     luck = @mist_rng.below(100 * 100)
     if luck >= reach * 100 { continue }
+    speck = land_speck(@surface, x, y, edit @rng)
     if index.find_touching(speck) is some(slot) {
       @drops[slot] = @drops[slot].holding(@drops[slot].water + 1)
       @caught += 1
-    } else if luck
-        < reach * @surface.material(speck.x / cell_size, speck.y / cell_size).catch_percent {
+    } else if luck < reach * @surface.material_under(speck.x, speck.y).catch_percent {
       @drops.push(speck)
       @caught += 1
     }
   }
+}
+
+// A patch that attracts water draws in some of the mist from around it. A speck that's bound for
+// another solid cell tries a few spots nearby, and goes to the first that attracts it.
+fn land_speck(surface: Surface, x: Int, y: Int, edit rng: random.Rng) -> Drop {
+  claim result.water == 1
+
+  if surface.material_under(x, y) is :plain | :repel {
+    for _ in 0..4 {
+      near_x = x + rng.between(-attraction_range, attraction_range)
+      near_y = y + rng.between(-attraction_range, attraction_range)
+      if surface.contains(near_x, near_y) and surface.material_under(near_x, near_y) == :attract {
+        return Drop(near_x, near_y, 1)
+      }
+    }
+  }
+
+  Drop(x, y, 1)
 }
 
 fn World.evaporate(edit self) {

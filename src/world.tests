@@ -78,3 +78,17 @@ test "a level surface keeps all that it catches" {
   world.run(300)
   expect world.on_surface() == world.caught > 40_000
 }
+
+test "a patch that attracts draws in mist from around it, but not from far off" {
+  var world = world_of("size 20 40\nattract rect 0 0 2 40", mist: 60)
+  world.run(30)
+  strips = List.filled_by(10, strip => world.drops.sum(each => if each.x / 2000 == strip {
+    each.water
+  } else {
+    0
+  }))
+
+  expect strips[0] > 2 * strips[1]
+  expect 4 * strips[1] < 3 * strips[5]
+  expect 9 * strips[5] < 10 * strips[2] and 9 * strips[2] < 10 * strips[5]
+}
