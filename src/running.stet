@@ -46,6 +46,9 @@ pub fn advance(surface: Surface, trails: Trails, drop: Drop) -> Fate {
 
   claim if result is :stays(moved) { moved.water == drop.water }
 
+  // Nothing runs to the gutter of a level surface.
+  claim if surface.design.slope == 0 { result is not :collected }
+
   grip = grip_beneath(surface, trails, drop) else return :lost
   var moved = drop
   pulling = weight(surface, drop)
@@ -73,6 +76,14 @@ fn next_speed(surface: Surface, drop: Drop, surplus: Size) -> Size {
 
 // A drop leaves the surface when its center does.
 fn fate_at(surface: Surface, drop: Drop) -> Fate {
+  spec bottom = surface.design.height * 100
+  spec is_over_gutter = surface.design.gutter.from * 100 <= drop.x < surface.design.gutter.to * 100
+  claim if 0 <= drop.x < surface.design.width * 100 {
+    (result is :collected) == (drop.y >= bottom and is_over_gutter)
+  } else {
+    result is :lost
+  }
+
   if drop.x < 0 or drop.x >= surface.width() { return :lost }
   if drop.y < surface.height() { return :stays(drop) }
   gutter = surface.design.gutter

@@ -51,6 +51,10 @@ pub fn World.new(take surface: Surface, weather: Weather) -> World {
 
 // Advances by one sixtieth of a second.
 pub fn World.tick(edit self) {
+  // Water that has left the surface never comes back, and a level surface collects nothing.
+  claim @collected >= old @collected and @lost >= old @lost and @evaporated >= old @evaporated
+  claim if @surface.design.slope == 0 { @collected == old @collected }
+
   @catch_mist()
   @evaporate()
   @move_drops()
@@ -66,12 +70,22 @@ pub fn World.mist_after(self, ticks: Int) -> Int {
   @weather.mist * ticks * (square_micrometers / 10_000) / (100 * ticks_per_second)
 }
 
+spec fn is_same_place(a: Drop, b: Drop) -> Bool { a.x == b.x and a.y == b.y }
+
+spec fn stayed_put(before: [Drop], after: [Drop]) -> Bool {
+  before.size <= after.size and every at in 0..before.size { is_same_place(before[at], after[at]) }
+}
+
 // Mist comes in specks of one nanoliter. A speck that meets a drop joins it, even over a hole.
 fn World.catch_mist(edit self) {
+  claim stayed_put(old @drops, @drops)
+
   index = Crowd.of(@drops, @surface.width(), @surface.height())
   reach = if @surface.design.mesh is none { percent_reaching_pane } else { 100 }
   for _ in @mist_after(@ticks)..@mist_after(@ticks + 1) {
     invariant @caught == water_in(@drops) + @evaporated + @collected + @lost
+
+    invariant stayed_put(old @drops, @drops)
 
     (x, y) = (@mist_rng.below(@surface.width()), @mist_rng.below(@surface.height()))
     luck = @mist_rng.below(100 * 100)
@@ -106,9 +120,16 @@ fn land_speck(surface: Surface, x: Int, y: Int, edit rng: random.Rng) -> Drop {
 }
 
 fn World.evaporate(edit self) {
+  claim every after in @drops {
+    any before in old @drops { is_same_place(before, after) }
+  }
+
   var remaining = List<Drop>(), vapor = 0
   for at, each in @drops {
     invariant vapor >= 0 and water_in(remaining) + vapor == water_in(@drops[..at])
+    invariant every after in remaining {
+      any before in @drops { is_same_place(before, after) }
+    }
 
     // A tick's loss is mostly less than a unit, so the fraction is the chance of losing one more.
     whole = 1000 * ticks_per_second
@@ -125,11 +146,27 @@ fn World.evaporate(edit self) {
   @evaporated += vapor
 }
 
+// Every drop is judged against the trails as they were at the start of the tick.
 fn World.move_drops(edit self) {
+  // Each drop that doesn't outweigh its grip is left where it was, with all of its water.
+  claim every before in old @drops {
+    if running.grip_beneath(@surface, @trails, before) is some(grip)
+        and running.weight(@surface, before) <= grip {
+      any after in @drops { is_same_place(before, after) and after.water == before.water }
+    }
+  }
+
   var remaining = List<Drop>(), collected = 0, lost = 0
   for at, each in @drops {
     invariant collected >= 0 and lost >= 0
     invariant water_in(remaining) + collected + lost == water_in(@drops[..at])
+    invariant if @surface.design.slope == 0 { collected == 0 }
+    invariant every before in @drops[..at] {
+      if running.grip_beneath(@surface, @trails, before) is some(grip)
+          and running.weight(@surface, before) <= grip {
+        any after in remaining { is_same_place(before, after) and after.water == before.water }
+      }
+    }
 
     match running.advance(@surface, @trails, each) {
       :stays(moved) => {

@@ -92,3 +92,29 @@ test "a patch that attracts draws in mist from around it, but not from far off" 
   expect 4 * strips[1] < 3 * strips[5]
   expect 9 * strips[5] < 10 * strips[2] and 9 * strips[2] < 10 * strips[5]
 }
+
+table Sample | design: Str {
+  glass      | "size 6 6"
+  gentle     | "size 6 6\nslope 30\nrepel all"
+  beetle     | "size 6 6\nrepel all\nattract dots 3 0.8\ngutter 1 3"
+  net        | "size 6 6\nmesh 2.5 0.3"
+  sliver     | "size 1 9\nrepel all"
+}
+
+test "in any weather, drops stay apart and on the surface, and the water adds up" (
+  sample: Sample,
+  mist: Mist,
+  drying: Drying,
+  seed: Int,
+) {
+  var world = world_of(sample.design, mist, drying, seed)
+  for _ in 0..8 {
+    world.run(10)
+    expect world.caught == world.on_surface() + world.evaporated + world.collected + world.lost
+    expect world.caught <= world.mist_after(world.ticks)
+    for at, each in world.drops {
+      expect world.surface.contains(each.x, each.y)
+      expect not world.drops[..at].any(other => other.touches(each))
+    }
+  }
+}
