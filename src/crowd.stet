@@ -1,21 +1,39 @@
 // Finds the drops that touch, and merges them.
-import ./drop { Drop, water_in }
+import ./drop { Drop, are_apart, water_in }
 
 const bucket_side = 1024  // In micrometers. Most drops are much smaller than this.
 
-// Drops, indexed by a grid of square buckets. Each is listed in every bucket that its bounding box
-// overlaps. The outermost buckets also stand for all that's beyond them.
+type Count = Int where it >= 1
+
+// Drops, indexed by a grid of square buckets. The outermost buckets also stand for all that's
+// beyond them.
 pub type Crowd {
-  columns: Int,
-  rows: Int,
+  columns: Count,
+  rows: Count,
   slots: List<Drop?>,  // A slot is emptied when its drop merges, and is skipped from then on.
-  buckets: List<List<Int>>,
+  buckets: List<List<List<Int>>>,  // The slots in each column of each row.
 }
+  claim @buckets.size == @rows and every row in @buckets { row.size == @columns }
+
+  // Each drop is listed in every bucket that its bounding box overlaps.
+  claim every slot in 0..@slots.size {
+    if @slots[slot] is some(each) {
+      every row in first_bucket(each.y, each.radius, @rows)..end_bucket(
+        each.y, each.radius, @rows,
+      ) {
+        every column in first_bucket(each.x, each.radius, @columns)..end_bucket(
+          each.x, each.radius, @columns,
+        ) {
+          @buckets[row][column].has(slot)
+        }
+      }
+    }
+  }
 
 fn Crowd.empty(width: Size, height: Size) -> Crowd {
   columns = width / bucket_side + 1
   rows = height / bucket_side + 1
-  Crowd { columns, rows, slots: [], buckets: List.filled(columns * rows, List<Int>()) }
+  Crowd { columns, rows, slots: [], buckets: List.filled(rows, List.filled(columns, List<Int>())) }
 }
 
 // Indexes the drops as they are, so that each one's slot is its position in `drops`. The width and
@@ -26,27 +44,118 @@ pub fn Crowd.of(drops: [Drop], width: Size, height: Size) -> Crowd {
   crowd
 }
 
-fn bucket_at(position: Int, count: Int) -> Int { (position / bucket_side).clamp(0, count - 1) }
+// These give the range of buckets that a drop overlaps in one direction.
+fn first_bucket(center: Int, radius: Size, count: Count) -> Int {
+  Int(((i128(center) - radius) / bucket_side).clamp(0, count - 1))
+}
+
+fn end_bucket(center: Int, radius: Size, count: Count) -> Int {
+  Int(((i128(center) + radius) / bucket_side).clamp(0, count - 1)) + 1
+}
 
 fn Crowd.place(edit self, new: Drop) {
-  for row in bucket_at(new.y - new.radius, @rows)..bucket_at(new.y + new.radius, @rows) + 1 {
-    left = bucket_at(new.x - new.radius, @columns)
-    for column in left..bucket_at(new.x + new.radius, @columns) + 1 {
-      @buckets[row * @columns + column].push(@slots.size)
+  claim @slots == old @slots + [some(new)]
+
+  (top, bottom) = (first_bucket(new.y, new.radius, @rows), end_bucket(new.y, new.radius, @rows))
+  (left, right) =
+    (first_bucket(new.x, new.radius, @columns), end_bucket(new.x, new.radius, @columns))
+  for row in top..bottom {
+    invariant @buckets.size == @rows
+    invariant every each in 0..@rows {
+      if top <= each < row {
+        is_added((old @buckets)[each], @buckets[each], left, right, @slots.size)
+      } else {
+        @buckets[each] == (old @buckets)[each]
+      }
     }
+
+    add_slot(edit @buckets[row], left, right, @slots.size)
   }
 
   @slots.push(new)
 }
 
+spec fn is_added(
+  before: [List<Int>],
+  after: [List<Int>],
+  left: Int,
+  right: Int,
+  slot: Int,
+) -> Bool {
+  after.size == before.size and every column in 0..before.size {
+    after[column] == if left <= column < right { before[column] + [slot] } else { before[column] }
+  }
+}
+
+fn add_slot(edit row: [List<Int>], left: Int, right: Int, slot: Int) {
+  claim is_added(old row, row, left, right, slot)
+
+  for column in left..right {
+    invariant is_added(old row, row, left, column, slot)
+
+    row[column].push(slot)
+  }
+}
+
+spec fn is_clear_of(slot: Drop?, new: Drop) -> Bool {
+  if slot is some(other) { are_apart(other, new) } else { true }
+}
+
+fn Crowd.find_in_bucket(self, bucket: [Int], new: Drop) -> Int? {
+  claim if result is none {
+    every slot in bucket { 0 <= slot < @slots.size and is_clear_of(@slots[slot], new) }
+  }
+
+  for slot in bucket {
+    if @slots[slot] is some(other) and other.touches(new) { return slot }
+  }
+
+  none
+}
+
+// The bounding boxes of drops that touch overlap.
+proof fn near_when_touching(a: Drop, b: Drop) {
+  claim are_apart(a, b)
+    or ((a.x - b.x).abs() <= a.radius + b.radius and (a.y - b.y).abs() <= a.radius + b.radius)
+}
+
+spec fn Crowd.is_bucket_clear(self, row: Int, column: Int, new: Drop) -> Bool {
+  every slot in 0..@slots.size {
+    if @buckets[row][column].has(slot) { is_clear_of(@slots[slot], new) }
+  }
+}
+
 // Returns the slot of a drop that touches `new`, if there is one.
 pub fn Crowd.find_touching(self, new: Drop) -> Int? {
-  for row in bucket_at(new.y - new.radius, @rows)..bucket_at(new.y + new.radius, @rows) + 1 {
-    left = bucket_at(new.x - new.radius, @columns)
-    for column in left..bucket_at(new.x + new.radius, @columns) + 1 {
-      for slot in @buckets[row * @columns + column] {
-        if @slots[slot] is some(other) and other.touches(new) { return slot }
-      }
+  claim if result is none {
+    every slot in 0..@slots.size { is_clear_of(@slots[slot], new) }
+  }
+
+  (top, bottom) = (first_bucket(new.y, new.radius, @rows), end_bucket(new.y, new.radius, @rows))
+  (left, right) =
+    (first_bucket(new.x, new.radius, @columns), end_bucket(new.x, new.radius, @columns))
+  for row in top..bottom {
+    invariant every r in top..row {
+      every c in left..right { @is_bucket_clear(r, c, new) }
+    }
+
+    for column in left..right {
+      invariant every c in left..column { @is_bucket_clear(row, c, new) }
+
+      if @find_in_bucket(@buckets[row][column], new) is some(slot) { return slot }
+    }
+  }
+
+  // Drops that touch have a bucket in common, so none was missed.
+  prove every slot in 0..@slots.size { is_clear_of(@slots[slot], new) } by {
+    if @slots[slot] is some(other) and not are_apart(other, new) {
+      near_when_touching(other, new)
+      spec row = max(top, first_bucket(other.y, other.radius, @rows))
+      spec column = max(left, first_bucket(other.x, other.radius, @columns))
+      prove row < bottom and row < end_bucket(other.y, other.radius, @rows)
+      prove column < right and column < end_bucket(other.x, other.radius, @columns)
+      prove @buckets[row][column].has(slot)
+      prove @is_bucket_clear(row, column, new)
     }
   }
 
@@ -55,13 +164,23 @@ pub fn Crowd.find_touching(self, new: Drop) -> Int? {
 
 spec fn water_in_slots(slots: [Drop?]) -> Int { slots.sum(slot => slot?.water else 0) }
 
+spec fn all_apart(slots: [Drop?]) -> Bool {
+  every later in 0..slots.size {
+    if slots[later] is some(each) {
+      every earlier in 0..later { is_clear_of(slots[earlier], each) }
+    }
+  }
+}
+
 // A merged drop is wider than its parts, so it may go on to reach others.
 fn Crowd.merge_in(edit self, new: Drop) {
   claim water_in_slots(@slots) == water_in_slots(old @slots) + new.water
+  claim if all_apart(old @slots) { all_apart(@slots) }
 
   var growing = new
   while @find_touching(growing) is some(slot) {
     invariant water_in_slots(@slots) + growing.water == water_in_slots(old @slots) + new.water
+    invariant if all_apart(old @slots) { all_apart(@slots) }
 
     other = @slots[slot].take() else panic("a drop was found in this slot")
     growing = drop.merge(other, growing)
@@ -73,10 +192,12 @@ fn Crowd.merge_in(edit self, new: Drop) {
 // Merges drops until none touches another.
 pub fn merge_touching(drops: [Drop], width: Size, height: Size) -> List<Drop> {
   claim water_in(result) == water_in(drops)
+  claim drop.none_touch(result)
 
   var crowd = Crowd.empty(width, height)
   for at, each in drops {
     invariant water_in_slots(crowd.slots) == water_in(drops[..at])
+    invariant all_apart(crowd.slots)
 
     crowd.merge_in(each)
   }
@@ -84,6 +205,10 @@ pub fn merge_touching(drops: [Drop], width: Size, height: Size) -> List<Drop> {
   var merged = List<Drop>()
   for at, slot in crowd.slots {
     invariant water_in(merged) == water_in_slots(crowd.slots[..at])
+    invariant drop.none_touch(merged)
+    invariant every kept in merged {
+      any earlier in 0..at { crowd.slots[earlier] == some(kept) }
+    }
 
     if slot is some(each) { merged.push(each) }
   }

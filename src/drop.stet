@@ -29,7 +29,14 @@ pub fn Drop.new(x: Int, y: Int, water: Water) -> Drop {
 // Returns the same drop in the same place, with a different amount of water.
 pub fn Drop.holding(self, water: Water) -> Drop { Drop { ..self, water, radius: radius_of(water) } }
 
+pub spec fn are_apart(a: Drop, b: Drop) -> Bool {
+  (a.x - b.x) * (a.x - b.x) + (a.y - b.y) * (a.y - b.y)
+    > (a.radius + b.radius) * (a.radius + b.radius)
+}
+
 pub fn Drop.touches(self, other: Drop) -> Bool {
+  claim result == not are_apart(self, other)
+
   across = @x - other.x
   down = @y - other.y
   reach = @radius + other.radius
@@ -56,3 +63,9 @@ pub fn merge(a: Drop, b: Drop) -> Drop {
 }
 
 pub spec fn water_in(drops: [Drop]) -> Int { drops.sum(each => each.water) }
+
+pub spec fn none_touch(drops: [Drop]) -> Bool {
+  every later in 0..drops.size {
+    every earlier in 0..later { are_apart(drops[earlier], drops[later]) }
+  }
+}

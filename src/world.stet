@@ -51,6 +51,8 @@ pub fn World.new(take surface: Surface, weather: Weather) -> World {
 
 // Advances by one sixtieth of a second.
 pub fn World.tick(edit self) {
+  claim drop.none_touch(@drops)
+
   // Water that has left the surface never comes back, and a level surface collects nothing.
   claim @collected >= old @collected and @lost >= old @lost and @evaporated >= old @evaporated
   claim if @surface.design.slope == 0 { @collected == old @collected }
