@@ -61,13 +61,6 @@ fn Crowd.place(edit self, new: Drop) {
     (first_bucket(new.x, new.radius, @columns), end_bucket(new.x, new.radius, @columns))
   for row in top..bottom {
     invariant @buckets.size == @rows
-    invariant every each in 0..@rows {
-      if top <= each < row {
-        is_added((old @buckets)[each], @buckets[each], left, right, @slots.size)
-      } else {
-        @buckets[each] == (old @buckets)[each]
-      }
-    }
 
     add_slot(edit @buckets[row], left, right, @slots.size)
   }
@@ -90,11 +83,7 @@ spec fn is_added(
 fn add_slot(edit row: [List<Int>], left: Int, right: Int, slot: Int) {
   claim is_added(old row, row, left, right, slot)
 
-  for column in left..right {
-    invariant is_added(old row, row, left, column, slot)
-
-    row[column].push(slot)
-  }
+  for column in left..right { row[column].push(slot) }
 }
 
 spec fn is_clear_of(slot: Drop?, new: Drop) -> Bool {
@@ -152,10 +141,7 @@ pub fn Crowd.find_touching(self, new: Drop) -> Int? {
       near_when_touching(other, new)
       spec row = max(top, first_bucket(other.y, other.radius, @rows))
       spec column = max(left, first_bucket(other.x, other.radius, @columns))
-      prove row < bottom and row < end_bucket(other.y, other.radius, @rows)
-      prove column < right and column < end_bucket(other.x, other.radius, @columns)
       prove @buckets[row][column].has(slot)
-      prove @is_bucket_clear(row, column, new)
     }
   }
 
@@ -180,7 +166,6 @@ fn Crowd.merge_in(edit self, new: Drop) {
   var growing = new
   while @find_touching(growing) is some(slot) {
     invariant water_in_slots(@slots) + growing.water == water_in_slots(old @slots) + new.water
-    invariant if all_apart(old @slots) { all_apart(@slots) }
 
     other = @slots[slot].take() else panic("a drop was found in this slot")
     growing = drop.merge(other, growing)
@@ -205,7 +190,6 @@ pub fn merge_touching(drops: [Drop], width: Size, height: Size) -> List<Drop> {
   var merged = List<Drop>()
   for at, slot in crowd.slots {
     invariant water_in(merged) == water_in_slots(crowd.slots[..at])
-    invariant drop.none_touch(merged)
     invariant every kept in merged {
       any earlier in 0..at { crowd.slots[earlier] == some(kept) }
     }

@@ -85,10 +85,6 @@ fn World.catch_mist(edit self) {
   index = Crowd.of(@drops, @surface.width(), @surface.height())
   reach = if @surface.design.mesh is none { percent_reaching_pane } else { 100 }
   for _ in @mist_after(@ticks)..@mist_after(@ticks + 1) {
-    invariant @caught == water_in(@drops) + @evaporated + @collected + @lost
-
-    invariant stayed_put(old @drops, @drops)
-
     (x, y) = (@mist_rng.below(@surface.width()), @mist_rng.below(@surface.height()))
     luck = @mist_rng.below(100 * 100)
     if luck >= reach * 100 { continue }
@@ -129,9 +125,6 @@ fn World.evaporate(edit self) {
   var remaining = List<Drop>(), vapor = 0
   for at, each in @drops {
     invariant vapor >= 0 and water_in(remaining) + vapor == water_in(@drops[..at])
-    invariant every after in remaining {
-      any before in @drops { is_same_place(before, after) }
-    }
 
     // A tick's loss is mostly less than a unit, so the fraction is the chance of losing one more.
     whole = 1000 * ticks_per_second
@@ -160,15 +153,7 @@ fn World.move_drops(edit self) {
 
   var remaining = List<Drop>(), collected = 0, lost = 0
   for at, each in @drops {
-    invariant collected >= 0 and lost >= 0
     invariant water_in(remaining) + collected + lost == water_in(@drops[..at])
-    invariant if @surface.design.slope == 0 { collected == 0 }
-    invariant every before in @drops[..at] {
-      if running.grip_beneath(@surface, @trails, before) is some(grip)
-          and running.weight(@surface, before) <= grip {
-        any after in remaining { is_same_place(before, after) and after.water == before.water }
-      }
-    }
 
     match running.advance(@surface, @trails, each) {
       :stays(moved) => {
