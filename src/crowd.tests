@@ -17,7 +17,7 @@ test "a merge can set off another" {
   expect merge_touching(drops, 5000, 5000) == [Drop(2000, 2004, 4204)]
 }
 
-test "no drops touch after merging, and a drop that was clear of all is kept" (
+test "no drops touch after merging, and nothing changes if none did before" (
   spots: List<(Position, Position, Amount)>,
 ) {
   drops = scatter(spots)
@@ -38,4 +38,12 @@ test "the index finds what a search of every drop finds" (
   } else {
     expect not drops.any(each => overlap(each, new))
   }
+}
+
+test "a lone drop is left just as it was while others merge" (
+  before: List<(Position, Position, Amount)>,
+  after: List<(Position, Position, Amount)>,
+) {
+  lone = Drop(40_000, 3000, 50)
+  expect merge_touching(scatter(before) + [lone] + scatter(after), 50_000, 5000).has(lone)
 }
