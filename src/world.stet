@@ -60,6 +60,9 @@ pub fn World.tick(edit self) {
   @catch_mist()
   @evaporate()
   @move_drops()
+
+  // This keeps neighbors close in memory, which makes a large surface much faster.
+  @drops.sort_by_int(each => each.y / 2048 * 256 + each.x / 2048)
   @drops = crowd.merge_touching(@drops, @surface.width(), @surface.height())
   @trails.dry_for_a_tick()
   @trails.wet_beneath(@surface, @drops)
