@@ -15,3 +15,27 @@
 5. Water is only counted as collected if it ran into the gutter.
 6. The comparison is fair: a surface's yield depends on its design, the weather and the seed, and
    not on the other surfaces or on how it's filmed.
+
+## Other rules
+- A unit of water is a nanoliter. A drop is a hemisphere, whatever it rests on, and the sag and tail
+  in the pictures don't affect what it touches. There are 60 steps in a second.
+- A drop's weight is its water times the sine of the slope. Its grip is its width times the mean grip
+  of the solid surface beneath it. If they're equal, it stays.
+- On an upright surface, a drop breaks loose at about 1,700 nl where it's repelled, 5,500 nl where
+  it's plain, and 10,200 nl where it's attracted.
+- A merged drop takes the speed and heading of its larger part.
+- A fresh trail grips 45% less and draws running drops toward it. It dries in under 7 seconds, and
+  holds no water itself. A running drop leaves water behind only as beads.
+- 40% of the mist blows around a pane, and none around a mesh, whose holes let it through unless a
+  drop covers them. Slope doesn't change how much arrives.
+- A bare spot catches 40% of the mist that meets it if it repels, 70% if it's plain, and all if it
+  attracts. A drop catches all. A patch that attracts draws mist from about 2 mm around.
+- Surfaces of the same size meet the same specks of mist.
+- A drop leaves when its center crosses an edge. It's lost if that's a side, or the bottom beside
+  the gutter. A drop with no thread beneath it falls through a mesh, and is lost too.
+- Surfaces are ranked by yield, and a tie keeps the order of the command line.
+- The gutter in the pictures would be full if it held all the mist of the whole run.
+- A frame's sides are rounded down to even numbers, for video encoders.
+- Two designs with the same name, ignoring case, are refused. Nothing is written unless every design
+  can be read.
+- `--no-frames` leaves earlier frames alone, though it replaces the yield table beside them.
