@@ -52,6 +52,71 @@ test "--slope overrides the design's" with scenarios {
   })
 }
 
+// `rows` is the whole table that the command should print, without the note below it.
+fn expect_comparison(options: Str, rows: [Str]) {
+  note = "Water is in nanoliters. Yield is the share of the mist that reached the gutter."
+  expect run_command("{options} --out out --no-frames")
+    == CommandResult { exit_code: 0, stdout: "{rows.join("\n")}\n\n{note}\n" }
+}
+
+test "a mesh with no holes collects what the same pane does" with scenarios {
+  with_tool(() => {
+    write_file("pane.txt", "size 12 12")
+    write_file("solid.txt", "size 12 12\nmesh 60 59")
+    expect_comparison("pane.txt solid.txt --seconds 30", [
+      "surface   caught  on surface  evaporated    lost  collected  yield",
+      "pane     198,887      55,208      16,446  21,964    105,269  30.5%",
+      "solid    198,887      55,208      16,446  21,964    105,269  30.5%",
+    ])
+    expect yield_table("out/solid") == yield_table("out/pane")
+  })
+}
+
+test "a mesh with no holes matches its pane with patches, a gutter and a slope too" with scenarios {
+  with_tool(() => {
+    write_file("solid.txt", "size 6 6\nmesh 20 12\ngutter 1 4\nrepel all\nattract dots 3 0.8")
+    write_file("pane.txt", "size 6 6\ngutter 1 4\nrepel all\nattract dots 3 0.8")
+    expect_comparison("solid.txt pane.txt --seconds 6 --mist 500 --slope 60 --seed 7", [
+      "surface  caught  on surface  evaporated   lost  collected  yield",
+      "solid    61,482       5,689         815  6,225     48,753  45.1%",
+      "pane     61,482       5,689         815  6,225     48,753  45.1%",
+    ])
+    expect yield_table("out/solid") == yield_table("out/pane")
+  })
+}
+
+test "mist blows through a net, and around a mesh with no holes" with scenarios {
+  with_tool(() => {
+    write_file("net.txt", "size 8 8\nmesh 2 0.5")
+    write_file("solid.txt", "size 8 8\nmesh 30 20")
+    expect_comparison("net.txt solid.txt --seconds 10 --mist 300", [
+      "surface   caught  on surface  evaporated   lost  collected  yield",
+      "net      130,159      17,419       1,630  4,738    106,372  55.4%",
+      "solid    110,436      10,897       2,538      0     97,001  50.5%",
+    ])
+  })
+}
+
+test "no mist blows around a mesh that's just half holes within its edges" with scenarios {
+  with_tool(() => {
+    write_file("half.txt", "size 3 4\nmesh 100 2")
+    expect_comparison("half.txt --seconds 5 --mist 1000", [
+      "surface  caught  on surface  evaporated   lost  collected  yield",
+      "half     34,830       3,886         139  8,302     22,503  37.5%",
+    ])
+  })
+}
+
+test "a level mesh with no holes catches only the mist that doesn't blow around it" with scenarios {
+  with_tool(() => {
+    write_file("solid.txt", "size 4 4\nslope 0\nmesh 10 9\nattract all")
+    expect_comparison("solid.txt --seconds 3 --mist 1000 --drying 0", [
+      "surface  caught  on surface  evaporated  lost  collected  yield",
+      "solid    28,700      28,700           0     0          0   0.0%",
+    ])
+  })
+}
+
 fn refusal(message: Str) -> CommandResult {
   CommandResult { exit_code: 2, stderr: "droplets: {message}\n" }
 }
