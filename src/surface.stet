@@ -34,7 +34,12 @@ pub data Design {
   patches: List<Patch> = [],  // Later ones cover earlier ones.
 }
 
-pub type Surface { pub readonly design: Design, cells: List<Material> }
+pub type Surface {
+  pub readonly design: Design,
+  cells: List<Material>,
+  pub readonly holes: Size,  // How many cells are open. It's kept to save a count in every tick.
+}
+  claim @holes == @cells.count(cell => cell == :hole)
 
 // Each hole is framed by half a thread on every side, so that the mesh has no loose ends.
 pub fn Mesh.has_thread_at(self, position: Int) -> Bool {
@@ -54,7 +59,8 @@ pub fn Surface.new(take design: Design) -> Surface {
     design.width * design.height,
     at => design.material_at(at % design.width, at / design.width),
   )
-  Surface { design, cells }
+  holes = cells.count(cell => cell == :hole)
+  Surface { design, cells, holes }
 }
 
 pub fn Surface.material(self, column: Int, row: Int) -> Material {

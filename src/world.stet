@@ -16,9 +16,6 @@ pub type Drying = Int where 0 <= it <= 1000
 
 pub data Weather { mist: Mist, drying: Drying, seed: Int }
 
-// Air flows through a mesh, but it has to go around a pane, and takes some of the mist with it.
-const percent_reaching_pane = 60
-
 const attraction_range = 2000  // In micrometers.
 
 pub type World {
@@ -75,6 +72,28 @@ pub fn World.mist_after(self, ticks: Int) -> Int {
   @weather.mist * ticks * (square_micrometers / 10_000) / (100 * ticks_per_second)
 }
 
+// Air that can't flow through the surface has to go around it, and takes some of the mist with it.
+fn percent_blown_around(surface: Surface) -> Int {
+  // It's 40, less 0.8 times the percentage of holes, to the nearest percent with a half going up.
+  // Both sides are multiplied by twice the area, to keep them whole.
+  spec cells = surface.design.width * surface.design.height
+  claim if 2 * surface.holes < cells {
+    (2 * result - 1) * cells <= 80 * cells - 160 * surface.holes < (2 * result + 1) * cells
+  } else {
+    result == 0
+  }
+
+  if surface.design.mesh is none { 40 } else { 0 }
+}
+
+// Closing holes never wins a surface more mist, whether it's called a mesh or a pane.
+pub proof fn less_hole_never_gets_more_mist(closer: Surface, opener: Surface) {
+  require closer.design.width == opener.design.width, closer.design.height == opener.design.height
+  require closer.holes <= opener.holes
+
+  claim percent_blown_around(closer) >= percent_blown_around(opener)
+}
+
 spec fn is_same_place(a: Drop, b: Drop) -> Bool { a.x == b.x and a.y == b.y }
 
 spec fn stayed_put(before: [Drop], after: [Drop]) -> Bool {
@@ -86,7 +105,7 @@ fn World.catch_mist(edit self) {
   claim stayed_put(old @drops, @drops)
 
   index = Crowd.of(@drops, @surface.width(), @surface.height())
-  reach = if @surface.design.mesh is none { percent_reaching_pane } else { 100 }
+  reach = 100 - percent_blown_around(@surface)
   for _ in @mist_after(@ticks)..@mist_after(@ticks + 1) {
     (x, y) = (@mist_rng.below(@surface.width()), @mist_rng.below(@surface.height()))
     luck = @mist_rng.below(100 * 100)

@@ -1,4 +1,6 @@
 import ./design_file
+import ./surface { Design, Gutter, Material, Mesh, Patch, Slope }
+import ./yields { Tally }
 
 fn world_of(design: Str, mist: Mist = 0, drying: Drying = 0, seed: Int = 1) -> World {
   World(Surface(design_file.parse(design)), Weather { mist, drying, seed })
@@ -29,6 +31,76 @@ test "each material catches its share of the mist" {
 
   // Threads cover 36% of this mesh, and none of the mist goes around it.
   expect 3450 <= caught_in_a_tick("mesh 1 0.2\nattract all") <= 3750
+}
+
+fn around(design: Str) -> Int { percent_blown_around(Surface(design_file.parse(design))) }
+
+test "the less hole a surface has, the more of the mist blows around it" {
+  expect around("size 12 12\nmesh 2 0.5") == 0
+  expect around("size 12 12\nmesh 2 0.8") == 11
+  expect around("size 12 12\nmesh 2 1.4") == 33
+  expect around("size 12 12\nmesh 2 1.9") == 40
+  expect around("size 12 12") == 40
+}
+
+// 9 of these 480 cells are holes, which gives 38.5%, and a half goes up.
+expect around("size 2.4 2\nmesh 2 1.7") == 39
+
+// Only the holes within the edges count: 81% of the first surface, and a quarter of the second.
+expect around("size 10 10\nmesh 10 1") == 0 and around("size 1 1\nmesh 10 1") == 20
+
+expect around("size 12 12\nmesh 2 0.8\nrepel all\nattract dots 3 0.8") == 11
+
+type ShortSide = Int where 10 <= it <= 150
+type Span = Int where 1 <= it <= 60
+
+fn pane_of(width: Int, height: Int) -> Design {
+  Design { width, height, slope: 90, gutter: Gutter { from: 0, to: width } }
+}
+
+// The rule for how much blows around, worked out slowly from what the surface's cells are.
+fn model_percent_around(surface: Surface) -> Int {
+  var holes = 0, cells = 0
+  for row in 0..surface.design.height {
+    for column in 0..surface.design.width {
+      cells += 1
+      if surface.material(column, row) == :hole { holes += 1 }
+    }
+  }
+
+  // The halves are exact in a float, and nothing else comes near one.
+  max(40.0 - F64(80 * holes) / F64(cells), 0.0).round().to_int() else panic("it's finite")
+}
+
+test "any weave catches just its share of the mist, whether it's bare or under a drop" (
+  width: ShortSide,
+  height: ShortSide,
+  thread: Span,
+  gap: Span,
+  seed: Int,
+) {
+  coating = each(Material.repel, Material.plain, Material.attract)
+  is_under_a_drop = each(false, true)
+  design = Design {
+    ..pane_of(width, height),
+    mesh: Mesh { pitch: thread + gap, thread },
+    patches: [Patch { coating, shape: :all }],
+  }
+
+  var world = World(Surface(design), Weather { mist: 1000, drying: 0, seed })
+  if is_under_a_drop { world.add(Drop(width * 50, height * 50, 10_000_000)) }
+
+  // This follows the same specks that the world is about to meet.
+  reach = 100 - model_percent_around(world.surface)
+  var specks = copy world.mist_rng, expected = world.caught
+  for _ in 0..world.mist_after(1) {
+    material = world.surface.material_under(specks.below(width * 100), specks.below(height * 100))
+    sticks = if is_under_a_drop { 100 } else { material.catch_percent }
+    if specks.below(100 * 100) < reach * sticks { expected += 1 }
+  }
+
+  world.catch_mist()
+  expect world.caught == expected
 }
 
 test "mist too thin for a speck each tick still arrives" {
@@ -116,5 +188,25 @@ test "in any weather, drops stay apart and on the surface, and the water adds up
       expect world.surface.contains(each.x, each.y)
       expect not world.drops[..at].any(other => other.touches(each))
     }
+  }
+}
+
+test "in any weather, a mesh with no holes on the surface acts just as the same pane does" (
+  sample: Sample,
+  slope: Slope,
+  spare: Span,
+  gap: Span,
+  weather: Weather,
+) {
+  as_pane = Design { ..design_file.parse(sample.design), slope, mesh: none }
+
+  // The first thread is centered on an edge, so half of it has to cover the surface.
+  thread = 2 * max(as_pane.width, as_pane.height) + spare
+  as_mesh = Design { ..as_pane, mesh: Mesh { pitch: thread + gap, thread } }
+  var pane = World(Surface(as_pane), weather), mesh = World(Surface(as_mesh), weather)
+  for _ in 0..2 {
+    pane.run(ticks_per_second)
+    mesh.run(ticks_per_second)
+    expect Tally.of(mesh) == Tally.of(pane) and mesh.drops == pane.drops
   }
 }
