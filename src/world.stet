@@ -83,7 +83,9 @@ fn percent_blown_around(surface: Surface) -> Int {
     result == 0
   }
 
-  if surface.design.mesh is none { 40 } else { 0 }
+  area = surface.design.width * surface.design.height
+  percent_times_area = max(40 * area - 80 * surface.holes, 0)
+  (2 * percent_times_area + area) / (2 * area)
 }
 
 // Closing holes never wins a surface more mist, whether it's called a mesh or a pane.
