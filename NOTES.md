@@ -1,11 +1,7 @@
 # Notes
 
 ## Open questions about the spec
-- **Does merging count as moving?** The spec says that a resting drop moves only when it outweighs
-  its grip. Two drops that touch are taken to make a new drop, centered on their water, even if both
-  were resting. Mist that lands on a drop doesn't shift it.
-- **Is mist that blows past the surface "water"?** It's taken not to be. Water is counted from the
-  moment that the surface, or a drop on it, catches it.
+None.
 
 ## Rules that must always hold
 1. Every unit of water that was caught is on the surface, evaporated, collected or lost over an edge.
@@ -15,8 +11,14 @@
 5. Water is only counted as collected if it ran into the gutter.
 6. The comparison is fair: a surface's yield depends on its design, the weather and the seed, and
    not on the other surfaces or on how it's filmed.
+7. A mesh with no holes on the surface has exactly the yield table of the same design as a pane.
+8. Of two surfaces of one size, the one with less hole never has less mist blow around it.
 
 ## Other rules
+- Water is counted from the moment that the surface, or a drop on it, catches it. Mist that blows
+  past isn't counted.
+- Merging isn't moving. Two drops that touch make a new drop, centered on their water, even if both
+  were resting. Mist that lands on a drop doesn't shift it.
 - A unit of water is a nanoliter. A drop is a hemisphere, whatever it rests on, and the sag and tail
   in the pictures don't affect what it touches. There are 60 steps in a second.
 - A drop's weight is its water times the sine of the slope. Its grip is its width times the mean grip
@@ -26,8 +28,9 @@
 - A merged drop takes the speed and heading of its larger part.
 - A fresh trail grips 45% less and draws running drops toward it. It dries in under 7 seconds, and
   holds no water itself. A running drop leaves water behind only as beads.
-- 40% of the mist blows around a pane, and none around a mesh, whose holes let it through unless a
-  drop covers them. Slope doesn't change how much arrives.
+- Of the mist that doesn't blow around a mesh, what meets a hole goes through, unless a drop covers
+  it. Slope doesn't change how much arrives.
+- A mesh with no holes on the surface is still pictured as threads, and not as glass.
 - A bare spot catches 40% of the mist that meets it if it repels, 70% if it's plain, and all if it
   attracts. A drop catches all. A patch that attracts draws mist from about 2 mm around.
 - Surfaces of the same size meet the same specks of mist.

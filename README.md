@@ -64,6 +64,20 @@ A design is a text file. Lengths are in millimeters, to one decimal place, from 
 Patches that attract look blue. They draw in mist, steer running drops and grip hard. Patches that
 repel look brown. They catch less, and let drops go while they're small.
 
+## How much mist blows around
+Wind that can't get through a surface goes around it, and takes some of the mist along. Take the
+percentage of the surface's area that is holes, as drawn and within its edges. Drops and patches
+don't change it. The percentage of mist that blows around is 40, less 0.8 times that, and never
+below 0. It's rounded to the nearest whole percent, with a half going up. On `size 12 12`:
+
+| Surface | Holes | Blows around |
+|-|-|-|
+| A pane, or `mesh 60 59`, whose holes all lie beyond the edges | 0% | 40% |
+| `mesh 2 1.9` | 0.25% | 40% |
+| `mesh 2 1.4` | 9% | 33% |
+| `mesh 2 0.8` | 36% | 11% |
+| `mesh 2 0.5`, or any mesh that's at least half holes | 56.25% | 0% |
+
 ## What's proved
 - All the water that was caught is on the surface, evaporated, collected or lost, after every step
   and in every row of totals. Writing those rows out as text is only tested.
@@ -74,7 +88,11 @@ repel look brown. They catch less, and let drops go while they're small.
 - No two drops touch at the end of a step, taking each as a circle. Its radius is only tested.
 - The rule for the edges calls a drop collected just when its center has passed the bottom above the
   gutter, and a level surface collects nothing. Adding the drop to the right total is only tested.
+- The percentage of mist that blows around follows the rule above, and of two surfaces of one size,
+  it's never lower for the one with less hole. Finding where the holes are is only tested, as is
+  turning that share of the mist away.
 
 The rest is only tested: reading designs, how much mist is caught and how fast it dries, steering
-and trails, that a yield doesn't depend on the other surfaces or on filming, the pictures and the
-files. Overflow and indexes are checked at run time.
+and trails, that a yield doesn't depend on the other surfaces or on filming, that a mesh with no
+holes yields just what its pane does, the pictures and the files. Overflow and indexes are checked
+at run time.
