@@ -14,13 +14,36 @@ pub type Drop {
   pub speed: Size = 0,        // In micrometers a tick. It's 0 for a resting drop.
   pub heading: Heading = 0,
 }
+  claim is_hemisphere(@radius, @water)
 
-// A drop is a hemisphere, so one nanoliter has this radius.
-const unit_radius = 78.159
+  // So it always covers the center of the cell that it's on.
+  claim @radius >= 78
+
+// Whether the radius is 78.159 times the cube root of the water, to the nearest micrometer.
+pub spec fn is_hemisphere(radius: Int, water: Int) -> Bool {
+  opaque
+  cube(1000 * radius - 500) <= cube(78_159) * water < cube(1000 * radius + 500)
+}
+
+spec fn cube(n: Int) -> Int { n * n * n }
+
+// A drop is a hemisphere, so one nanoliter has this radius, in nanometers.
+const unit_radius = 78_159
 
 fn radius_of(water: Water) -> Size {
-  (unit_radius * F64(water).cbrt()).round().to_int() else panic("a radius is finite")
+  claim is_hemisphere(result, water) and result >= 78
+
+  // Nothing is proved of a float's cube root, so it's only a guess, which whole numbers then
+  // settle.
+  guess = F64(unit_radius) / 1000.0 * F64(water).cbrt()
+  var radius: Int = guess.round().to_int() else panic("a radius is finite")
+  cubed = i128(unit_radius * unit_radius * unit_radius) * water
+  while cubed < cube_of(1000 * radius - 500) { radius -= 1 }
+  while cubed >= cube_of(1000 * radius + 500) { radius += 1 }
+  radius
 }
+
+fn cube_of(length: i128) -> i128 { length * length * length }
 
 pub fn Drop.new(x: Int, y: Int, water: Water) -> Drop {
   Drop { x, y, water, radius: radius_of(water) }
@@ -43,6 +66,8 @@ pub fn Drop.touches(self, other: Drop) -> Bool {
   across * across + down * down <= reach * reach
 }
 
+spec fn moves_alike(a: Drop, b: Drop) -> Bool { a.speed == b.speed and a.heading == b.heading }
+
 // Returns the drop that two drops make, which is centered on their water. It moves on, or rests, as
 // the larger one did.
 pub fn merge(a: Drop, b: Drop) -> Drop {
@@ -51,6 +76,12 @@ pub fn merge(a: Drop, b: Drop) -> Drop {
   // Merging can't throw a drop beyond where its parts were.
   claim min(a.x, b.x) <= result.x <= max(a.x, b.x)
   claim min(a.y, b.y) <= result.y <= max(a.y, b.y)
+
+  // It's within a micrometer of the center of their water.
+  claim (result.x * result.water - a.x * a.water - b.x * b.water).abs() < result.water
+  claim (result.y * result.water - a.y * a.water - b.y * b.water).abs() < result.water
+
+  claim if a.water >= b.water { moves_alike(result, a) } else { moves_alike(result, b) }
 
   (large, small) = if a.water >= b.water { (a, b) } else { (b, a) }
   water = a.water + b.water
