@@ -2,8 +2,9 @@
 // of a nanoliter.
 import random
 import ./drop { Drop, Water }
+import ./holding
 import ./steering
-import ./surface { Surface, cell_size }
+import ./surface { Surface, cell_size, cells_near, has_center_in }
 import ./trails { Trails }
 
 // A cell that has just been wetted has this much less grip. That includes the cells beneath a
@@ -11,36 +12,85 @@ import ./trails { Trails }
 const wet_relief_percent = 45
 
 // Returns the part of a drop's weight that pulls it down the slope.
-pub fn weight(surface: Surface, drop: Drop) -> Int { drop.water * surface.pull() }
+fn weight(surface: Surface, drop: Drop) -> Int {
+  claim result == holding.weight(surface, drop)
+
+  drop.water * surface.pull()
+}
 
 // Returns the drop's width times the mean grip of the solid cells beneath it, or none if there are
 // no such cells, as in the hole of a mesh.
-pub fn grip_beneath(surface: Surface, trails: Trails, drop: Drop) -> Size? {
+fn grip_beneath(surface: Surface, trails: Trails, drop: Drop) -> Size? {
+  claim (result is none) == holding.falls_through(surface, drop)
+  claim if result is some(grip) { grip == holding.grip(surface, trails, drop) }
+
+  (top, bottom) = cells_near(drop.y, drop.radius, surface.design.height)
   var total = 0, cells = 0
-  surface.each_cell_in(drop.x, drop.y, drop.radius, (column, row) => {
-    material = surface.material(column, row)
-    if material != :hole {
-      total += material.grip * (10_000 - wet_relief_percent * trails.wetness(column, row)) / 10_000
-      cells += 1
+  prove every row in 0..surface.design.height {
+    if not (top <= row < bottom) {
+      holding.cells_in_row(surface, drop, row) == 0
+        and holding.grip_in_row(surface, trails, drop, row) == 0
     }
-  })
+  }
+
+  for row in top..bottom {
+    invariant cells == range_list(0, row).sum(done => holding.cells_in_row(surface, drop, done))
+    invariant total
+      == range_list(0, row).sum(done => holding.grip_in_row(surface, trails, drop, done))
+
+    (row_total, row_cells) = grip_in_row(surface, trails, drop, row)
+    total += row_total
+    cells += row_cells
+  }
+
+  prove every row in bottom..=surface.design.height {
+    cells == range_list(0, row).sum(done => holding.cells_in_row(surface, drop, done))
+  }
+
+  prove every row in bottom..=surface.design.height {
+    total == range_list(0, row).sum(done => holding.grip_in_row(surface, trails, drop, done))
+  }
+
+  prove cells == holding.cells_beneath(surface, drop)
+  prove total == holding.total_grip(surface, trails, drop)
 
   if cells == 0 { none } else { 2 * drop.radius * total / cells }
+}
+
+// Returns the total grip of one row's solid cells beneath the drop, and how many there are.
+fn grip_in_row(surface: Surface, trails: Trails, drop: Drop, row: Int) -> (Int, Int) {
+  claim result.0 == holding.grip_in_row(surface, trails, drop, row)
+  claim result.1 == holding.cells_in_row(surface, drop, row)
+
+  (left, right) = cells_near(drop.x, drop.radius, surface.design.width)
+  var total = 0, cells = 0
+  for column in left..right {
+    invariant cells
+      == range_list(0, column).count(done => holding.rests_on(surface, drop, done, row))
+    invariant total
+      == range_list(0, column).sum(done => holding.grip_at(surface, trails, drop, done, row))
+
+    if not has_center_in(column, row, drop.x, drop.y, drop.radius) { continue }
+    material = surface.material(column, row)
+    if material == :hole { continue }
+    total += material.grip * (10_000 - wet_relief_percent * trails.wetness(column, row)) / 10_000
+    cells += 1
+  }
+
+  (total, cells)
 }
 
 pub type Fate = stays(Drop) | collected | lost
 
 // Returns what becomes of a drop in one tick.
 pub fn advance(surface: Surface, trails: Trails, drop: Drop) -> Fate {
-  spec beneath = grip_beneath(surface, trails, drop)
-
   // A drop that doesn't outweigh its grip rests just where it is.
-  claim if beneath is some(grip) and weight(surface, drop) <= grip {
+  claim if holding.is_held(surface, trails, drop) {
     result is :stays(same) and same.x == drop.x and same.y == drop.y and same.speed == 0
   }
 
   // One that does outweigh it runs downhill, unless it leaves the surface.
-  claim if beneath is some(grip) and weight(surface, drop) > grip and result is :stays(moved) {
+  claim if not holding.is_held(surface, trails, drop) and result is :stays(moved) {
     moved.y > drop.y
   }
 

@@ -65,8 +65,13 @@ pub fn Surface.new(take design: Design) -> Surface {
 
 pub fn Surface.material(self, column: Int, row: Int) -> Material {
   require 0 <= column < @design.width, 0 <= row < @design.height
+  claim result == @cell(column, row)
 
   @cells[row * @design.width + column]
+}
+
+pub spec fn Surface.cell(self, column: Int, row: Int) -> Material {
+  @cells.get(row * @design.width + column) else :hole
 }
 
 // These four are in micrometers, as drops are.
@@ -80,7 +85,25 @@ pub fn Surface.material_under(self, x: Int, y: Int) -> Material {
 }
 
 // Returns the thousandths of a drop's weight that pull it down the slope.
-pub fn Surface.pull(self) -> Size { pulls[@design.slope] }
+pub fn Surface.pull(self) -> Size {
+  claim result == sines[@design.slope]
+
+  pulls[@design.slope]
+}
+
+// A table of sines in thousandths, for claims to check the code against. Each row is ten degrees.
+pub const sines: [Int; 91] = [
+  0, 17, 35, 52, 70, 87, 105, 122, 139, 156,
+  174, 191, 208, 225, 242, 259, 276, 292, 309, 326,
+  342, 358, 375, 391, 407, 423, 438, 454, 469, 485,
+  500, 515, 530, 545, 559, 574, 588, 602, 616, 629,
+  643, 656, 669, 682, 695, 707, 719, 731, 743, 755,
+  766, 777, 788, 799, 809, 819, 829, 839, 848, 857,
+  866, 875, 883, 891, 899, 906, 914, 921, 927, 934,
+  940, 946, 951, 956, 961, 966, 970, 974, 978, 982,
+  985, 988, 990, 993, 995, 996, 998, 999, 999, 1000,
+  1000,
+]
 
 const pulls: List<Size> = List.filled_by(91, degrees => sine_in_thousandths(degrees))
 
@@ -88,15 +111,58 @@ fn sine_in_thousandths(degrees: Int) -> Size {
   (1000.0 * F64(degrees).to_radians().sin()).round().to_int() else panic("a sine is finite")
 }
 
-// Calls `visit` with the column and row of each cell whose center is in a circle, which is given in
-// micrometers.
+// Whether a cell's center is in a circle, which is given in micrometers.
+pub spec fn is_in_circle(column: Int, row: Int, x: Int, y: Int, radius: Int) -> Bool {
+  (100 * column + 50 - x) * (100 * column + 50 - x) + (100 * row + 50 - y) * (100 * row + 50 - y)
+    <= radius * radius
+}
+
+// A circle is within its bounding box.
+proof fn near_when_in_circle(column: Int, row: Int, x: Int, y: Int, radius: Size) {
+  about is_in_circle(column, row, x, y, radius)
+  claim if is_in_circle(column, row, x, y, radius) {
+    (100 * column + 50 - x).abs() <= radius and (100 * row + 50 - y).abs() <= radius
+  }
+
+  legs_are_short(100 * column + 50 - x, 100 * row + 50 - y, radius)
+}
+
+proof fn legs_are_short(across: Int, down: Int, radius: Size) {
+  claim if across * across + down * down <= radius * radius {
+    across.abs() <= radius and down.abs() <= radius
+  }
+
+  prove across * across >= 0 and down * down >= 0
+  prove if across.abs() > radius { across * across > radius * radius }
+  prove if down.abs() > radius { down * down > radius * radius }
+}
+
+pub fn has_center_in(column: Int, row: Int, x: Int, y: Int, radius: Size) -> Bool {
+  claim result == is_in_circle(column, row, x, y, radius)
+
+  across = column * cell_size + cell_size / 2 - x
+  down = row * cell_size + cell_size / 2 - y
+  across * across + down * down <= radius * radius
+}
+
+// Returns the first of `count` columns or rows that a circle may reach, and the one after the last.
+pub fn cells_near(center: Int, radius: Size, count: Side) -> (Int, Int) {
+  claim 0 <= result.0 <= result.1 <= count
+  claim every at in 0..count {
+    result.0 <= at < result.1 or (100 * at + 50 - center).abs() > radius
+  }
+
+  first = ((center - radius) / cell_size).clamp(0, count)
+  (first, ((center + radius) / cell_size + 1).clamp(first, count))
+}
+
+// Calls `visit` with the column and row of each cell whose center is in a circle.
 pub fn Surface.each_cell_in(self, x: Int, y: Int, radius: Size, visit: fn(Int, Int)) {
-  for row in max((y - radius) / cell_size, 0)..min((y + radius) / cell_size + 1, @design.height) {
-    down = row * cell_size + cell_size / 2 - y
-    left = max((x - radius) / cell_size, 0)
-    for column in left..min((x + radius) / cell_size + 1, @design.width) {
-      across = column * cell_size + cell_size / 2 - x
-      if across * across + down * down <= radius * radius { visit(column, row) }
+  (top, bottom) = cells_near(y, radius, @design.height)
+  (left, right) = cells_near(x, radius, @design.width)
+  for row in top..bottom {
+    for column in left..right {
+      if has_center_in(column, row, x, y, radius) { visit(column, row) }
     }
   }
 }

@@ -17,7 +17,14 @@ pub fn Trails.new(surface: Surface) -> Trails {
   Trails { columns: design.width, dry_at: List.filled(design.width * design.height, u32(0)) }
 }
 
+// A fresh trail has 400 ticks left, which is under 7 seconds.
+pub spec fn Trails.wet_ticks_left(self, column: Int, row: Int) -> Int {
+  max((@dry_at.get(row * @columns + column) else 0) - @now, 0)
+}
+
 pub fn Trails.wetness(self, column: Int, row: Int) -> Wetness {
+  claim result == @wet_ticks_left(column, row) / 4
+
   max(Int(@dry_at[row * @columns + column]) - Int(@now), 0) * 100 / ticks_to_dry
 }
 

@@ -2,6 +2,7 @@
 import random
 import ./crowd { Crowd }
 import ./drop { Drop, Water, water_in }
+import ./holding
 import ./running
 import ./surface { Surface }
 import ./trails { Trails }
@@ -169,8 +170,7 @@ fn World.evaporate(edit self) {
 fn World.move_drops(edit self) {
   // Each drop that doesn't outweigh its grip is left where it was, with all of its water.
   claim every before in old @drops {
-    if running.grip_beneath(@surface, @trails, before) is some(grip)
-        and running.weight(@surface, before) <= grip {
+    if holding.is_held(@surface, @trails, before) {
       any after in @drops { is_same_place(before, after) and after.water == before.water }
     }
   }

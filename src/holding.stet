@@ -1,0 +1,56 @@
+// When the surface holds a drop, as NOTES.md words it. Only claims use this module. It looks at
+// every cell and has its own numbers, so that a slip in the code that runs can't change it too.
+import ./drop { Drop }
+import ./surface { Surface, is_in_circle, sines }
+import ./trails { Trails }
+
+pub spec fn is_held(surface: Surface, trails: Trails, drop: Drop) -> Bool {
+  not falls_through(surface, drop) and weight(surface, drop) <= grip(surface, trails, drop)
+}
+
+pub spec fn falls_through(surface: Surface, drop: Drop) -> Bool {
+  cells_beneath(surface, drop) == 0
+}
+
+// A drop's weight is its water times the sine of the slope.
+pub spec fn weight(surface: Surface, drop: Drop) -> Int { drop.water * sines[surface.design.slope] }
+
+// Its grip is its width times the mean grip of the solid surface beneath it.
+pub spec fn grip(surface: Surface, trails: Trails, drop: Drop) -> Int {
+  if falls_through(surface, drop) { return 0 }
+  2 * drop.radius * total_grip(surface, trails, drop) / cells_beneath(surface, drop)
+}
+
+pub spec fn cells_beneath(surface: Surface, drop: Drop) -> Int {
+  range_list(0, surface.design.height).sum(row => cells_in_row(surface, drop, row))
+}
+
+pub spec fn cells_in_row(surface: Surface, drop: Drop, row: Int) -> Int {
+  range_list(0, surface.design.width).count(column => rests_on(surface, drop, column, row))
+}
+
+pub spec fn total_grip(surface: Surface, trails: Trails, drop: Drop) -> Int {
+  range_list(0, surface.design.height).sum(row => grip_in_row(surface, trails, drop, row))
+}
+
+pub spec fn grip_in_row(surface: Surface, trails: Trails, drop: Drop, row: Int) -> Int {
+  range_list(0, surface.design.width).sum(column => grip_at(surface, trails, drop, column, row))
+}
+
+pub spec fn rests_on(surface: Surface, drop: Drop, column: Int, row: Int) -> Bool {
+  is_in_circle(column, row, drop.x, drop.y, drop.radius) and surface.cell(column, row) != :hole
+}
+
+// A fresh trail grips 45% less.
+pub spec fn grip_at(surface: Surface, trails: Trails, drop: Drop, column: Int, row: Int) -> Int {
+  if not rests_on(surface, drop, column, row) { return 0 }
+  dry = match surface.cell(column, row) {
+    :hole => 0
+    :repel => 900
+    :plain => 2000
+    :attract => 3000
+  }
+
+  percent_wet = trails.wet_ticks_left(column, row) / 4
+  dry * (100 * 100 - 45 * percent_wet) / (100 * 100)
+}
