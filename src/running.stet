@@ -99,26 +99,72 @@ pub fn advance(surface: Surface, trails: Trails, drop: Drop) -> Fate {
   // Nothing runs to the gutter of a level surface.
   claim if surface.design.slope == 0 { result is not :collected }
 
-  grip = grip_beneath(surface, trails, drop) else return :lost
+  claim (result is :collected) == runs_into_gutter(surface, trails, drop)
+  claim (result is :lost) == is_spilled(surface, trails, drop)
+
+  moved = next_place(surface, trails, drop) else return :lost
+  if moved.speed == 0 { :stays(moved) } else { fate_at(surface, moved) }
+}
+
+// The drop breaks loose, and its center passes the bottom edge above the gutter.
+pub spec fn runs_into_gutter(surface: Surface, trails: Trails, drop: Drop) -> Bool {
+  not holding.is_held(surface, trails, drop)
+    and next_place(surface, trails, drop) is some(moved)
+    and is_in_gutter(surface, moved)
+}
+
+// The drop falls through a mesh, or it breaks loose and passes an edge anywhere else.
+pub spec fn is_spilled(surface: Surface, trails: Trails, drop: Drop) -> Bool {
+  holding.falls_through(surface, drop)
+    or (not holding.is_held(surface, trails, drop)
+      and next_place(surface, trails, drop) is some(moved)
+      and is_past_an_edge(surface, moved)
+      and not is_in_gutter(surface, moved))
+}
+
+spec fn is_past_an_edge(surface: Surface, drop: Drop) -> Bool {
+  drop.x < 0 or drop.x >= 100 * surface.design.width or drop.y >= 100 * surface.design.height
+}
+
+spec fn is_in_gutter(surface: Surface, drop: Drop) -> Bool {
+  gutter = surface.design.gutter
+  drop.y >= 100 * surface.design.height
+    and 100 * max(gutter.from, 0) <= drop.x < 100 * min(gutter.to, surface.design.width)
+}
+
+// Returns the drop as it would be after a tick if there were no edges, or none if it falls through.
+fn next_place(surface: Surface, trails: Trails, drop: Drop) -> Drop? {
+  claim (result is none) == holding.falls_through(surface, drop)
+  claim if result is some(moved) { (moved.speed == 0) == holding.is_held(surface, trails, drop) }
+
+  // No drop leaps to the gutter from far off, whether from above or from the side.
+  claim if result is some(moved) {
+    moved.y - drop.y == moved.speed
+      and moved.speed <= max(drop.speed, drop.radius / 2) + 1
+      and 10 * (moved.x - drop.x).abs() <= 12 * moved.speed
+  }
+
+  grip = try grip_beneath(surface, trails, drop)
   var moved = drop
   pulling = weight(surface, drop)
   if pulling <= grip {
     moved.speed = 0
     moved.heading = 0
-    return :stays(moved)
+    return moved
   }
 
   moved.speed = next_speed(surface, drop, (pulling - grip) * 1000 / pulling)
   moved.heading = steering.next_heading(surface, trails, drop)
   moved.x += moved.speed * moved.heading / 1000
   moved.y += moved.speed
-  fate_at(surface, moved)
+  moved
 }
 
 // A drop eases toward a speed that's set by `surplus`, the thousandths of its weight that the grip
 // doesn't hold. That's less than its radius in a tick, so it doesn't jump over other drops.
 fn next_speed(surface: Surface, drop: Drop, surplus: Size) -> Size {
   claim result >= 1
+  claim if surplus <= 1000 { result <= max(drop.speed, drop.radius / 2) + 1 }
 
   cruising = drop.radius * surplus * (1000 + surface.pull()) / 4_000_000
   1 + (7 * drop.speed + cruising) / 8

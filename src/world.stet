@@ -166,6 +166,14 @@ fn World.evaporate(edit self) {
   @evaporated += vapor
 }
 
+spec fn water_collected(surface: Surface, trails: Trails, drops: [Drop]) -> Int {
+  drops.sum(each => if running.runs_into_gutter(surface, trails, each) { each.water } else { 0 })
+}
+
+spec fn water_spilled(surface: Surface, trails: Trails, drops: [Drop]) -> Int {
+  drops.sum(each => if running.is_spilled(surface, trails, each) { each.water } else { 0 })
+}
+
 // Every drop is judged against the trails as they were at the start of the tick.
 fn World.move_drops(edit self) {
   // Each drop that doesn't outweigh its grip is left where it was, with all of its water.
@@ -175,8 +183,15 @@ fn World.move_drops(edit self) {
     }
   }
 
+  // Each total grows by the water of just the drops that went that way.
+  claim @collected == old @collected + water_collected(@surface, @trails, old @drops)
+  claim @lost == old @lost + water_spilled(@surface, @trails, old @drops)
+  claim @caught == old @caught and @evaporated == old @evaporated
+
   var remaining = List<Drop>(), collected = 0, lost = 0
   for at, each in @drops {
+    invariant collected == water_collected(@surface, @trails, @drops[..at])
+    invariant lost == water_spilled(@surface, @trails, @drops[..at])
     invariant water_in(remaining) + collected + lost == water_in(@drops[..at])
 
     match running.advance(@surface, @trails, each) {

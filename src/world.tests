@@ -145,6 +145,16 @@ test "water that misses the gutter is lost" {
   expect world.collected == 0 and world.lost == 9000 - world.on_surface() and world.lost > 8500
 }
 
+test "drops that leave in the same tick each go to their own total" {
+  var world = world_of("size 20 10\ngutter 0 8\nmesh 10 1")
+  world.add(Drop(2000, 9999, 9000))    // Above the gutter.
+  world.add(Drop(15_000, 9999, 8000))  // Beside it.
+  world.add(Drop(5000, 5000, 30))      // In a hole.
+  world.add(Drop(10_000, 3000, 4))     // On a thread.
+  world.tick()
+  expect world.collected == 9000 and world.lost == 8030 and world.drops == [Drop(10_000, 3000, 4)]
+}
+
 test "a level surface keeps all that it catches" {
   var world = world_of("size 4 4\nslope 0", mist: 1000)
   world.run(300)
