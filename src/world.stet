@@ -37,6 +37,8 @@ pub type World {
   // All the water that was caught is accounted for.
   claim @caught == water_in(@drops) + @evaporated + @collected + @lost
 
+  claim if @weather.drying == 0 { @evaporated == 0 }
+
 pub fn World.new(take surface: Surface, weather: Weather) -> World {
   World {
     trails: Trails(surface),
@@ -142,10 +144,40 @@ fn land_speck(surface: Surface, x: Int, y: Int, edit rng: random.Rng) -> Drop {
   Drop(x, y, 1)
 }
 
+// A drop loses `drying` nanoliters a second for each millimeter of its radius. In a tick, that's
+// rounded down or up to a whole unit.
+spec fn least_dried(drying: Drying, drop: Drop) -> Int {
+  min(drying * drop.radius / 60_000, drop.water)
+}
+
+spec fn most_dried(drying: Drying, drop: Drop) -> Int {
+  min((drying * drop.radius + 59_999) / 60_000, drop.water)
+}
+
+spec fn dries_to(drying: Drying, before: Drop, after: Drop) -> Bool {
+  is_same_place(before, after)
+    and after.speed == before.speed
+    and after.heading == before.heading
+    and least_dried(drying, before) <= before.water - after.water <= most_dried(drying, before)
+}
+
 fn World.evaporate(edit self) {
+  // Each drop shrinks where it is at its own rate, and none is gone unless it could have dried up.
   claim every after in @drops {
-    any before in old @drops { is_same_place(before, after) }
+    any before in old @drops { dries_to(@weather.drying, before, after) }
   }
+
+  claim every before in old @drops {
+    most_dried(@weather.drying, before) == before.water
+      or any after in @drops { dries_to(@weather.drying, before, after) }
+  }
+
+  claim (old @drops).sum(each => least_dried(@weather.drying, each))
+    <= @evaporated - old @evaporated
+    <= (old @drops).sum(each => most_dried(@weather.drying, each))
+
+  claim if @weather.drying == 0 { @drops == old @drops and @evaporated == old @evaporated }
+  claim @caught == old @caught and @collected == old @collected and @lost == old @lost
 
   var remaining = List<Drop>(), vapor = 0
   for at, each in @drops {

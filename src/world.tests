@@ -124,6 +124,20 @@ test "a drop dries at a rate set by its radius, until it's gone" {
   expect world.drops.is_empty() and world.evaporated == 2094
 }
 
+// The claims allow a tick's loss to be rounded either way, so this looks at how often it goes up.
+test "drops that lose less than a unit in a tick still dry at their rate" {
+  (drying, expected) = each((0, 0), (1, 400), (6, 2400), (59, 23_600), (61, 24_400))
+  var world = world_of("size 60 60", drying: drying)
+  for at in 0..400 {
+    world.add(Drop(1500 + at % 20 * 3000, 1500 + at / 20 * 3000, 2094))
+  }
+
+  for _ in 0..ticks_per_second { world.evaporate() }
+
+  // Each radius starts at a millimeter, and shrinks by 1% at most.
+  expect (world.evaporated - expected).abs() <= 3 * expected.isqrt()
+}
+
 test "a running drop swallows those in its way, and takes them to the gutter" {
   var world = world_of("size 20 30")
   world.add(Drop(10_000, 3000, 9000))
