@@ -40,6 +40,8 @@ pub type World {
   claim if @weather.drying == 0 { @evaporated == 0 }
 
 pub fn World.new(take surface: Surface, weather: Weather) -> World {
+  claim result.ticks == 0 and result.caught == 0
+
   World {
     trails: Trails(surface),
     surface,
@@ -57,6 +59,10 @@ pub fn World.tick(edit self) {
   claim @collected >= old @collected and @lost >= old @lost and @evaporated >= old @evaporated
   claim if @surface.design.slope == 0 { @collected == old @collected }
 
+  // No more is caught than the mist that blew in this tick.
+  claim @ticks == old @ticks + 1
+  claim 0 <= @caught - old @caught <= @mist_blown(@ticks) - (old self).mist_blown(old @ticks)
+
   @catch_mist()
   @evaporate()
   @move_drops()
@@ -69,8 +75,15 @@ pub fn World.tick(edit self) {
   @ticks += 1
 }
 
+// The mist is given for each second and square millimeter, which are 60 ticks and 100 cells.
+pub spec fn World.mist_blown(self, ticks: Int) -> Int {
+  @weather.mist * ticks * (@surface.design.width * @surface.design.height) / (60 * 100)
+}
+
 // Returns the nanoliters that have blown toward the surface after this many ticks.
 pub fn World.mist_after(self, ticks: Int) -> Int {
+  claim result == @mist_blown(ticks)
+
   square_micrometers = @surface.width() * @surface.height()
   @weather.mist * ticks * (square_micrometers / 10_000) / (100 * ticks_per_second)
 }
@@ -108,6 +121,8 @@ spec fn stayed_put(before: [Drop], after: [Drop]) -> Bool {
 // Mist comes in specks of one nanoliter. A speck that meets a drop joins it, even over a hole.
 fn World.catch_mist(edit self) {
   claim stayed_put(old @drops, @drops)
+  claim 0 <= @caught - old @caught <= @mist_blown(@ticks + 1) - @mist_blown(@ticks)
+  claim @evaporated == old @evaporated and @collected == old @collected and @lost == old @lost
 
   index = Crowd.of(@drops, @surface.width(), @surface.height())
   reach = 100 - percent_blown_around(@surface)

@@ -16,7 +16,12 @@ pub type Tally {
   // Every row of every table adds up.
   claim @caught == @on_surface + @evaporated + @collected + @lost
 
+  // No surface catches more than the mist that blew, so no yield is over 100%.
+  claim 0 <= @collected <= @caught <= @mist
+
 pub fn Tally.of(state: World) -> Tally {
+  proved require state.caught <= state.mist_blown(state.ticks)
+  claim result.seconds == state.ticks / 60 and result.mist == state.mist_blown(state.ticks)
   claim result.caught == state.caught and result.evaporated == state.evaporated
   claim result.collected == state.collected and result.lost == state.lost
 

@@ -32,6 +32,9 @@ test "surfaces are ranked by their share of the mist, and a tie keeps its order"
   ]
 }
 
-test "without mist there's no yield" {
-  expect comparison([Outcome { name: "a", tally: tally(0, 0) }]).lines()[1].ends_with(" -")
+test "without mist there's no yield, and the surfaces keep their order" {
+  dry = Tally { ..tally(9000, 0), mist: 0, caught: 0, on_surface: 0, evaporated: 0, lost: 0 }
+  ranking = comparison([Outcome { name: "b", tally: dry }, Outcome { name: "a", tally: dry }])
+  expect ranking.lines()[1..3].map(line => line.words().list().join(" "))
+    == ["b 0 0 0 0 0 -", "a 0 0 0 0 0 -"]
 }
