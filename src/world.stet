@@ -4,6 +4,7 @@ import ./crowd { Crowd }
 import ./drop { Drop, Water, water_in }
 import ./holding
 import ./running
+import ./mist_specks
 import ./surface { Surface }
 import ./trails { Trails }
 
@@ -40,13 +41,13 @@ pub type World {
   claim if @weather.drying == 0 { @evaporated == 0 }
 
 pub fn World.new(take surface: Surface, weather: Weather) -> World {
-  claim result.ticks == 0 and result.caught == 0
+  claim result.ticks == 0 and result.caught == 0 and result.is_fair()
 
   World {
     trails: Trails(surface),
     surface,
     weather,
-    mist_rng: random.stream(weather.seed, 0),
+    mist_rng: mist_specks.generator(weather.seed),
     rng: random.stream(weather.seed, 1),
   }
 }
@@ -62,6 +63,7 @@ pub fn World.tick(edit self) {
   // No more is caught than the mist that blew in this tick.
   claim @ticks == old @ticks + 1
   claim 0 <= @caught - old @caught <= @mist_blown(@ticks) - (old self).mist_blown(old @ticks)
+  claim if (old self).is_fair() { @is_fair() }
 
   @catch_mist()
   @evaporate()
@@ -118,17 +120,40 @@ spec fn stayed_put(before: [Drop], after: [Drop]) -> Bool {
   before.size <= after.size and every at in 0..before.size { is_same_place(before[at], after[at]) }
 }
 
+// Just this many specks have been drawn from the mist's generator, and nothing else has.
+spec fn World.has_met(self, count: Int) -> Bool {
+  mist_specks.generator_after(@weather.seed, @surface.width(), @surface.height(), count)
+      is some(rng)
+    and identical(rng, @mist_rng)
+}
+
+// The surface has met all the mist that has blown so far, and has caught no more than that.
+pub spec fn World.is_fair(self) -> Bool {
+  @has_met(@mist_blown(@ticks)) and @caught <= @mist_blown(@ticks)
+}
+
+// Surfaces of one size go on meeting the same specks, whatever is drawn on them or runs down them.
+pub proof fn same_size_meets_same_specks(a: World, b: World) {
+  require a.is_fair(), b.is_fair(), a.ticks == b.ticks
+  require a.weather.mist == b.weather.mist, a.weather.seed == b.weather.seed
+  require a.surface.width() == b.surface.width(), a.surface.height() == b.surface.height()
+
+  claim identical(a.mist_rng, b.mist_rng)
+}
+
 // Mist comes in specks of one nanoliter. A speck that meets a drop joins it, even over a hole.
 fn World.catch_mist(edit self) {
   claim stayed_put(old @drops, @drops)
+  claim if (old self).has_met(@mist_blown(@ticks)) { @has_met(@mist_blown(@ticks + 1)) }
   claim 0 <= @caught - old @caught <= @mist_blown(@ticks + 1) - @mist_blown(@ticks)
   claim @evaporated == old @evaporated and @collected == old @collected and @lost == old @lost
 
   index = Crowd.of(@drops, @surface.width(), @surface.height())
   reach = 100 - percent_blown_around(@surface)
-  for _ in @mist_after(@ticks)..@mist_after(@ticks + 1) {
-    (x, y) = (@mist_rng.below(@surface.width()), @mist_rng.below(@surface.height()))
-    luck = @mist_rng.below(100 * 100)
+  for number in @mist_after(@ticks)..@mist_after(@ticks + 1) {
+    invariant if (old self).has_met(@mist_blown(@ticks)) { @has_met(number) }
+
+    (x, y, luck) = mist_specks.next(edit @mist_rng, @surface.width(), @surface.height())
     if luck >= reach * 100 { continue }
     speck = land_speck(@surface, x, y, edit @rng)
     if index.find_touching(speck) is some(slot) {

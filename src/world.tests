@@ -234,3 +234,44 @@ test "in any weather, a mesh with no holes on the surface acts just as the same 
     expect Tally.of(mesh) == Tally.of(pane) and mesh.drops == pane.drops
   }
 }
+
+// Returns where a surface would catch specks in its next tick, if it were wiped dry first.
+fn World.next_catch(self) -> List<(Int, Int)> {
+  var wiped = World { ..self, drops: [], caught: 0, evaporated: 0, collected: 0, lost: 0 }
+  wiped.catch_mist()
+  wiped.drops.map(each => (each.x, each.y))
+}
+
+fn next_draw(take rng: random.Rng) -> u64 { rng.next() }
+
+table Rival | lines: Str {
+  waxed     | "repel all\ngutter 1 2"
+  level     | "slope 0"
+  open_net  | "mesh 2 0.5\nattract all"
+  tight_net | "mesh 2 1.4\nslope 50"
+  spotted   | "repel all\nattract dots 2 0.5"
+}
+
+test "surfaces of one size meet the same specks, tick after tick" {
+  (rival, seed) = (each(Rival.all), each(1, -7))
+  var world = world_of("size 6 4\n{rival.lines}", mist: 901, drying: 6, seed: seed)
+  reach = 100 - model_percent_around(world.surface)
+
+  // These specks come from the seed and the size alone.
+  var specks = random.stream(seed, 0)
+  for tick in 0..120 {
+    var expected = List<(Int, Int)>()
+    for _ in 901 * 24 * tick / 60..901 * 24 * (tick + 1) / 60 {
+      (x, y, luck) = (specks.below(6000), specks.below(4000), specks.below(100 * 100))
+      if luck < reach * world.surface.material_under(x, y).catch_percent { expected.push((x, y)) }
+    }
+
+    // Where patches draw in the mist, a speck doesn't land just where it was bound.
+    if rival != :spotted { expect world.next_catch() == expected }
+    world.tick()
+    expect next_draw(world.mist_rng) == next_draw(specks)
+  }
+
+  // Drops have run and shed beads on the way, unless the surface is level.
+  expect (world.collected > 0) == (rival != :level)
+}

@@ -20,7 +20,7 @@ pub type Tally {
   claim 0 <= @collected <= @caught <= @mist
 
 pub fn Tally.of(state: World) -> Tally {
-  proved require state.caught <= state.mist_blown(state.ticks)
+  proved require state.is_fair()
   claim result.seconds == state.ticks / 60 and result.mist == state.mist_blown(state.ticks)
   claim result.caught == state.caught and result.evaporated == state.evaporated
   claim result.collected == state.collected and result.lost == state.lost
