@@ -1,5 +1,6 @@
 // Finds the drops that touch, and merges them.
 import ./drop { Drop, are_apart, water_in }
+import ./merging { History, Merger, are_sound, gained }
 
 const bucket_side = 1024  // In micrometers. Most drops are much smaller than this.
 
@@ -12,6 +13,7 @@ pub type Crowd {
   rows: Count,
   slots: List<Drop?>,  // A slot is emptied when its drop merges, and is skipped from then on.
   buckets: List<List<List<Int>>>,  // The slots in each column of each row.
+  mergers: ProofOnly<List<Merger>> = proof_only([]),
 }
   claim @buckets.size == @rows and every row in @buckets { row.size == @columns }
 
@@ -54,7 +56,7 @@ fn end_bucket(center: Int, radius: Size, count: Count) -> Int {
 }
 
 fn Crowd.place(edit self, new: Drop) {
-  claim @slots == old @slots + [some(new)]
+  claim @slots == old @slots + [some(new)] and @mergers == old @mergers
 
   (top, bottom) = (first_bucket(new.y, new.radius, @rows), end_bucket(new.y, new.radius, @rows))
   (left, right) =
@@ -90,7 +92,12 @@ spec fn is_clear_of(slot: Drop?, new: Drop) -> Bool {
   if slot is some(other) { are_apart(other, new) } else { true }
 }
 
+spec fn Crowd.touches_at(self, slot: Int, new: Drop) -> Bool {
+  0 <= slot < @slots.size and not is_clear_of(@slots[slot], new)
+}
+
 fn Crowd.find_in_bucket(self, bucket: [Int], new: Drop) -> Int? {
+  claim if result is some(slot) { @touches_at(slot, new) }
   claim if result is none {
     every slot in bucket { 0 <= slot < @slots.size and is_clear_of(@slots[slot], new) }
   }
@@ -116,6 +123,7 @@ spec fn Crowd.is_bucket_clear(self, row: Int, column: Int, new: Drop) -> Bool {
 
 // Returns the slot of a drop that touches `new`, if there is one.
 pub fn Crowd.find_touching(self, new: Drop) -> Int? {
+  claim if result is some(slot) { @touches_at(slot, new) }
   claim if result is none {
     every slot in 0..@slots.size { is_clear_of(@slots[slot], new) }
   }
@@ -158,17 +166,33 @@ spec fn all_apart(slots: [Drop?]) -> Bool {
   }
 }
 
+// How many drops like this one the crowd must have been given, to have what it has now.
+spec fn Crowd.given(self, each: Drop) -> Int {
+  @slots.count_of(some(each)) - gained(@mergers, each)
+}
+
 // A merged drop is wider than its parts, so it may go on to reach others.
 fn Crowd.merge_in(edit self, new: Drop) {
   claim water_in_slots(@slots) == water_in_slots(old @slots) + new.water
   claim if all_apart(old @slots) { all_apart(@slots) }
+  claim if are_sound(old @mergers) { are_sound(@mergers) }
+  claim every each: Drop {
+    @given(each) == (old self).given(each) + if each == new { 1 } else { 0 }
+  }
 
   var growing = new
   while @find_touching(growing) is some(slot) {
     invariant water_in_slots(@slots) + growing.water == water_in_slots(old @slots) + new.water
+    invariant if are_sound(old @mergers) { are_sound(@mergers) }
+    invariant every each: Drop {
+      @given(each) + (if each == growing { 1 } else { 0 })
+        == (old self).given(each) + if each == new { 1 } else { 0 }
+    }
 
     other = @slots[slot].take() else panic("a drop was found in this slot")
-    growing = drop.merge(other, growing)
+    made = drop.merge(other, growing)
+    @mergers = proof_only(@mergers + [Merger { a: other, b: growing, made }])
+    growing = made
   }
 
   @place(growing)
@@ -178,11 +202,13 @@ fn Crowd.merge_in(edit self, new: Drop) {
 pub fn merge_touching(drops: [Drop], width: Size, height: Size) -> List<Drop> {
   claim water_in(result) == water_in(drops)
   claim drop.none_touch(result)
+  claim merging.can_become(drops, result)
 
   var crowd = Crowd.empty(width, height)
   for at, each in drops {
     invariant water_in_slots(crowd.slots) == water_in(drops[..at])
-    invariant all_apart(crowd.slots)
+    invariant all_apart(crowd.slots) and are_sound(crowd.mergers)
+    invariant every like: Drop { crowd.given(like) == drops[..at].count_of(like) }
 
     crowd.merge_in(each)
   }
@@ -190,6 +216,10 @@ pub fn merge_touching(drops: [Drop], width: Size, height: Size) -> List<Drop> {
   var merged = List<Drop>()
   for at, slot in crowd.slots {
     invariant water_in(merged) == water_in_slots(crowd.slots[..at])
+    invariant every like: Drop {
+      merged.count_of(like) == crowd.slots[..at].count_of(some(like))
+    }
+
     invariant every kept in merged {
       any earlier in 0..at { crowd.slots[earlier] == some(kept) }
     }
@@ -197,5 +227,6 @@ pub fn merge_touching(drops: [Drop], width: Size, height: Size) -> List<Drop> {
     if slot is some(each) { merged.push(each) }
   }
 
+  proof merging.can_become_by(History { mergers: crowd.mergers }, drops, merged)
   merged
 }

@@ -47,3 +47,11 @@ test "a lone drop is left just as it was while others merge" (
   lone = Drop(40_000, 3000, 50)
   expect merge_touching(scatter(before) + [lone] + scatter(after), 50_000, 5000).has(lone)
 }
+
+test "a drop that a merger only just fails to reach is left alone" {
+  // The merged drop has a radius of 1260, and the small one of 197.
+  (left, right) = (Drop(1000, 2000, 2094), Drop(3000, 2000, 2094))
+  (clear, reached) = (Drop(2000, 3458, 16), Drop(2000, 3457, 16))
+  expect merge_touching([clear, left, right], 5000, 5000) == [clear, Drop(2000, 2000, 4188)]
+  expect merge_touching([reached, left, right], 5000, 5000) == [Drop(2000, 2005, 4204)]
+}

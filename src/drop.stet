@@ -68,19 +68,25 @@ pub fn Drop.touches(self, other: Drop) -> Bool {
 
 spec fn moves_alike(a: Drop, b: Drop) -> Bool { a.speed == b.speed and a.heading == b.heading }
 
+// A merged drop holds exactly the sum of its parts. Its center is between theirs, and within a
+// micrometer of the center of their water.
+pub spec fn is_made_of(merged: Drop, a: Drop, b: Drop) -> Bool {
+  merged.water == a.water + b.water
+    and min(a.x, b.x) <= merged.x <= max(a.x, b.x)
+    and min(a.y, b.y) <= merged.y <= max(a.y, b.y)
+    and is_centered(merged, a, b)
+}
+
+spec fn is_centered(merged: Drop, a: Drop, b: Drop) -> Bool {
+  opaque
+  (merged.x * merged.water - a.x * a.water - b.x * b.water).abs() < merged.water
+    and (merged.y * merged.water - a.y * a.water - b.y * b.water).abs() < merged.water
+}
+
 // Returns the drop that two drops make, which is centered on their water. It moves on, or rests, as
 // the larger one did.
 pub fn merge(a: Drop, b: Drop) -> Drop {
-  claim result.water == a.water + b.water
-
-  // Merging can't throw a drop beyond where its parts were.
-  claim min(a.x, b.x) <= result.x <= max(a.x, b.x)
-  claim min(a.y, b.y) <= result.y <= max(a.y, b.y)
-
-  // It's within a micrometer of the center of their water.
-  claim (result.x * result.water - a.x * a.water - b.x * b.water).abs() < result.water
-  claim (result.y * result.water - a.y * a.water - b.y * b.water).abs() < result.water
-
+  claim is_made_of(result, a, b)
   claim if a.water >= b.water { moves_alike(result, a) } else { moves_alike(result, b) }
 
   (large, small) = if a.water >= b.water { (a, b) } else { (b, a) }
