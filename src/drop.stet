@@ -52,6 +52,27 @@ pub fn Drop.new(x: Int, y: Int, water: Water) -> Drop {
 // Returns the same drop in the same place, with a different amount of water.
 pub fn Drop.holding(self, water: Water) -> Drop { Drop { ..self, water, radius: radius_of(water) } }
 
+pub spec fn Drop.at_rest(self) -> Drop { Drop { ..self, speed: 0, heading: 0 } }
+
+// So the fastest drying can't take all of such a drop in one tick.
+pub proof fn radius_is_limited(drop: Drop) {
+  claim if drop.water >= 3 { drop.radius <= 60 * (drop.water - 1) }
+
+  if drop.water >= 3 and drop.radius > 60 * (drop.water - 1) {
+    prove 1000 * drop.radius - 500 >= 40_000 * drop.water
+    cube_grows(40_000 * drop.water, 1000 * drop.radius - 500)
+    prove drop.water * drop.water >= 9
+    prove cube(40_000 * drop.water) >= cube(40_000) * 9 * drop.water
+  }
+}
+
+proof fn cube_grows(a: Int, b: Int) {
+  require 0 <= a <= b
+  claim cube(a) <= cube(b)
+
+  prove a * a <= b * b
+}
+
 pub spec fn are_apart(a: Drop, b: Drop) -> Bool {
   (a.x - b.x) * (a.x - b.x) + (a.y - b.y) * (a.y - b.y)
     > (a.radius + b.radius) * (a.radius + b.radius)

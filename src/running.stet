@@ -86,12 +86,12 @@ pub type Fate = stays(Drop) | collected | lost
 pub fn advance(surface: Surface, trails: Trails, drop: Drop) -> Fate {
   // A drop that doesn't outweigh its grip rests just where it is.
   claim if holding.is_held(surface, trails, drop) {
-    result is :stays(same) and same.x == drop.x and same.y == drop.y and same.speed == 0
+    result is :stays(same) and same == drop.at_rest()
   }
 
   // One that does outweigh it runs downhill, unless it leaves the surface.
   claim if not holding.is_held(surface, trails, drop) and result is :stays(moved) {
-    moved.y > drop.y
+    runs_down_to(surface, trails, drop, moved)
   }
 
   claim if result is :stays(moved) { moved.water == drop.water }
@@ -120,6 +120,13 @@ pub spec fn is_spilled(surface: Surface, trails: Trails, drop: Drop) -> Bool {
       and next_place(surface, trails, drop) is some(moved)
       and is_past_an_edge(surface, moved)
       and not is_in_gutter(surface, moved))
+}
+
+pub spec fn runs_down_to(surface: Surface, trails: Trails, before: Drop, after: Drop) -> Bool {
+  after.y > before.y
+    and next_place(surface, trails, before) is some(moved)
+    and after.x == moved.x
+    and after.y == moved.y
 }
 
 spec fn is_past_an_edge(surface: Surface, drop: Drop) -> Bool {

@@ -4,6 +4,7 @@ import ./crowd { Crowd }
 import ./drop { Drop, Water, water_in }
 import ./holding
 import ./running
+import ./merging
 import ./mist_specks
 import ./surface { Surface }
 import ./trails { Trails }
@@ -65,16 +66,80 @@ pub fn World.tick(edit self) {
   claim 0 <= @caught - old @caught <= @mist_blown(@ticks) - (old self).mist_blown(old @ticks)
   claim if (old self).is_fair() { @is_fair() }
 
+  // Mist and drying come first, and leave each drop where it was, unless it's tiny and dries up.
+  spec misted = drops_before_running(old self) else []
+  claim every before in old @drops {
+    before.water <= 2 or any after in misted { is_same_place(before, after) }
+  }
+
+  // If a drop doesn't then outweigh its grip, it ends the tick in the same place with the same
+  // water, unless it touched another once the rest had run.
+  spec crowded = drops_before_merging(old self) else []
+  claim every held in misted {
+    if holding.is_held(@surface, old @trails, held) {
+      @drops.has(held.at_rest()) or merging.was_touched(held.at_rest(), crowded, @drops)
+    }
+  }
+
+  claim merging.can_become(crowded, @drops)
+
+  // With no mist or drying, drops that are held and apart stay just as they are.
+  claim if @weather.mist == 0
+      and @weather.drying == 0
+      and drop.none_touch(old @drops)
+      and are_settled(@surface, old @trails, old @drops) {
+    is_permutation(@drops, old @drops)
+  }
+
+  // Each total grows by the water of just the drops that went that way.
+  claim @collected == old @collected + water_collected(@surface, old @trails, misted)
+  claim @lost == old @lost + water_spilled(@surface, old @trails, misted)
+
   @catch_mist()
   @evaporate()
   @move_drops()
-
-  // This keeps neighbors close in memory, which makes a large surface much faster.
-  @drops.sort_by_int(each => each.y / 2048 * 256 + each.x / 2048)
+  @sort_drops()
+  spec sorted = @drops
   @drops = crowd.merge_touching(@drops, @surface.width(), @surface.height())
+  prove every each in sorted {
+    @drops.has(each) or merging.was_touched(each, sorted, @drops)
+  } by {
+    merging.untouched_drop_stays(each, sorted, @drops)
+  }
+
+  proof if drop.none_touch(sorted) { merging.nothing_merges_unless_two_touch(sorted, @drops) }
   @trails.dry_for_a_tick()
   @trails.wet_beneath(@surface, @drops)
   @ticks += 1
+}
+
+spec fn are_settled(surface: Surface, trails: Trails, drops: [Drop]) -> Bool {
+  every each in drops {
+    each == each.at_rest() and holding.is_held(surface, trails, each)
+  }
+}
+
+// Only claims call these two, to name the drops partway through a tick.
+fn drops_before_running(take world: World) -> List<Drop>? {
+  world.catch_mist()
+  world.evaporate()
+  world.drops
+}
+
+fn drops_before_merging(take world: World) -> List<Drop>? {
+  world.catch_mist()
+  world.evaporate()
+  world.move_drops()
+  world.sort_drops()
+  world.drops
+}
+
+// This keeps neighbors close in memory, which makes a large surface much faster.
+fn World.sort_drops(edit self) {
+  claim is_permutation(@drops, old @drops)
+  claim if drop.none_touch(old @drops) { drop.none_touch(@drops) }
+
+  @drops.sort_by_int(each => each.y / 2048 * 256 + each.x / 2048)
 }
 
 // The mist is given for each second and square millimeter, which are 60 ticks and 100 cells.
@@ -117,7 +182,9 @@ pub proof fn less_hole_never_gets_more_mist(closer: Surface, opener: Surface) {
 spec fn is_same_place(a: Drop, b: Drop) -> Bool { a.x == b.x and a.y == b.y }
 
 spec fn stayed_put(before: [Drop], after: [Drop]) -> Bool {
-  before.size <= after.size and every at in 0..before.size { is_same_place(before[at], after[at]) }
+  before.size <= after.size and every at in 0..before.size {
+    is_same_place(before[at], after[at]) and before[at].water <= after[at].water
+  }
 }
 
 // Just this many specks have been drawn from the mist's generator, and nothing else has.
@@ -144,6 +211,7 @@ pub proof fn same_size_meets_same_specks(a: World, b: World) {
 // Mist comes in specks of one nanoliter. A speck that meets a drop joins it, even over a hole.
 fn World.catch_mist(edit self) {
   claim stayed_put(old @drops, @drops)
+  claim if @weather.mist == 0 { @drops == old @drops }
   claim if (old self).has_met(@mist_blown(@ticks)) { @has_met(@mist_blown(@ticks + 1)) }
   claim 0 <= @caught - old @caught <= @mist_blown(@ticks + 1) - @mist_blown(@ticks)
   claim @evaporated == old @evaporated and @collected == old @collected and @lost == old @lost
@@ -208,7 +276,7 @@ fn World.evaporate(edit self) {
   }
 
   claim every before in old @drops {
-    most_dried(@weather.drying, before) == before.water
+    (before.water <= 2 and most_dried(@weather.drying, before) == before.water)
       or any after in @drops { dries_to(@weather.drying, before, after) }
   }
 
@@ -224,6 +292,7 @@ fn World.evaporate(edit self) {
     invariant vapor >= 0 and water_in(remaining) + vapor == water_in(@drops[..at])
 
     // A tick's loss is mostly less than a unit, so the fraction is the chance of losing one more.
+    proof drop.radius_is_limited(each)
     whole = 1000 * ticks_per_second
     loss = min((@weather.drying * each.radius + @rng.below(whole)) / whole, each.water)
     vapor += loss
@@ -250,9 +319,17 @@ spec fn water_spilled(surface: Surface, trails: Trails, drops: [Drop]) -> Int {
 fn World.move_drops(edit self) {
   // Each drop that doesn't outweigh its grip is left where it was, with all of its water.
   claim every before in old @drops {
-    if holding.is_held(@surface, @trails, before) {
-      any after in @drops { is_same_place(before, after) and after.water == before.water }
-    }
+    if holding.is_held(@surface, @trails, before) { @drops.has(before.at_rest()) }
+  }
+
+  claim if are_settled(@surface, @trails, old @drops) { @drops == old @drops }
+
+  // Each of the others runs downhill or leaves.
+  claim every before in old @drops {
+    holding.is_held(@surface, @trails, before)
+      or running.runs_into_gutter(@surface, @trails, before)
+      or running.is_spilled(@surface, @trails, before)
+      or any after in @drops { running.runs_down_to(@surface, @trails, before, after) }
   }
 
   // Each total grows by the water of just the drops that went that way.

@@ -152,6 +152,22 @@ test "a running drop swallows those in its way, and takes them to the gutter" {
   expect world.collected > 9000
 }
 
+test "a held drop stays in its place while others dry, run and merge" (drying: Drying, seed: Int) {
+  var world = world_of("size 30 20\nattract rect 24 0 6 20", drying: drying, seed: seed)
+  world.add(Drop(27_000, 4000, 10_000))  // It's held only because this patch attracts it.
+  world.add(Drop(5000, 4000, 10_000))
+  world.add(Drop(5000, 8000, 500))
+  world.add(Drop(18_000, 2000, 900))
+  world.add(Drop(19_000, 2000, 900))
+  for _ in 0..ticks_per_second {
+    world.tick()
+    held = world.drops.filter(each => each.x >= 24_000)
+    expect held.map(each => (each.x, each.y, each.speed)) == [(27_000, 4000, 0)]
+  }
+
+  expect not world.drops.any(each => (each.x, each.y) == (5000, 4000) or each.x == 18_000)
+}
+
 test "water that misses the gutter is lost" {
   var world = world_of("size 20 10\ngutter 0 4")
   world.add(Drop(12_000, 3000, 9000))
