@@ -23,7 +23,7 @@ pub data Mesh { pitch: Int, thread: Int } where 1 <= thread < pitch
 // The stretch of the bottom edge that has a gutter below it.
 pub data Gutter { from: Int, to: Int }
 
-pub data Patch { coating: Material, shape: Shape }
+pub data Patch { coating: Material, shape: Shape } where coating != :hole
 
 pub data Design {
   width: Side,
@@ -41,8 +41,25 @@ pub type Surface {
 }
   claim @holes == @cells.count(cell => cell == :hole)
 
+  // The holes are just where the weave has them, whatever patches are drawn.
+  claim @cells.size == @design.width * @design.height
+  claim every at, cell in @cells {
+    (cell == :hole) == @design.is_open(at % @design.width, at / @design.width)
+  }
+
+// A pane has no holes. A mesh's threads are centered on each multiple of its pitch, both ways.
+pub spec fn Design.is_open(self, column: Int, row: Int) -> Bool {
+  @mesh is some(mesh) and mesh.is_between_threads(column) and mesh.is_between_threads(row)
+}
+
+spec fn Mesh.is_between_threads(self, position: Int) -> Bool {
+  (@thread + 1) / 2 <= position % @pitch < @pitch - @thread / 2
+}
+
 // Each hole is framed by half a thread on every side, so that the mesh has no loose ends.
 pub fn Mesh.has_thread_at(self, position: Int) -> Bool {
+  claim if position >= 0 { result == not @is_between_threads(position) }
+
   (position + @thread / 2) % @pitch < @thread
 }
 
@@ -72,6 +89,11 @@ pub fn Surface.material(self, column: Int, row: Int) -> Material {
 
 pub spec fn Surface.cell(self, column: Int, row: Int) -> Material {
   @cells.get(row * @design.width + column) else :hole
+}
+
+pub proof fn holes_are_as_drawn(surface: Surface, column: Int, row: Int) {
+  require 0 <= column < surface.design.width, 0 <= row < surface.design.height
+  claim (surface.cell(column, row) == :hole) == surface.design.is_open(column, row)
 }
 
 // These four are in micrometers, as drops are.
