@@ -166,6 +166,12 @@ spec fn all_apart(slots: [Drop?]) -> Bool {
   }
 }
 
+spec fn all_within(slots: [Drop?], width: Int, height: Int) -> Bool {
+  every slot in slots {
+    if slot is some(each) { each.is_within(width, height) }
+  }
+}
+
 // How many drops like this one the crowd must have been given, to have what it has now.
 spec fn Crowd.given(self, each: Drop) -> Int {
   @slots.count_of(some(each)) - gained(@mergers, each)
@@ -176,6 +182,12 @@ fn Crowd.merge_in(edit self, new: Drop) {
   claim water_in_slots(@slots) == water_in_slots(old @slots) + new.water
   claim if all_apart(old @slots) { all_apart(@slots) }
   claim if are_sound(old @mergers) { are_sound(@mergers) }
+  claim every width: Int, height: Int {
+    if new.is_within(width, height) and all_within(old @slots, width, height) {
+      all_within(@slots, width, height)
+    }
+  }
+
   claim every each: Drop {
     @given(each) == (old self).given(each) + if each == new { 1 } else { 0 }
   }
@@ -184,6 +196,12 @@ fn Crowd.merge_in(edit self, new: Drop) {
   while @find_touching(growing) is some(slot) {
     invariant water_in_slots(@slots) + growing.water == water_in_slots(old @slots) + new.water
     invariant if are_sound(old @mergers) { are_sound(@mergers) }
+    invariant every width: Int, height: Int {
+      if new.is_within(width, height) and all_within(old @slots, width, height) {
+        growing.is_within(width, height) and all_within(@slots, width, height)
+      }
+    }
+
     invariant every each: Drop {
       @given(each) + (if each == growing { 1 } else { 0 })
         == (old self).given(each) + if each == new { 1 } else { 0 }
@@ -203,11 +221,18 @@ pub fn merge_touching(drops: [Drop], width: Size, height: Size) -> List<Drop> {
   claim water_in(result) == water_in(drops)
   claim drop.none_touch(result)
   claim merging.can_become(drops, result)
+  claim if every each in drops { each.is_within(width, height) } {
+    every each in result { each.is_within(width, height) }
+  }
 
   var crowd = Crowd.empty(width, height)
   for at, each in drops {
     invariant water_in_slots(crowd.slots) == water_in(drops[..at])
     invariant all_apart(crowd.slots) and are_sound(crowd.mergers)
+    invariant if every given in drops { given.is_within(width, height) } {
+      all_within(crowd.slots, width, height)
+    }
+
     invariant every like: Drop { crowd.given(like) == drops[..at].count_of(like) }
 
     crowd.merge_in(each)

@@ -52,6 +52,10 @@ pub fn Drop.new(x: Int, y: Int, water: Water) -> Drop {
 // Returns the same drop in the same place, with a different amount of water.
 pub fn Drop.holding(self, water: Water) -> Drop { Drop { ..self, water, radius: radius_of(water) } }
 
+pub spec fn Drop.is_within(self, width: Int, height: Int) -> Bool {
+  0 <= @x < width and 0 <= @y < height
+}
+
 pub spec fn Drop.at_rest(self) -> Drop { Drop { ..self, speed: 0, heading: 0 } }
 
 // So the fastest drying can't take all of such a drop in one tick.

@@ -27,6 +27,7 @@ pub spec fn gained(mergers: [Merger], each: Drop) -> Int {
 }
 
 pub spec fn can_become(before: [Drop], after: [Drop]) -> Bool {
+  opaque
   any history: History { explains(history.mergers, before, after) }
 }
 
@@ -37,6 +38,7 @@ pub proof fn can_become_by(history: History, before: [Drop], after: [Drop]) {
 
 // The drop touched another, which was there before or was made by merging, and the two merged.
 pub spec fn was_touched(each: Drop, before: [Drop], after: [Drop]) -> Bool {
+  opaque
   any history: History {
     explains(history.mergers, before, after)
       and any merger in history.mergers { merger.a == each or merger.b == each }

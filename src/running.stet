@@ -95,6 +95,9 @@ pub fn advance(surface: Surface, trails: Trails, drop: Drop) -> Fate {
   }
 
   claim if result is :stays(moved) { moved.water == drop.water }
+  claim if result is :stays(moved) and drop.is_within(surface.width(), surface.height()) {
+    moved.is_within(surface.width(), surface.height())
+  }
 
   // Nothing runs to the gutter of a level surface.
   claim if surface.design.slope == 0 { result is not :collected }
@@ -198,6 +201,7 @@ fn fate_at(surface: Surface, drop: Drop) -> Fate {
 pub fn shed_bead(surface: Surface, edit drop: Drop, edit rng: random.Rng) -> Drop? {
   claim drop.water + (result?.water else 0) == old drop.water
   claim drop.x == old drop.x and drop.y == old drop.y
+  claim if result is some(bead) { bead.is_within(surface.width(), surface.height()) }
   claim if old drop.speed == 0 { result is none and drop == old drop }
 
   if drop.speed == 0 { return none }

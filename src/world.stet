@@ -3,9 +3,9 @@ import random
 import ./crowd { Crowd }
 import ./drop { Drop, Water, water_in }
 import ./holding
-import ./running
 import ./merging
 import ./mist_specks
+import ./running
 import ./surface { Surface }
 import ./trails { Trails }
 
@@ -40,6 +40,12 @@ pub type World {
   claim @caught == water_in(@drops) + @evaporated + @collected + @lost
 
   claim if @weather.drying == 0 { @evaporated == 0 }
+
+  // Water that's counted as on the surface is in drops whose centers are within its edges.
+  claim every each in @drops { each.is_within(@surface.width(), @surface.height()) }
+
+  // Nothing falls through a pane, so a level one keeps all that doesn't evaporate.
+  claim if @surface.design.slope == 0 and @surface.design.mesh is none { @lost == 0 }
 
 pub fn World.new(take surface: Surface, weather: Weather) -> World {
   claim result.ticks == 0 and result.caught == 0 and result.is_fair()
@@ -238,6 +244,7 @@ fn World.catch_mist(edit self) {
 // another solid cell tries a few spots nearby, and goes to the first that attracts it.
 fn land_speck(surface: Surface, x: Int, y: Int, edit rng: random.Rng) -> Drop {
   claim result.water == 1
+  claim if surface.contains(x, y) { result.is_within(surface.width(), surface.height()) }
 
   if surface.material_under(x, y) is :plain | :repel {
     for _ in 0..4 {
@@ -291,8 +298,9 @@ fn World.evaporate(edit self) {
   for at, each in @drops {
     invariant vapor >= 0 and water_in(remaining) + vapor == water_in(@drops[..at])
 
-    // A tick's loss is mostly less than a unit, so the fraction is the chance of losing one more.
     proof drop.radius_is_limited(each)
+
+    // A tick's loss is mostly less than a unit, so the fraction is the chance of losing one more.
     whole = 1000 * ticks_per_second
     loss = min((@weather.drying * each.radius + @rng.below(whole)) / whole, each.water)
     vapor += loss
@@ -336,6 +344,7 @@ fn World.move_drops(edit self) {
   claim @collected == old @collected + water_collected(@surface, @trails, old @drops)
   claim @lost == old @lost + water_spilled(@surface, @trails, old @drops)
   claim @caught == old @caught and @evaporated == old @evaporated
+  claim if @surface.design.slope == 0 { @collected == old @collected }
 
   var remaining = List<Drop>(), collected = 0, lost = 0
   for at, each in @drops {
@@ -343,6 +352,7 @@ fn World.move_drops(edit self) {
     invariant lost == water_spilled(@surface, @trails, @drops[..at])
     invariant water_in(remaining) + collected + lost == water_in(@drops[..at])
 
+    proof holding.solid_ground_holds(@surface, each)
     match running.advance(@surface, @trails, each) {
       :stays(moved) => {
         var runner = moved
