@@ -53,11 +53,14 @@ test "a mistake is reported with its line" {
     ("size 4 500.1", :bad_size),
     ("slope 91", :bad_slope),
     ("slope -1", :bad_slope),
+    ("slope 30 40", :bad_slope),
+    ("gutter 0 1 2", :bad_gutter),
     ("gutter 2 2", :bad_gutter),
     ("gutter -1 2", :bad_gutter),
     ("gutter 0 4.1", :bad_gutter),
     ("mesh 1 1", :bad_mesh),
     ("mesh 1 0", :bad_mesh),
+    ("mesh 2 1 1", :bad_mesh),
     ("repel all 1", :bad_all),
     ("repel rect 1 1 1", :bad_rect),
     ("repel disc 1 1", :bad_disc),
@@ -77,6 +80,16 @@ test "a mistake is reported with its line" {
 
   expect parse("slope 3") fails Mistake { line_number: none, problem: :no_size }
 }
+
+test "no setting can be given twice" {
+  line = each("slope 30", "gutter 0 2", "mesh 1 0.2")
+  expect parse("size 4 3\n{line}\n{line}") fails Mistake {
+    line_number: some(3),
+    problem: :repeated,
+  }
+}
+
+expect parse("size 4 3\ngutter 0 4").gutter == Gutter { from: 0, to: 40 }
 
 test "a damaged design is refused or drawn, and never crashes" (position: u16, byte: u8) {
   var bytes = copy full_design.bytes

@@ -52,6 +52,19 @@ test "--slope overrides the design's" with scenarios {
   })
 }
 
+test "--slope gives the yield of a design with that slope, whether it's steeper or not"
+    with scenarios {
+  with_tool(() => {
+    write_file("gentle.txt", "size 5 5\nrepel all\ngutter 0 3\nslope 20")
+    _ = run_command("gentle.txt wax.txt --out own {downpour}")
+    _ = run_command("gentle.txt --out o --slope 90 {downpour}")
+    _ = run_command("wax.txt --out o --slope 20 {downpour}")
+    expect yield_table("o/gentle") == yield_table("own/wax")
+    expect yield_table("o/wax") == yield_table("own/gentle")
+    expect yield_table("own/wax") != yield_table("own/gentle")
+  })
+}
+
 // `rows` is the whole table that the command should print, without the note below it.
 fn expect_comparison(options: Str, rows: [Str]) {
   note = "Water is in nanoliters. Yield is the share of the mist that reached the gutter."
@@ -127,6 +140,9 @@ test "bad input is refused before anything is written" with scenarios {
     expect run_command("glass.txt bad.txt -o o") == refusal("bad.txt:2: expected disc X Y RADIUS")
     expect run_command("glass.txt x -o o") == refusal("x: no such file or folder")
     expect run_command("glass.txt Glass.design -o o") == refusal("two designs are both named Glass")
+    write_file("empty.txt", "")
+    expect run_command("empty.txt -o o")
+      == refusal("empty.txt: there's no line that says size WIDTH HEIGHT")
     for option in [
       "--mist 1001", "--drying -1", "--slope 91", "--seconds 0", "--fps 61", "--pixels 15",
       "--skip 20",
@@ -177,5 +193,27 @@ test "a shorter film replaces the whole of a longer one, and nothing else" with 
     expect frame(2) == ending and frame(1) != ending
     expect frame(3) is none and frame(6) is none
     for name in others { expect read_file("o/wax/{name}") == "mine" }
+  })
+}
+
+test "each frame is the picture of its own tick, at 30 a second unless --fps says" with scenarios {
+  with_tool(() => {
+    cases: List<(Str, List<Int>)> = [
+      ("", List.filled_by(30, at => 2 * at + 2)),
+      ("--fps 7", [9, 18, 26, 35, 43, 52, 60]),
+    ]
+    (option, ticks) = cases[each(0, 1)]
+    _ = run_command("wax.txt --out o --seconds 2 --skip 1 --mist 1000 --pixels 36 {option}")
+
+    design = design_file.parse("size 5 5\nrepel all\ngutter 0 3")
+    var state = World(Surface(design), Weather { mist: 1000, drying: 6, seed: 1 })
+    camera = Camera(state.surface, 36, gutter_capacity: 50_000)  // That's all the run's mist.
+    for at, tick in ticks {
+      while state.ticks < 60 + tick { state.tick() }
+      expect read_file_bytes("o/wax/{frame_name(at + 1)}") == camera.shoot(state).to_ppm()
+    }
+
+    expect state.collected > 0
+    expect read_file_bytes("o/wax/{frame_name(ticks.size + 1)}") is none
   })
 }
