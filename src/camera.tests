@@ -41,3 +41,72 @@ test "drops are drawn where they are, and nowhere else" {
     if gap > 50 { expect color == empty.pixels[at] }
   }
 }
+
+fn misted_for(ticks: Int, design: Str) -> World {
+  var state = World(surface_of(design), Weather { mist: 1000, drying: 0, seed: 1 })
+  for _ in 0..ticks { state.tick() }
+  state
+}
+
+// Returns the pixel at a point in micrometers, in a picture whose pixels are 100 of them.
+fn Image.at(self, x: Int, y: Int) -> Rgb { @pixels[y / 100 * @width + x / 100] }
+
+test "in a frame, a drop shows the landscape upside down" {
+  state = misted_for(90, "size 16 16\nslope 0")
+  picture = Camera(state.surface, 180, 1).shoot(state)
+  large = state.drops.filter(
+    each => each.radius > 1000
+      and state.surface.contains(each.x, each.y - each.radius)
+      and state.surface.contains(each.x, each.y + each.radius)
+  )
+  expect large.size >= 3
+  for each in large {
+    top = picture.at(each.x, each.y - each.radius * 7 / 10)
+    bottom = picture.at(each.x, each.y + each.radius * 4 / 10)
+    expect bottom.b > top.b + 0.15
+  }
+}
+
+test "a fresh trail is clear in the picture, and the rest of the glass is misted" {
+  state = misted_for(100, "size 16 16\nrepel rect 0 0 4 16")
+  camera = Camera(state.surface, 180, 1)
+  glass = camera.without_drops(state)
+  var wiped = 0, misted = 0
+  for row in 0..160 {
+    for column in 0..160 {
+      at = row * 160 + column
+      (seen, wetness) = (glass.pixels[at], state.trails.wetness(column, row))
+      if wetness == 100 {
+        expect is_close(seen, camera.clear.pixels[at])
+        wiped += 1
+      } else if wetness == 0 {
+        expect is_close(seen, camera.misted.pixels[at])
+        if not is_close(seen, camera.clear.pixels[at]) { misted += 1 }
+      }
+    }
+  }
+
+  expect wiped > 100 and misted > 1000
+}
+
+fn is_close(a: Rgb, b: Rgb) -> Bool {
+  (a.r - b.r).abs() + (a.g - b.g).abs() + (a.b - b.b).abs() < 0.01
+}
+
+test "the holes of a mesh don't mist over" {
+  state = misted_for(10, "size 16 16\nmesh 4 0.4")
+  camera = Camera(state.surface, 180, 1)
+  (x, y) = (each(2000, 14_000), each(2000, 6000, 14_000))
+  expect is_close(camera.without_drops(state).at(x, y), camera.clear.at(x, y))
+}
+
+test "the gutter is drawn where the design has it, and is as full as what it collected" {
+  state = misted_for(180, "size 16 16\ngutter 4 10")
+  expect 0 < 2 * state.collected < state.caught
+  picture = Camera(state.surface, 180, gutter_capacity: 2 * state.collected).shoot(state)
+
+  // It's 2 mm deep, so half full is about a millimeter below the surface.
+  (inside, beside) = (each(4300, 9700), each(3900, 10_100))
+  expect picture.at(inside, 16_700).b < 0.3 and picture.at(inside, 17_100).b > 0.4
+  expect picture.at(beside, 17_100).b < 0.1
+}
