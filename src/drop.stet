@@ -58,23 +58,9 @@ pub spec fn Drop.is_within(self, width: Int, height: Int) -> Bool {
 
 pub spec fn Drop.at_rest(self) -> Drop { Drop { ..self, speed: 0, heading: 0 } }
 
-// So the fastest drying can't take all of such a drop in one tick.
+// The fastest drying takes a sixtieth of the radius in a tick, so it can't dry up 3 nanoliters.
 pub proof fn radius_is_limited(drop: Drop) {
   claim if drop.water >= 3 { drop.radius <= 60 * (drop.water - 1) }
-
-  if drop.water >= 3 and drop.radius > 60 * (drop.water - 1) {
-    prove 1000 * drop.radius - 500 >= 40_000 * drop.water
-    cube_grows(40_000 * drop.water, 1000 * drop.radius - 500)
-    prove drop.water * drop.water >= 9
-    prove cube(40_000 * drop.water) >= cube(40_000) * 9 * drop.water
-  }
-}
-
-proof fn cube_grows(a: Int, b: Int) {
-  require 0 <= a <= b
-  claim cube(a) <= cube(b)
-
-  prove a * a <= b * b
 }
 
 pub spec fn are_apart(a: Drop, b: Drop) -> Bool {

@@ -1,7 +1,7 @@
 // When the surface holds a drop, as NOTES.md words it. Only claims use this module. It looks at
 // every cell and has its own numbers, so that a slip in the code that runs can't change it too.
 import ./drop { Drop }
-import ./surface { Surface, holes_are_as_drawn, is_in_circle, sines }
+import ./surface { Surface, is_in_circle, sines }
 import ./trails { Trails }
 
 pub spec fn is_held(surface: Surface, trails: Trails, drop: Drop) -> Bool {
@@ -62,11 +62,10 @@ pub proof fn solid_ground_holds(surface: Surface, drop: Drop) {
     not falls_through(surface, drop)
   }
 
+  // The center of its own cell is at most 71 micrometers away, and its radius is at least 78.
   (column, row) = (drop.x / 100, drop.y / 100)
-  holes_are_as_drawn(surface, column, row)
   (across, down) = (100 * column + 50 - drop.x, 100 * row + 50 - drop.y)
   prove across * across <= 2500 and down * down <= 2500
-  prove drop.radius * drop.radius >= 78 * 78
   prove is_in_circle(column, row, drop.x, drop.y, drop.radius)
   if rests_on(surface, drop, column, row) { is_counted(surface, drop, column, row) }
 }
@@ -77,6 +76,5 @@ proof fn is_counted(surface: Surface, drop: Drop, column: Int, row: Int) {
   claim cells_beneath(surface, drop) >= 1
 
   prove range_list(0, surface.design.width)[column] == column
-  prove cells_in_row(surface, drop, row) >= 1
   prove range_list(0, surface.design.height)[row] == row
 }

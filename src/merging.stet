@@ -66,7 +66,6 @@ proof fn none_is_as_small_as(water: Int, history: History, before: [Drop], after
       prove after.count_of(first.a) == before.count_of(first.a) + gained(history.mergers, first.a)
       prove after.count_of(first.b) == before.count_of(first.b) + gained(history.mergers, first.b)
       prove before.has(first.a) and before.has(first.b)
-      prove if first.a == first.b { before.count_of(first.a) >= 2 }
       two_are_apart(before, first.a, first.b)
     }
   }

@@ -153,10 +153,6 @@ proof fn legs_are_short(across: Int, down: Int, radius: Size) {
   claim if across * across + down * down <= radius * radius {
     across.abs() <= radius and down.abs() <= radius
   }
-
-  prove across * across >= 0 and down * down >= 0
-  prove if across.abs() > radius { across * across > radius * radius }
-  prove if down.abs() > radius { down * down > radius * radius }
 }
 
 pub fn has_center_in(column: Int, row: Int, x: Int, y: Int, radius: Size) -> Bool {
