@@ -13,6 +13,7 @@ None.
    not on the other surfaces or on how it's filmed.
 7. A mesh with no holes on the surface has exactly the yield table of the same design as a pane.
 8. Of two surfaces of one size, the one with less hole never has less mist blow around it.
+9. No surface catches more than the mist that blew toward it.
 
 ## Other rules
 - Water is counted from the moment that the surface, or a drop on it, catches it. Mist that blows

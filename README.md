@@ -79,20 +79,37 @@ below 0. It's rounded to the nearest whole percent, with a half going up. On `si
 | `mesh 2 0.5`, or any mesh that's at least half holes | 56.25% | 0% |
 
 ## What's proved
-- All the water that was caught is on the surface, evaporated, collected or lost, after every step
-  and in every row of totals. Writing those rows out as text is only tested.
-- A merged drop holds exactly the sum of its parts, and its center is within the span of theirs.
-- A drop that doesn't outweigh the grip beneath it stays where it is when the drops run, and one
-  that does runs downhill or leaves the surface. Mist and drying don't move a drop. Working out the
-  weight and the grip is only tested, as is that the merging step leaves untouched drops alone.
-- No two drops touch at the end of a step, taking each as a circle. Its radius is only tested.
-- The rule for the edges calls a drop collected just when its center has passed the bottom above the
-  gutter, and a level surface collects nothing. Adding the drop to the right total is only tested.
-- The percentage of mist that blows around follows the rule above, and of two surfaces of one size,
-  it's never lower for the one with less hole. Finding where the holes are is only tested, as is
-  turning that share of the mist away.
+Each step is a sixtieth of a second. In it, mist lands, drops dry, drops run, and then those that
+touch merge.
 
-The rest is only tested: reading designs, how much mist is caught and how fast it dries, steering
-and trails, that a yield doesn't depend on the other surfaces or on filming, that a mesh with no
-holes yields just what its pane does, the pictures and the files. Overflow and indexes are checked
-at run time.
+- **The account.** All the water that was caught is on the surface, evaporated, collected or lost,
+  after every step and in every row of totals. Each drop on the surface has its center within the
+  edges. No row has caught more than the mist that blew, so no yield is over 100%. Writing the rows
+  out as text is only tested.
+- **Size.** A drop's radius is that of a hemisphere of its water, taken as 78.159 micrometers times
+  the cube root of its nanoliters, and rounded to a micrometer. No two drops touch at the end of a
+  step, taking each as a circle.
+- **Merging.** It changes the drops only by making one drop of two that touch. The new drop holds
+  exactly the sum of its parts, and is centered on their water to within a micrometer.
+- **Holding.** A drop that doesn't outweigh its grip, once that step's mist and drying have reached
+  it, ends the whole step in the same place, unless it touched another drop and merged. Mist and
+  drying don't move a drop. One that does outweigh its grip runs downhill or leaves the surface.
+- **Weight and grip.** They follow the rules in NOTES.md, which `src/holding.stet` states apart from
+  the code. Which coating and how fresh a trail is at each spot is only tested.
+- **Collected and lost.** In each step, the collected total grows by the water of just the drops
+  that broke loose and ended past the bottom, above the gutter. The lost total grows by that of the
+  drops that ended past an edge anywhere else, or had no thread beneath them. A level surface
+  collects nothing, and a level pane loses nothing either. Just how fast a drop runs and which way
+  it steers are only tested.
+- **Drying.** In each step a drop loses what its radius and `--drying` say, rounded down or up to a
+  nanoliter, and at 0 nothing evaporates. That the rounding evens out is only tested.
+- **The same mist.** Surfaces of one size, with the same `--mist` and `--seed`, draw the same specks
+  in every step, whatever is on them. Where those land and which are caught is only tested.
+- **Mist that blows around.** The holes are just where the weave has them. The percentage that blows
+  around follows the rule above, and of two surfaces of one size, it's never lower for the one with
+  less hole. Turning that share of the mist away is only tested.
+
+The rest is only tested: reading designs and options, the shapes of patches, beads and trails, that
+a yield doesn't depend on the other surfaces or on filming, that a mesh with no holes yields just
+what its pane does, the pictures and the files. The proofs are about steps that finish, and don't
+show that one will. Overflow and indexes are checked at run time.
