@@ -73,6 +73,26 @@ test "only the gutter collects" {
   expect fate_at(surface, Drop(3000, 9999, 1)) is :stays(_)
 }
 
+// Returns what becomes of a drop that's just above the bottom edge, and running hard to one side.
+// It crosses the edge within 12 micrometers of `x`, and ends the tick over 100 from there.
+fn fate_of_slanting(design: Str, x: Int, side: Int) -> Fate {
+  surface = surface_of(design)
+  var drop = Drop(x, 9990, 9000)
+  drop.speed = 400
+  drop.heading = 1000 * side
+  advance(surface, Trails(surface), drop)
+}
+
+test "a drop that crosses the bottom beside the gutter is lost, though it's heading that way" {
+  (x, side) = each((1950, 1), (6050, -1))
+  expect fate_of_slanting("gutter 2 6", x, side) == :lost
+}
+
+test "a drop that crosses the bottom above the gutter is collected, though it's heading away" {
+  (design, x, side) = each(("gutter 2 6", 2050, -1), ("gutter 2 6", 5950, 1), ("", 9950, 1))
+  expect fate_of_slanting(design, x, side) == :collected
+}
+
 test "a wet trail grips less" {
   surface = surface_of("")
   var trails = Trails(surface), earlier = Drop(5000, 5000, 9000)
