@@ -113,7 +113,7 @@ pub fn advance(surface: Surface, trails: Trails, drop: Drop) -> Fate {
 pub spec fn runs_into_gutter(surface: Surface, trails: Trails, drop: Drop) -> Bool {
   not holding.is_held(surface, trails, drop)
     and next_place(surface, trails, drop) is some(moved)
-    and is_in_gutter(surface, moved)
+    and crosses_into_gutter(surface, drop, moved)
 }
 
 // The drop falls through a mesh, or it breaks loose and passes an edge anywhere else.
@@ -122,7 +122,7 @@ pub spec fn is_spilled(surface: Surface, trails: Trails, drop: Drop) -> Bool {
     or (not holding.is_held(surface, trails, drop)
       and next_place(surface, trails, drop) is some(moved)
       and is_past_an_edge(surface, moved)
-      and not is_in_gutter(surface, moved))
+      and not crosses_into_gutter(surface, drop, moved))
 }
 
 pub spec fn runs_down_to(surface: Surface, trails: Trails, before: Drop, after: Drop) -> Bool {
@@ -136,10 +136,18 @@ spec fn is_past_an_edge(surface: Surface, drop: Drop) -> Bool {
   drop.x < 0 or drop.x >= 100 * surface.design.width or drop.y >= 100 * surface.design.height
 }
 
-spec fn is_in_gutter(surface: Surface, drop: Drop) -> Bool {
-  gutter = surface.design.gutter
-  drop.y >= 100 * surface.design.height
-    and 100 * max(gutter.from, 0) <= drop.x < 100 * min(gutter.to, surface.design.width)
+// The straight path from one place down to the next reaches the bottom edge, and passes between the
+// gutter's two ends.
+spec fn crosses_into_gutter(surface: Surface, before: Drop, after: Drop) -> Bool {
+  design = surface.design
+  bottom = 100 * design.height
+  after.y >= bottom
+    and not passes_left_of(100 * max(design.gutter.from, 0), bottom, before, after)
+    and passes_left_of(100 * min(design.gutter.to, design.width), bottom, before, after)
+}
+
+spec fn passes_left_of(x: Int, y: Int, before: Drop, after: Drop) -> Bool {
+  (after.x - before.x) * (y - before.y) < (x - before.x) * (after.y - before.y)
 }
 
 // Returns the drop as it would be after a tick if there were no edges, or none if it falls through.

@@ -1,4 +1,5 @@
 import ./design_file
+import ./drop { Heading }
 
 fn surface_of(design: Str) -> Surface { Surface(design_file.parse("size 10 10\n{design}")) }
 
@@ -91,6 +92,34 @@ test "a drop that crosses the bottom beside the gutter is lost, though it's head
 test "a drop that crosses the bottom above the gutter is collected, though it's heading away" {
   (design, x, side) = each(("gutter 2 6", 2050, -1), ("gutter 2 6", 5950, 1), ("", 9950, 1))
   expect fate_of_slanting(design, x, side) == :collected
+}
+
+type Offset = Int where -400 <= it <= 400
+type Gap = Int where 1 <= it <= 400
+
+test "a drop goes where its center first leaves the surface, however far it runs on" (
+  offset: Offset,
+  above: Gap,
+  heading: Heading,
+) {
+  (left, right) = each((2, 6), (0, 10))
+  surface = surface_of("gutter {left} {right}")
+  var drop = Drop((1000 * each(left, right) + offset).clamp(0, 9999), 10_000 - above, 9000)
+  drop.speed = 400
+  drop.heading = heading
+  trails = Trails(surface)
+  moved = next_place(surface, trails, drop) else panic("it's on a pane")
+
+  // This walks down the drop's path a micrometer at a time.
+  var expected = Fate.stays(moved)
+  for down in 1..=moved.speed {
+    x = F64(drop.x) + F64((moved.x - drop.x) * down) / F64(moved.speed)
+    if 0.0 <= x < 10_000.0 and down < above { continue }
+    expected = if F64(1000 * left) <= x < F64(1000 * right) { :collected } else { :lost }
+    break
+  }
+
+  expect advance(surface, trails, drop) == expected
 }
 
 test "a wet trail grips less" {
