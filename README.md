@@ -97,8 +97,8 @@ touch merge.
 - **Weight and grip.** They follow the rules in NOTES.md, which `src/holding.stet` states apart from
   the code. Which coating and how fresh a trail is at each spot is only tested.
 - **Collected and lost.** In each step, the collected total grows by the water of just the drops
-  that broke loose and ended past the bottom, above the gutter. The lost total grows by that of the
-  drops that ended past an edge anywhere else, or had no thread beneath them. A level surface
+  that broke loose and crossed the bottom edge above the gutter. The lost total grows by that of the
+  drops that crossed an edge anywhere else, or had no thread beneath them. A level surface
   collects nothing, and a level pane loses nothing either. Just how fast a drop runs and which way
   it steers are only tested.
 - **Drying.** In each step a drop loses what its radius and `--drying` say, rounded down or up to a

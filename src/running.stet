@@ -106,7 +106,8 @@ pub fn advance(surface: Surface, trails: Trails, drop: Drop) -> Fate {
   claim (result is :lost) == is_spilled(surface, trails, drop)
 
   moved = next_place(surface, trails, drop) else return :lost
-  if moved.speed == 0 { :stays(moved) } else { fate_at(surface, moved) }
+  if moved.speed == 0 { return :stays(moved) }
+  fate_at(surface, stop_at_bottom(surface, drop, moved))
 }
 
 // The drop breaks loose, and its center passes the bottom edge above the gutter.
@@ -186,6 +187,23 @@ fn next_speed(surface: Surface, drop: Drop, surplus: Size) -> Size {
 
   cruising = drop.radius * surplus * (1000 + surface.pull()) / 4_000_000
   1 + (7 * drop.speed + cruising) / 8
+}
+
+// Cuts a move short where it crosses the bottom edge, since a drop falls straight from there.
+fn stop_at_bottom(surface: Surface, before: Drop, after: Drop) -> Drop {
+  require before.y < after.y
+  spec bottom = 100 * surface.design.height
+  claim if after.y < bottom { result == after } else { result.y == bottom }
+  claim if after.y >= bottom {
+    every x: Int { (result.x < x) == passes_left_of(x, bottom, before, after) }
+  }
+
+  if after.y < surface.height() { return after }
+  to_edge = surface.height() - before.y
+  var stopped = after
+  stopped.x = before.x + ((after.x - before.x) * to_edge).floor_div(after.y - before.y)
+  stopped.y = surface.height()
+  stopped
 }
 
 // A drop leaves the surface when its center does.
