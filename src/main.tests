@@ -130,6 +130,17 @@ test "a level mesh with no holes catches only the mist that doesn't blow around 
   })
 }
 
+test "lines of 0.3 mm yield what stripes of 0.3 mm do, and not what wider lines do" with scenarios {
+  with_tool(() => {
+    write_file("thin.txt", "size 5 5\nrepel all\nattract line 2.5 0 2.5 5 0.3")
+    write_file("wide.txt", "size 5 5\nrepel all\nattract line 2.5 0 2.5 5 0.4")
+    write_file("stripe.txt", "size 5 5\nrepel all\nattract stripes 5.1 0.3")
+    _ = run_command("thin.txt wide.txt stripe.txt --out o {downpour}")
+    expect yield_table("o/thin") != yield_table("o/wide")
+    expect yield_table("o/thin") == yield_table("o/stripe")
+  })
+}
+
 fn refusal(message: Str) -> CommandResult {
   CommandResult { exit_code: 2, stderr: "droplets: {message}\n" }
 }
