@@ -47,3 +47,34 @@ test "dots cover what a disc on each one's center would, however wide they are" 
     }
   }
 }
+
+fn cells_covered(shape: Shape, columns: Int, rows: Int) -> Int {
+  List
+    .filled_by(columns * rows, cell => shape.covers(cell % columns, cell / columns))
+    .count(is_covered => is_covered)
+}
+
+type Width = Int where 1 <= it <= 30
+type Place = Int where 30 <= it <= 60
+
+test "every kind of band is just as wide as it's drawn" (width: Width, place: Place) {
+  (near, far) = each((-50, 700), (700, -50))
+  corners = [at(place, near), at(place + width, near), at(place + width, far), at(place, far)]
+  upright: List<Shape> = [
+    :rect(at(place, 0), width, 1),
+    :line(at(place, near), at(place, far), width),
+    :polygon(corners),
+    :stripes(100, width),
+  ]
+  for shape in upright { expect cells_covered(shape, 100, 1) == width }
+  expect cells_covered(:line(at(near, place), at(far, place), width), 1, 100) == width
+}
+
+// Cells' centers also fall just on the sides of a line whose length is a whole number.
+test "a slanting line covers just its own area" (width: Width, place: Place) {
+  (run, rise, length) = each((3, 4, 5), (-3, 4, 5), (4, 3, 5), (-12, 5, 13))
+  (from, to) = (at(place + 70 - 40 * run, -40 * rise), at(place + 70 + 40 * run, 40 * rise))
+
+  // Over this many rows, the pattern of cells repeats.
+  expect cells_covered(:line(from, to, width), 250, rise) == width * length
+}
