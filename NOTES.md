@@ -34,6 +34,8 @@ None.
 - A mesh with no holes on the surface is still pictured as threads, and not as glass.
 - A bare spot catches 40% of the mist that meets it if it repels, 70% if it's plain, and all if it
   attracts. A drop catches all. A patch that attracts draws mist from about 2 mm around.
+- A surface is made of cells of 0.1 mm. A line, a stripe or a thread that can't be centered on whole
+  cells keeps its width, and is shifted by half a cell.
 - Surfaces of the same size meet the same specks of mist.
 - A drop leaves when its center crosses an edge. It's lost if that's a side, or the bottom beside
   the gutter. A drop with no thread beneath it falls through a mesh, and is lost too.

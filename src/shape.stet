@@ -14,6 +14,10 @@ pub type Shape =
   | dots(pitch: Length, radius: Length)    // Every other row is shifted by half of the pitch.
   | stripes(pitch: Length, width: Length)  // They run down the slope.
 
+// Both sides of a line can pass just through cells' centers. This shifts the line right and down by
+// a hair, so that only one side counts, and it's no wider than it was drawn.
+const nudge = 1e-9
+
 // A shape covers a cell if it covers the cell's center.
 pub fn Shape.covers(self, column: Int, row: Int) -> Bool {
   x = F64(column) + 0.5
@@ -23,7 +27,7 @@ pub fn Shape.covers(self, column: Int, row: Int) -> Bool {
     :rect(corner, width, height) =>
       corner.x <= column < corner.x + width and corner.y <= row < corner.y + height
     :disc(center, radius) => is_within(x - F64(center.x), y - F64(center.y), F64(radius))
-    :line(from, to, width) => is_near_line(x, y, from, to, F64(width) / 2.0)
+    :line(from, to, width) => is_near_line(x - nudge, y - nudge, from, to, F64(width) / 2.0)
     :polygon(corners) => is_in_polygon(x, y, corners)
     :dots(pitch, radius) => {
       // A wide dot reaches into the rows above and below its own.
