@@ -110,3 +110,12 @@ test "the gutter is drawn where the design has it, and is as full as what it col
   expect picture.at(inside, 16_700).b < 0.3 and picture.at(inside, 17_100).b > 0.4
   expect picture.at(beside, 17_100).b < 0.1
 }
+
+test "a narrow gutter below a tall surface shows its water" {
+  state = misted_for(60, "size 4 64\nrepel all\ngutter 1.4 2.6")
+  expect state.collected > 0
+  picture = Camera(state.surface, 720, gutter_capacity: 2 * state.collected).shoot(state)
+
+  // It's 8 mm deep, so half full is about 4 mm below the surface.
+  expect picture.at(2000, 67_000).b < 0.3 and picture.at(2000, 68_500).b > 0.4
+}
