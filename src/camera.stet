@@ -126,7 +126,10 @@ fn Camera.gutter_color(self, state: World, x: F32, y: F32) -> Rgb {
   down = (y - F32(state.surface.height())) / depth
   inside = min(x - F32(gutter.from * cell_size), F32(gutter.to * cell_size) - x) / depth
   if inside < 0.0 { return rgb(0.03, 0.06, 0.07) * (0.5 + down) }
-  if inside < 0.08 or down > 0.92 { return rgb(0.6, 0.64, 0.66) * (1.0 - 0.4 * down) }
+
+  // A narrow gutter has thinner walls, which leave room to see the water.
+  wall = min(0.08, F32((gutter.to - gutter.from) * cell_size) / 4.0 / depth)
+  if inside < wall or down > 0.92 { return rgb(0.6, 0.64, 0.66) * (1.0 - 0.4 * down) }
 
   empty = rgb(0.06, 0.1, 0.13) * (0.4 + 1.2 * down)
   if state.collected == 0 { return empty }
