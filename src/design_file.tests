@@ -42,6 +42,10 @@ test "a size alone is a plain upright pane with a gutter all along it" {
     == Design { width: 40, height: 30, slope: 90, gutter: Gutter { from: 0, to: 40 } }
 }
 
+test "a comment ends at a carriage return" {
+  expect parse("size 4 3  # In millimeters.\rslope 45\r").slope == 45
+}
+
 test "a mistake is reported with its line" {
   cases: List<(Str, Problem)> = [
     ("hole all", :unknown_word),
