@@ -46,6 +46,24 @@ test "a comment ends at a carriage return" {
   expect parse("size 4 3  # In millimeters.\rslope 45\r").slope == 45
 }
 
+table LineEnd | characters: Str {
+  lf          | "\n"
+  cr_lf       | "\r\n"
+  cr          | "\r"
+}
+
+test "every line is read and numbered, however it ends" (ends: List<LineEnd>) {
+  lines = full_design.lines()
+  var text = ""
+  for index, line in lines {
+    end = ends.get(index) else LineEnd.lf
+    text.add("{line} # A comment.{end.characters}")
+  }
+
+  expect parse(text) == parse(full_design)
+  expect parse("{text}oops") fails Mistake { line_number, .. } and line_number == lines.size + 1
+}
+
 test "a mistake is reported with its line" {
   cases: List<(Str, Problem)> = [
     ("hole all", :unknown_word),
