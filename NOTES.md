@@ -42,6 +42,7 @@ None.
 - Surfaces are ranked by yield, and a tie keeps the order of the command line.
 - The gutter in the pictures would be full if it held all the mist of the whole run.
 - A frame's sides are rounded down to even numbers, for video encoders.
+- A design is UTF-8, and its lines may end in LF, CR LF or CR.
 - Two designs with the same name, ignoring case, are refused. Nothing is written unless every design
   can be read.
 - `--no-frames` leaves earlier frames alone, though it replaces the yield table beside them.

@@ -38,7 +38,10 @@ type Draft {
 
 pub fn parse(text: Str) -> Design {
   var draft = Draft {}
-  for index, line in text.trim_prefix("\u{feff}").lines() {
+
+  // `lines` drops a byte order mark, but doesn't take CR alone as the end of a line.
+  plain_text = text.replace("\r\n", "\n").replace("\r", "\n")
+  for index, line in plain_text.lines() {
     words = line.cut('#').0.words().list()
     if words.is_empty() { continue }
     draft.add(words[0], words[1..], index + 1) catch problem {
