@@ -72,6 +72,8 @@ fn Design.material_at(self, column: Int, row: Int) -> Material {
 }
 
 pub fn Surface.new(take design: Design) -> Surface {
+  claim result.design == design
+
   cells = List.filled_by(
     design.width * design.height,
     at => design.material_at(at % design.width, at / design.width),

@@ -49,6 +49,7 @@ pub type World {
 
 pub fn World.new(take surface: Surface, weather: Weather) -> World {
   claim result.ticks == 0 and result.caught == 0 and result.is_fair()
+  claim result.surface == surface and result.weather == weather
 
   World {
     trails: Trails(surface),
@@ -61,6 +62,7 @@ pub fn World.new(take surface: Surface, weather: Weather) -> World {
 
 // Advances by one sixtieth of a second.
 pub fn World.tick(edit self) {
+  claim @surface == old @surface and @weather == old @weather
   claim drop.none_touch(@drops)
 
   // Water that has left the surface never comes back, and a level surface collects nothing.
