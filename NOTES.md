@@ -1,7 +1,18 @@
 # Notes
 
 ## Open questions about the spec
-None.
+1. **Should `--seed` also move the surface's flaws?** The hidden flaws that make drops meander are
+   in the same places for every seed, so trying many seeds doesn't average them out. On `size 24 24`
+   with `mesh 2 0.4`, `gutter 0 12` yields 20.3% and its mirror image, `gutter 12 24`, yields 22.9%,
+   over 24 seeds of a minute each. Drawing the flaws from the seed would make such a comparison
+   fairer, but would change the numbers in the owner's cases and the films already made.
+2. **Should a folder ever hold frames and a table from different runs?** `--no-frames` puts a new
+   table beside the old film, and a film that's interrupted leaves new frames beside the old table.
+   Nothing in the folder shows it. The alternative is to remove the older one, and so lose it.
+3. **Should trails show on a mesh?** They grip and steer there as on a pane, but are only pictured as
+   clear streaks in misted glass. Threads never mist over or look wet, even on a mesh with no holes.
+4. **Should the slope change how much mist arrives?** It doesn't, so glass at 10 degrees yields 41.5%
+   in a minute, against 45.0% upright. In a level wind, it would meet about a sixth as much mist.
 
 ## Rules that must always hold
 1. Every unit of water that was caught is on the surface, evaporated, collected or lost over an edge.
@@ -37,6 +48,7 @@ None.
 - A surface is made of cells of 0.1 mm. A line, a stripe or a thread that can't be centered on whole
   cells keeps its width, and is shifted by half a cell.
 - Surfaces of the same size meet the same specks of mist.
+- Each square millimeter draws running drops a little more or less, the same for every design and seed.
 - A drop leaves when its center crosses an edge. It's lost if that's a side, or the bottom beside
   the gutter. A drop with no thread beneath it falls through a mesh, and is lost too.
 - Surfaces are ranked by yield, and a tie keeps the order of the command line.

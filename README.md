@@ -37,10 +37,14 @@ film takes 500 MB. **Filming again replaces all of that folder's frames.**
 | `--skip` | 0 | | Seconds to wait before filming |
 | `--no-frames` | | | Write only the tables |
 
-Water runs off in waves, so compare surfaces over a minute or more. The numbers come from a simple
-model that's tuned to look right, and don't predict what a real collector would yield. A run's time
-grows with area × mist × seconds: a sample surface takes about 10 seconds to film at the defaults,
-and one that's 500 mm square takes about 30 seconds for each second of mist.
+Water runs off in waves, so compare surfaces over a minute or more. Even then, two or three points of
+yield can come from the seed, or from where a design lies on the small flaws that make drops meander.
+The numbers come from a simple model that's tuned to look right, and don't predict what a real
+collector would yield.
+
+A run's time grows with area × mist × seconds: a sample surface takes about 10 seconds to film at the
+defaults, and one that's 500 mm square takes about 30 seconds for each second of mist. Each thousand
+patches or polygon corners adds 5 to 8 seconds at the start, on a surface that's 200 mm square.
 
 It exits with 2 for a mistake in an option or a design, and with 3 if it can't write its output.
 
