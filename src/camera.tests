@@ -101,6 +101,27 @@ test "the holes of a mesh don't mist over" {
   expect is_close(camera.without_drops(state).at(x, y), camera.clear.at(x, y))
 }
 
+fn level(color: Rgb) -> F32 { (color.r + color.g + color.b) / 3.0 }
+
+test "threads that a drop has just run down are plainly brighter than when they were dry" {
+  var state = World(surface_of("size 24 16\nmesh 2 1.4"), Weather { mist: 80, drying: 6, seed: 1 })
+  camera = Camera(state.surface, 240, 1)
+  dry = camera.without_drops(state)
+  for _ in 0..24 * 60 { state.tick() }
+  seen = camera.without_drops(state)
+  var fresh = 0
+  for row in 0..160 {
+    for column in 0..240 {
+      if state.surface.material(column, row) == :hole { continue }
+      if state.trails.wetness(column, row) < 75 { continue }
+      expect level(seen.at(column * 100, row * 100)) > level(dry.at(column * 100, row * 100)) + 0.15
+      fresh += 1
+    }
+  }
+
+  expect fresh > 1000
+}
+
 test "the gutter is drawn where the design has it, and is as full as what it collected" {
   state = misted_for(180, "size 16 16\ngutter 4 10")
   expect 0 < 2 * state.collected < state.caught
