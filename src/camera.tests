@@ -1,5 +1,5 @@
 import ./design_file
-import ./surface { Design, Gutter, Side }
+import ./surface { Design, Gutter, Mesh, Side }
 import ./world { Weather }
 
 fn surface_of(design: Str) -> Surface { Surface(design_file.parse(design)) }
@@ -120,6 +120,47 @@ test "threads that a drop has just run down are plainly brighter than when they 
   }
 
   expect fresh > 1000
+}
+
+// As displayed, this is above 0 for the blue that attracts, and below for the brown that repels.
+fn blueness(color: Rgb) -> F32 { saturate(color.b) - saturate(color.r) }
+
+// The thickest of these threads leave no holes on the surface.
+type ThreadWidth = Int where 1 <= it <= 200
+type HoleWidth = Int where 1 <= it <= 20
+
+test "on any weave, a trail brightens just its threads, in their own color, until it has dried" (
+  thread: ThreadWidth,
+  hole: HoleWidth,
+) {
+  patched = design_file.parse("size 8 8\nrepel rect 0 0 8 2\nattract rect 0 6 8 2")
+  design = Design { ..patched, mesh: Mesh { pitch: thread + hole, thread } }
+  var state = World(Surface(design), Weather { mist: 0, drying: 0, seed: 1 })
+  camera = Camera(state.surface, 180, 1)  // A cell is two pixels wide.
+  dry = camera.without_drops(state)
+  world.sweep(edit state, 4000)
+  var before = camera.without_drops(state)
+  for wetness in [100, 75, 50, 25, 0] {
+    expect state.trails.wetness(40, 40) == wetness
+    seen = camera.without_drops(state)
+    for at in 0..160 * 160 {
+      (column, row) = (at % 160 / 2, at / 160 / 2)
+      (color, material) = (seen.pixels[at], state.surface.material(column, row))
+      from_middle = (column * 100 + 50 - 4000).abs()
+      if material == :hole or from_middle > 2200 or wetness == 0 {
+        expect color == dry.pixels[at]
+      } else if from_middle < 1800 {
+        expect level(color) > level(dry.pixels[at]) + 0.002 * F32(wetness)
+        if wetness < 100 { expect level(color) < level(before.pixels[at]) - 0.03 }
+        (hue, dry_hue) = (blueness(color), blueness(dry.pixels[at]))
+        expect hue.abs() < 1.3 * dry_hue.abs() + 0.01
+        if dry_hue.abs() > 0.05 { expect hue / dry_hue > 1.0 / 3.0 }
+      }
+    }
+
+    before = seen
+    for _ in 0..100 { state.tick() }
+  }
 }
 
 test "the gutter is drawn where the design has it, and is as full as what it collected" {

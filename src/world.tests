@@ -15,6 +15,15 @@ fn World.run(edit self, ticks: Int) {
   for _ in 0..ticks { @tick() }
 }
 
+// Leaves a fresh trail 4 mm wide, straight down the surface, and no water.
+pub fn sweep(edit world: World, x: Int) {
+  for y in 0..=world.surface.height() by 100 {
+    var runner = Drop(x, y, 16_755)
+    runner.speed = 1
+    world.trails.wet_beneath(world.surface, [runner])
+  }
+}
+
 fn World.on_surface(self) -> Int { @drops.sum(each => each.water) }
 
 fn caught_in_a_tick(design: Str) -> Int {
