@@ -9,9 +9,7 @@
 2. **Should a folder ever hold frames and a table from different runs?** `--no-frames` puts a new
    table beside the old film, and a film that's interrupted leaves new frames beside the old table.
    Nothing in the folder shows it. The alternative is to remove the older one, and so lose it.
-3. **Should trails show on a mesh?** They grip and steer there as on a pane, but are only pictured as
-   clear streaks in misted glass. Threads never mist over or look wet, even on a mesh with no holes.
-4. **Should the slope change how much mist arrives?** It doesn't, so glass at 10 degrees yields 41.5%
+3. **Should the slope change how much mist arrives?** It doesn't, so glass at 10 degrees yields 41.5%
    in a minute, against 45.0% upright. In a level wind, it would meet about a sixth as much mist.
 
 ## Rules that must always hold
@@ -43,6 +41,7 @@
 - Of the mist that doesn't blow around a mesh, what meets a hole goes through, unless a drop covers
   it. Slope doesn't change how much arrives.
 - A mesh with no holes on the surface is still pictured as threads, and not as glass.
+- The view through a drop shows no trails, on a mesh or on a pane.
 - A bare spot catches 40% of the mist that meets it if it repels, 70% if it's plain, and all if it
   attracts. A drop catches all. A patch that attracts draws mist from about 2 mm around.
 - A surface is made of cells of 0.1 mm. A line, a stripe or a thread that can't be centered on whole

@@ -68,6 +68,9 @@ A design is a text file. Lengths are in millimeters, to one decimal place, from 
 Patches that attract look blue. They draw in mist, steer running drops and grip hard. Patches that
 repel look brown. They catch less, and let drops go while they're small.
 
+On a pane, a trail is a clear streak in the misted glass. On a mesh, it makes the threads shine in
+their own color, and never tints a hole. Either fades as the trail dries.
+
 ## How much mist blows around
 Wind that can't get through a surface goes around it, and takes some of the mist along. Take the
 percentage of the surface's area that is holes, as drawn and within its edges. Drops and patches

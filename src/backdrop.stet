@@ -1,11 +1,18 @@
 // The parts of the picture that never move: the landscape, and the patches and threads before it.
 // Lengths are in micrometers.
-import shading { Rgb, rgb, smoothstep }
+import shading { Rgb, gray, rgb, smoothstep }
 import ./image { blend_cells }
 import ./surface { Mesh, Surface, cell_size }
 
-// Returns `behind`, as it looks through the dry surface at a point. `pixel` is a pixel's width.
-pub fn through_surface(surface: Surface, behind: Rgb, x: F32, y: F32, pixel: F32) -> Rgb {
+// Returns `behind`, as it looks through the surface at a point. `pixel` is a pixel's width.
+pub fn through_surface(
+  surface: Surface,
+  behind: Rgb,
+  x: F32,
+  y: F32,
+  pixel: F32,
+  has_wet_threads: Bool = false,
+) -> Rgb {
   // This is 1 on a patch that attracts, and -1 on one that repels.
   coating = blend_cells(
     x / F32(cell_size),
@@ -26,7 +33,8 @@ pub fn through_surface(surface: Surface, behind: Rgb, x: F32, y: F32, pixel: F32
   color = rgb(0.2, 0.22, 0.24).mix(tint, 0.7 * coating.abs())
   (warp, weft) = (thread_near(mesh, x), thread_near(mesh, y))
   (under, over) = if (warp.index + weft.index) % 2 == 0 { (warp, weft) } else { (weft, warp) }
-  over.drawn_on(under.drawn_on(behind, color * 0.7, pixel), color, pixel)
+  beneath = under.drawn_on(behind, color * 0.7, pixel, has_wet_threads)
+  over.drawn_on(beneath, color, pixel, has_wet_threads)
 }
 
 // A thread, as seen from a point that's `offset` from its axis.
@@ -44,9 +52,17 @@ fn thread_near(mesh: Mesh, position: F32) -> Thread {
   }
 }
 
-fn Thread.drawn_on(self, behind: Rgb, color: Rgb, pixel: F32) -> Rgb {
+fn Thread.drawn_on(self, behind: Rgb, color: Rgb, pixel: F32, is_wet: Bool) -> Rgb {
   across = @offset / @radius
   sheen = smoothstep(0.55, 0.0, (across + 0.35).abs())
-  lit = color * (1.0 - 0.6 * across * across) + rgb(0.24, 0.22, 0.19) * sheen
+  var lit = color * (1.0 - 0.6 * across * across) + rgb(0.24, 0.22, 0.19) * sheen
+
+  // A film of water shines all across the thread, with a glint along it. The shine is nearly white,
+  // so that it neither hides a coating nor passes for one.
+  if is_wet {
+    glint = smoothstep(0.3, 0.0, (across + 0.35).abs())
+    lit = lit * 1.2 + gray(0.25 + 0.15 * glint)
+  }
+
   behind.mix(lit, shading.saturate((@radius - @offset.abs()) / pixel + 0.5))
 }

@@ -12,8 +12,8 @@ pub type Pixels = Int where 16 <= it <= 4096
 pub type Camera {
   scenery: Scenery,
   pixel: F32,    // The width of one.
-  clear: Image,  // The surface with no mist on it.
-  misted: Image,
+  clear: Image,  // The surface with no water on it.
+  damp: Image,   // A pane that's misted over, or a mesh whose threads are all wet.
   gutter_capacity: Int,
 }
 
@@ -26,21 +26,21 @@ pub fn Camera.new(surface: Surface, longer_side: Pixels, gutter_capacity: Int) -
   pixel = F32(longer) / F32(even(longer_side))
   scenery = Scenery()
 
-  // The holes of a mesh can't mist over.
+  // The holes of a mesh can't mist over, so only its threads differ between these two.
   frost: F32 = if surface.design.mesh is none { 1.0 } else { 0.0 }
   clear = Image.painted(columns, rows, (x, y) => {
     behind = scenery.soft.sample(x / F32(columns), y / F32(rows)) * 0.92
     through_surface(surface, behind, x * pixel, y * pixel, pixel)
   })
 
-  misted = Image.painted(columns, rows, (x, y) => {
+  damp = Image.painted(columns, rows, (x, y) => {
     (u, v) = (x / F32(columns), y / F32(rows))
     milky = scenery.misted.sample(u, v).mix(rgb(0.78, 0.84, 0.9), 0.2)
     behind = (scenery.soft.sample(u, v) * 0.92).mix(milky, frost)
-    through_surface(surface, behind, x * pixel, y * pixel, pixel)
+    through_surface(surface, behind, x * pixel, y * pixel, pixel, has_wet_threads: true)
   })
 
-  Camera { scenery, pixel, clear, misted, gutter_capacity }
+  Camera { scenery, pixel, clear, damp, gutter_capacity }
 }
 
 // Video encoders need both sides to be even.
@@ -98,15 +98,15 @@ fn Camera.without_drops(self, state: World) -> Image {
   haze = saturate(F32(state.caught - state.evaporated) / area / 30.0)
   Image.painted(@clear.width, @clear.height, (x, y) => {
     if y * @pixel < F32(state.surface.height()) {
-      @glass_color(state, haze, x, y)
+      @surface_color(state, haze, x, y)
     } else {
       @gutter_color(state, x * @pixel, y * @pixel)
     }
   })
 }
 
-// A trail wipes the glass clear, and it mists over again as the trail dries.
-fn Camera.glass_color(self, state: World, haze: F32, x: F32, y: F32) -> Rgb {
+// A trail wipes a pane clear, and makes a mesh's threads shine. Either fades as the trail dries.
+fn Camera.surface_color(self, state: World, haze: F32, x: F32, y: F32) -> Rgb {
   wetness = blend_cells(
     x * @pixel / F32(cell_size),
     y * @pixel / F32(cell_size),
@@ -116,7 +116,13 @@ fn Camera.glass_color(self, state: World, haze: F32, x: F32, y: F32) -> Rgb {
     (a, b, t) => shading.mix(a, b, t),
   )
   at = y.to_int_clamped(0, @clear.height - 1) * @clear.width + x.to_int_clamped(0, @clear.width - 1)
-  @clear.pixels[at].mix(@misted.pixels[at], haze * (1.0 - wetness * wetness))
+  dampness = if state.surface.design.mesh is none {
+    haze * (1.0 - wetness * wetness)
+  } else {
+    wetness
+  }
+
+  @clear.pixels[at].mix(@damp.pixels[at], dampness)
 }
 
 // The gutter is a steel trough with a glass front, which shows how much it has collected.

@@ -81,7 +81,7 @@ test "a fresh trail is clear in the picture, and the rest of the glass is misted
         expect is_close(seen, camera.clear.pixels[at])
         wiped += 1
       } else if wetness == 0 {
-        expect is_close(seen, camera.misted.pixels[at])
+        expect is_close(seen, camera.damp.pixels[at])
         if not is_close(seen, camera.clear.pixels[at]) { misted += 1 }
       }
     }
@@ -189,7 +189,7 @@ type GutterWidth = Int where 1 <= it <= 30
 fn bare_camera() -> Camera {
   blank = Image { width: 0, height: 0, pixels: [] }
   scenery = Scenery { sharp: blank, soft: blank, misted: blank }
-  Camera { scenery, pixel: 1.0, clear: blank, misted: blank, gutter_capacity: 1 }
+  Camera { scenery, pixel: 1.0, clear: blank, damp: blank, gutter_capacity: 1 }
 }
 
 test "every gutter has a wall at each end, and is open for at least its middle half" (
