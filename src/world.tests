@@ -300,3 +300,22 @@ test "surfaces of one size meet the same specks, tick after tick" {
   // Drops have run and shed beads on the way, unless the surface is level.
   expect (world.collected > 0) == (rival != :level)
 }
+
+// Returns what the gutter gets over 200 seeds, from a drop that starts above the middle each time.
+fn collected_from_middle(design: Str) -> Int {
+  var total = 0
+  for seed in 1..=200 {
+    var world = world_of("size 24 24\nmesh 2 0.4\n{design}", seed: seed)
+    world.add(Drop(12_000, 2000, 9000))
+    world.run(180)
+    total += world.collected
+  }
+
+  total
+}
+
+test "over many seeds, a gutter on the left gets about as much as its mirror image" {
+  (left, right) = (collected_from_middle("gutter 0 12"), collected_from_middle("gutter 12 24"))
+  expect left + right > 1_000_000
+  expect 2 * left < 3 * right and 2 * right < 3 * left
+}
