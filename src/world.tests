@@ -319,3 +319,37 @@ test "over many seeds, a gutter on the left gets about as much as its mirror ima
   expect left + right > 1_000_000
   expect 2 * left < 3 * right and 2 * right < 3 * left
 }
+
+type Spot = Int where 3000 <= it <= 7000
+
+// Returns the way that a drop first turns on a plain surface, which only the flaws decide.
+fn first_turn(size: Str, x: Int, y: Int, seed: Int) -> Int {
+  var world = world_of("size {size}", seed: seed)
+  world.add(Drop(x, y, 7000))
+  world.tick()
+  world.drops.first_where(each => each.speed > 0)?.heading else panic("it's running")
+}
+
+test "at any place, some seeds turn a drop, and as often to the left as to the right" (
+  x: Spot,
+  y: Spot,
+  first_seed: i32,
+) {
+  turns = List.filled_by(400, at => first_turn("10 10", x, y, Int(first_seed) + at))
+  (left, right) = (turns.count(turn => turn < 0), turns.count(turn => turn > 0))
+  expect left + right >= 10
+  expect (left - right).abs() <= 5 * (left + right).isqrt()
+}
+
+fn turns_all_over(size: Str, seed: Int) -> List<Int> {
+  List.filled_by(81, at => first_turn(size, 3000 + at % 9 * 1500, 2000 + at / 9 * 1500, seed))
+}
+
+test "each seed has flaws of its own, which are the same on surfaces of any size" (
+  seed: Int,
+  other: Int,
+) {
+  turns = turns_all_over("18 18", seed)
+  expect turns_all_over("23.7 19", seed) == turns
+  expect (turns_all_over("18 18", other) == turns) == (other == seed)
+}
