@@ -1,15 +1,10 @@
 # Notes
 
 ## Open questions about the spec
-1. **Should `--seed` also move the surface's flaws?** The hidden flaws that make drops meander are
-   in the same places for every seed, so trying many seeds doesn't average them out. On `size 24 24`
-   with `mesh 2 0.4`, `gutter 0 12` yields 20.3% and its mirror image, `gutter 12 24`, yields 22.9%,
-   over 24 seeds of a minute each. Drawing the flaws from the seed would make such a comparison
-   fairer, but would change the numbers in the owner's cases and the films already made.
-2. **Should a folder ever hold frames and a table from different runs?** `--no-frames` puts a new
+1. **Should a folder ever hold frames and a table from different runs?** `--no-frames` puts a new
    table beside the old film, and a film that's interrupted leaves new frames beside the old table.
    Nothing in the folder shows it. The alternative is to remove the older one, and so lose it.
-3. **Should the slope change how much mist arrives?** It doesn't, so glass at 10 degrees yields 41.5%
+2. **Should the slope change how much mist arrives?** It doesn't, so glass at 10 degrees yields 41.5%
    in a minute, against 45.0% upright. In a level wind, it would meet about a sixth as much mist.
 
 ## Rules that must always hold
@@ -47,7 +42,8 @@
 - A surface is made of cells of 0.1 mm. A line, a stripe or a thread that can't be centered on whole
   cells keeps its width, and is shifted by half a cell.
 - Surfaces of the same size meet the same specks of mist.
-- Each square millimeter draws running drops a little more or less, the same for every design and seed.
+- Each square millimeter has a flaw, which draws running drops a little more or less. It depends
+  only on the seed and on how far it is from the top left corner. Every seed's are equally strong.
 - A drop leaves when its center crosses an edge. It's lost if that's a side, or the bottom beside
   the gutter. A drop with no thread beneath it falls through a mesh, and is lost too.
 - Surfaces are ranked by yield, and a tie keeps the order of the command line.

@@ -31,16 +31,18 @@ film takes 500 MB. **Filming again replaces all of that folder's frames.**
 | `--mist` | 80 | 0 to 1000 | Nanoliters a second, toward each square millimeter |
 | `--drying` | 6 | 0 to 1000 | Nanoliters a second, from each millimeter of a drop's radius |
 | `--slope` | the design's | 0 to 90 | Degrees from level, for every surface |
-| `--seed` | 1 | | The same seed gives the same drops |
+| `--seed` | 1 | | Chooses the mist, and the small flaws that make drops meander |
 | `--fps` | 30 | 1 to 60 | Frames a second. Motion is smoothest if it divides 60 |
 | `--pixels` | 800 | 16 to 4096 | The longer side of a frame |
 | `--skip` | 0 | | Seconds to wait before filming |
 | `--no-frames` | | | Write only the tables |
 
 Water runs off in waves, so compare surfaces over a minute or more. Even then, two or three points of
-yield can come from the seed, or from where a design lies on the small flaws that make drops meander.
-The numbers come from a simple model that's tuned to look right, and don't predict what a real
-collector would yield.
+yield can come from the seed, so **a close comparison needs several seeds**: average each surface's
+yield over them. With one seed, all surfaces have the same flaw at the same place, which may happen
+to suit one design better. Two mirror images that differ by 1.8 points at seed 1 are within 0.2 over
+seeds 1 to 200, which `slow/mirror.sh` repeats. The numbers come from a simple model that's tuned to
+look right, and don't predict what a real collector would yield.
 
 A run's time grows with area × mist × seconds: a sample surface takes about 10 seconds to film at the
 defaults, and one that's 500 mm square takes about 30 seconds for each second of mist. Each thousand

@@ -17,7 +17,7 @@ data Options {
   mist: Mist = 80,        // nanoliters a second, toward each square millimeter
   drying: Drying = 6,     // nanoliters a second, from each millimeter of a drop's radius
   slope: Slope?,          // degrees from level, in place of each design's own
-  seed: Int = 1,          // another seed gives other drops
+  seed: Int = 1,          // another seed gives other mist, and other flaws
   fps: FrameRate = 30,    // frames for each second
   pixels: Pixels = 800,   // the longer side of a frame
   skip: Size = 0,         // seconds to wait before the first frame
@@ -94,7 +94,7 @@ fn run_trial(trial: Trial, options: Options) -> Outcome {
   io.make_folders(folder)
 
   weather = Weather { mist: options.mist, drying: options.drying, seed: options.seed }
-  var state = World(Surface(trial.design), weather)
+  var state = World(Surface(trial.design, options.seed), weather)
   last_tick = options.seconds * ticks_per_second
   var filming: Camera? = none
   if not options.no_frames {

@@ -89,12 +89,57 @@ test "a mesh with no holes matches its pane with patches, a gutter and a slope t
   with_tool(() => {
     write_file("solid.txt", "size 6 6\nmesh 20 12\ngutter 1 4\nrepel all\nattract dots 3 0.8")
     write_file("pane.txt", "size 6 6\ngutter 1 4\nrepel all\nattract dots 3 0.8")
-    expect_comparison("solid.txt pane.txt --seconds 6 --mist 500 --slope 60 --seed 7", [
-      "surface  caught  on surface  evaporated   lost  collected  yield",
-      "solid    61,482       5,689         815  6,225     48,753  45.1%",
-      "pane     61,482       5,689         815  6,225     48,753  45.1%",
+    expect_comparison("solid.txt pane.txt --seconds 6 --mist 500 --slope 60 --seed 1", [
+      "surface  caught  on surface  evaporated    lost  collected  yield",
+      "solid    61,341       6,355         756  12,961     41,269  38.2%",
+      "pane     61,341       6,355         756  12,961     41,269  38.2%",
     ])
     expect yield_table("out/solid") == yield_table("out/pane")
+
+    for seed in [7, 0, -7] {
+      _ = run_command(
+        "solid.txt pane.txt -o o --seconds 6 --mist 500 --slope 60 --seed {seed} --no-frames"
+      )
+      expect yield_table("o/solid") == yield_table("o/pane")
+      expect yield_table("o/pane") != yield_table("out/pane")
+    }
+  })
+}
+
+test "the default seed keeps the flaws that it has always had" with scenarios {
+  with_tool(() => {
+    write_file("left.txt", "size 24 24\nmesh 2 0.4\ngutter 0 12\n")
+    write_file("right.txt", "size 24 24\nmesh 2 0.4\ngutter 12 24\n")
+    expect_comparison("left.txt right.txt --seconds 30", [
+      "surface   caught  on surface  evaporated     lost  collected  yield",
+      "right    836,016     130,719      35,013  362,440    307,844  22.3%",
+      "left     836,016     130,719      35,013  380,353    289,931  21.0%",
+    ])
+  })
+}
+
+test "other seeds keep their mist, so flaws change nothing until a drop runs" with scenarios {
+  with_tool(() => {
+    write_file("level.txt", "size 6 6\nslope 0\nrepel all\nattract dots 3 0.8\n")
+    expect_comparison("level.txt --seconds 6 --mist 500 --seed 7", [
+      "surface  caught  on surface  evaporated  lost  collected  yield",
+      "level    62,980      62,416         564     0          0   0.0%",
+    ])
+    write_file("pane.txt", "size 8 8\n")
+    expect_comparison("pane.txt --seconds 2 --seed -7", [
+      "surface  caught  on surface  evaporated  lost  collected  yield",
+      "pane      5,570       4,890         680     0          0   0.0%",
+    ])
+  })
+}
+
+test "at other seeds too, a yield doesn't depend on the other surfaces or on filming"
+    with scenarios {
+  with_tool(() => {
+    weather = "--seconds 3 --mist 1000 --seed {each(0, -7, 2)}"
+    _ = run_command("wax.txt --out alone {weather} --no-frames")
+    _ = run_command("glass.txt wax.txt --out filmed {weather} --fps 2 --pixels 16")
+    expect yield_table("alone/wax") == yield_table("filmed/wax")
   })
 }
 

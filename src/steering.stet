@@ -31,7 +31,7 @@ fn appeal_ahead(surface: Surface, trails: Trails, drop: Drop, way: Way) -> Int {
   var total = 0, cells = 0
   surface.each_cell_in(x, y, reach, (column, row) => {
     material = surface.material(column, row)
-    total += material.appeal + flaw(column, row)
+    total += material.appeal + flaw(surface.seed, column, row)
     if material != :hole { total += trails.wetness(column, row) }
     cells += 1
   })
@@ -41,6 +41,9 @@ fn appeal_ahead(surface: Surface, trails: Trails, drop: Drop, way: Way) -> Int {
 
 // No surface is perfectly even. Each square millimeter is a little more or less appealing, which
 // makes drops meander.
-fn flaw(column: Int, row: Int) -> Int {
-  Int(splitmix.mix(u64((row / 10) * 1000 + column / 10)) % 33) - 16
+fn flaw(seed: Int, column: Int, row: Int) -> Int {
+  // The seed is scrambled, or the next one would have the same flaws a millimeter along. Seed 1
+  // starts at 0, and the yields that the owner already has depend on that.
+  start = splitmix.mix(u64.wrap(seed) -% 1)
+  Int(splitmix.mix(start +% u64((row / 10) * 1000 + column / 10)) % 33) - 16
 }

@@ -36,6 +36,7 @@ pub data Design {
 
 pub type Surface {
   pub readonly design: Design,
+  pub readonly seed: Int,  // It chooses the flaws that make drops meander.
   cells: List<Material>,
   pub readonly holes: Size,  // How many cells are open. It's kept to save a count in every tick.
 }
@@ -71,15 +72,15 @@ fn Design.material_at(self, column: Int, row: Int) -> Material {
   @patches.last_where(patch => patch.shape.covers(column, row))?.coating else :plain
 }
 
-pub fn Surface.new(take design: Design) -> Surface {
-  claim result.design == design
+pub fn Surface.new(take design: Design, seed: Int = 1) -> Surface {
+  claim result.design == design and result.seed == seed
 
   cells = List.filled_by(
     design.width * design.height,
     at => design.material_at(at % design.width, at / design.width),
   )
   holes = cells.count(cell => cell == :hole)
-  Surface { design, cells, holes }
+  Surface { design, seed, cells, holes }
 }
 
 pub fn Surface.material(self, column: Int, row: Int) -> Material {

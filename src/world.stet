@@ -41,6 +41,9 @@ pub type World {
 
   claim if @weather.drying == 0 { @evaporated == 0 }
 
+  // One seed chooses both the mist and the surface's flaws.
+  claim @surface.seed == @weather.seed
+
   // Water that's counted as on the surface is in drops whose centers are within its edges.
   claim every each in @drops { each.is_within(@surface.width(), @surface.height()) }
 
@@ -48,6 +51,7 @@ pub type World {
   claim if @surface.design.slope == 0 and @surface.design.mesh is none { @lost == 0 }
 
 pub fn World.new(take surface: Surface, weather: Weather) -> World {
+  proved require surface.seed == weather.seed
   claim result.ticks == 0 and result.caught == 0 and result.is_fair()
   claim result.surface == surface and result.weather == weather
 

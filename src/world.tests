@@ -3,7 +3,7 @@ import ./surface { Design, Gutter, Material, Mesh, Patch, Slope }
 import ./yields { Tally }
 
 fn world_of(design: Str, mist: Mist = 0, drying: Drying = 0, seed: Int = 1) -> World {
-  World(Surface(design_file.parse(design)), Weather { mist, drying, seed })
+  World(Surface(design_file.parse(design), seed), Weather { mist, drying, seed })
 }
 
 fn World.add(edit self, new: Drop) {
@@ -96,7 +96,7 @@ test "any weave catches just its share of the mist, whether it's bare or under a
     patches: [Patch { coating, shape: :all }],
   }
 
-  var world = World(Surface(design), Weather { mist: 1000, drying: 0, seed })
+  var world = World(Surface(design, seed), Weather { mist: 1000, drying: 0, seed })
   if is_under_a_drop { world.add(Drop(width * 50, height * 50, 10_000_000)) }
 
   // This follows the same specks that the world is about to meet.
@@ -252,7 +252,8 @@ test "in any weather, a mesh with no holes on the surface acts just as the same 
   // The first thread is centered on an edge, so half of it has to cover the surface.
   thread = 2 * max(as_pane.width, as_pane.height) + spare
   as_mesh = Design { ..as_pane, mesh: Mesh { pitch: thread + gap, thread } }
-  var pane = World(Surface(as_pane), weather), mesh = World(Surface(as_mesh), weather)
+  var pane = World(Surface(as_pane, weather.seed), weather)
+  var mesh = World(Surface(as_mesh, weather.seed), weather)
   for _ in 0..2 {
     pane.run(ticks_per_second)
     mesh.run(ticks_per_second)
