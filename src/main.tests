@@ -1,5 +1,7 @@
 // These tests run the real main on a simulated machine.
-import server/scenarios { CommandResult, read_file, read_file_bytes, run_command, write_file }
+import server/scenarios {
+  CommandResult, main_host, read_file, read_file_bytes, run_command, write_file,
+}
 
 fn with_tool(scene: fn()) {
   files: List<(Str, [u8])> = [
@@ -66,10 +68,13 @@ test "--slope gives the yield of a design with that slope, whether it's steeper 
 }
 
 // `rows` is the whole table that the command should print, without the note below it.
-fn expect_comparison(options: Str, rows: [Str]) {
+fn comparison(rows: [Str]) -> CommandResult {
   note = "Water is in nanoliters. Yield is the share of the mist that reached the gutter."
-  expect run_command("{options} --out out --no-frames")
-    == CommandResult { exit_code: 0, stdout: "{rows.join("\n")}\n\n{note}\n" }
+  CommandResult { exit_code: 0, stdout: "{rows.join("\n")}\n\n{note}\n" }
+}
+
+fn expect_comparison(options: Str, rows: [Str]) {
+  expect run_command("{options} --out out --no-frames") == comparison(rows)
 }
 
 test "a mesh with no holes collects what the same pane does" with scenarios {
@@ -271,5 +276,40 @@ test "each frame is the picture of its own tick, at 30 a second unless --fps say
 
     expect state.collected > 0
     expect read_file_bytes("o/wax/{frame_name(ticks.size + 1)}") is none
+  })
+}
+
+const earlier_run =
+  "droplets: the frames in out/net are from an earlier run, and may not match its new yield.csv\n"
+
+test "--no-frames says that the frames beside its table are from an earlier run" with scenarios {
+  with_tool(() => {
+    write_file("net.txt", "size 8 8\nmesh 2 0.5\n")
+    expect run_command("net.txt --out out --seconds 10 --mist 300 --fps 2 --pixels 64")
+      == comparison([
+        "surface   caught  on surface  evaporated   lost  collected  yield",
+        "net      130,159      17,419       1,630  4,738    106,372  55.4%",
+      ])
+    last_frame = read_file_bytes("out/net/frame-000020.ppm") else panic("it's missing")
+
+    printed = comparison([
+      "surface  caught  on surface  evaporated  lost  collected  yield",
+      "net       2,952       2,210         742     0          0   0.0%",
+    ])
+    expect run_command("net.txt --out out --no-frames --seconds 5 --mist 20")
+      == CommandResult { ..printed, stderr: earlier_run }
+    expect yield_table("out/net").lines().size == 1 + 5
+    expect read_file_bytes("out/net/frame-000020.ppm") == last_frame
+  })
+}
+
+test "a film that fails partway has no table" with scenarios {
+  with_tool(() => {
+    _ = run_command("{short_film} --fps 1 --seed 2")
+    earlier = frame(1)
+    main_host().edit_disk(disk => { disk.denied = ["o/wax/frame-000005.ppm"] })
+    expect run_command("{short_film} --fps 2").exit_code == 3
+    expect frame(1) != earlier and frame(4) is not none
+    expect read_file("o/wax/yield.csv") is none
   })
 }
