@@ -1,6 +1,6 @@
 // These tests run the real main on a simulated machine.
 import server/scenarios {
-  CommandResult, main_host, read_file, read_file_bytes, run_command, write_file,
+  CommandResult, current_failure, main_host, read_file, read_file_bytes, run_command, write_file,
 }
 
 fn with_tool(scene: fn()) {
@@ -279,8 +279,9 @@ test "each frame is the picture of its own tick, at 30 a second unless --fps say
   })
 }
 
-const earlier_run =
-  "droplets: the frames in out/net are from an earlier run, and may not match its new yield.csv\n"
+fn warning(folder: Str) -> Text {
+  "droplets: the frames in {folder} are from an earlier run, and may not match its new yield.csv\n"
+}
 
 test "--no-frames says that the frames beside its table are from an earlier run" with scenarios {
   with_tool(() => {
@@ -297,7 +298,7 @@ test "--no-frames says that the frames beside its table are from an earlier run"
       "net       2,952       2,210         742     0          0   0.0%",
     ])
     expect run_command("net.txt --out out --no-frames --seconds 5 --mist 20")
-      == CommandResult { ..printed, stderr: earlier_run }
+      == CommandResult { ..printed, stderr: warning("out/net") }
     expect yield_table("out/net").lines().size == 1 + 5
     expect read_file_bytes("out/net/frame-000020.ppm") == last_frame
   })
@@ -311,5 +312,89 @@ test "a film that fails partway has no table" with scenarios {
     expect run_command("{short_film} --fps 2").exit_code == 3
     expect frame(1) != earlier and frame(4) is not none
     expect read_file("o/wax/yield.csv") is none
+  })
+}
+
+test "--no-frames warns once for each surface that has a frame, and for no other file"
+    with scenarios {
+  with_tool(() => {
+    write_file("pane.txt", "size 8 8\n")
+    write_file("out/pane/frame-000007.ppm", "P6\n1 1\n255\nabc")
+    others = ["frame-1.ppm", "frame-000009.ppm.bak", "frame-poster.ppm", "000009", "yield.csv.old"]
+    for name in others { write_file("out/glass/{name}", "mine") }
+
+    printed = comparison([
+      "surface   caught  on surface  evaporated  lost  collected  yield",
+      "pane     111,130      34,642       2,123     0     74,365  38.7%",
+    ])
+    expect run_command("pane.txt --out out --no-frames --seconds 10 --mist 300 --slope 30")
+      == CommandResult { ..printed, stderr: warning("out/pane") }
+
+    // These have the very options of the film.
+    options = "--out out --seconds 1 --fps 2 --pixels 16"
+    expect run_command("wax.txt {options}").stderr == ""
+    expect run_command("wax.txt glass.txt pane.txt {options} --no-frames").stderr
+      == warning("out/wax") + warning("out/pane")
+    for name in others { expect read_file("out/glass/{name}") == "mine" }
+  })
+}
+
+// What a surface's folder holds. No run in these tests takes more than three frames.
+data Results { table_text: Text?, frames: List<List<u8>?> }
+
+fn results_in(folder: Str) -> Results {
+  Results {
+    table_text: read_file("{folder}/yield.csv"),
+    frames: [1, 2, 3].map(number => read_file_bytes("{folder}/{frame_name(number)}")),
+  }
+}
+
+// An earlier run's three frames, and its table.
+fn leave_earlier_results(folder: Str) -> Results {
+  for number in 1..=3 { write_file("{folder}/{frame_name(number)}", "earlier") }
+  write_file("{folder}/yield.csv", "earlier")
+  results_in(folder)
+}
+
+const tiny_film = "wax.txt --seconds 1 --fps 2 --pixels 16"
+
+test "wherever a film is stopped, a table is only left beside all of its own frames"
+    with scenarios {
+  with_tool(() => {
+    _ = run_command("{tiny_film} -o whole")
+    whole = results_in("whole/wax")
+    earlier = leave_earlier_results("o/wax")
+    run = simulate(() => run_command("{tiny_film} -o o"))
+    left = results_in("o/wax")
+    if run.exit_code == 0 { expect left.table_text == whole.table_text }
+    if current_failure() is some(:power_loss(_)) {
+      // Frames aren't synced, so a power cut may spoil new ones. It mustn't bring back old ones.
+      if left.table_text == whole.table_text { expect not left.frames.has(earlier.frames[0]) }
+      if left.table_text == earlier.table_text { expect left == earlier }
+    } else {
+      expect left.table_text is none or left == earlier or left == whole
+    }
+  })
+}
+
+test "wherever --no-frames is stopped, it keeps the frames, and has warned of any new table"
+    with scenarios {
+  with_tool(() => {
+    earlier = leave_earlier_results("o/wax")
+    run = simulate(() => run_command("{tiny_film} -o o --no-frames"))
+    left = results_in("o/wax")
+    expect left.frames == earlier.frames and left.table_text is not none
+    if run.exit_code == 0 { expect left.table_text != earlier.table_text }
+    if left.table_text != earlier.table_text { expect run.stderr.starts_with(warning("o/wax")) }
+  })
+}
+
+test "a mistake leaves an earlier run's frames and table as they were" with scenarios {
+  with_tool(() => {
+    earlier = leave_earlier_results("o/wax")
+    mistake = each("bad.txt", "missing.txt", "wax.txt", "--slope 91", "--skip 1")
+    run = run_command("{tiny_film} {mistake} -o o {each("", "--no-frames")}")
+    expect run.exit_code == 2 and not run.stderr.contains("earlier run")
+    expect results_in("o/wax") == earlier
   })
 }
