@@ -1,10 +1,7 @@
 # Notes
 
 ## Open questions about the spec
-1. **Should a folder ever hold frames and a table from different runs?** `--no-frames` puts a new
-   table beside the old film, and a film that's interrupted leaves new frames beside the old table.
-   Nothing in the folder shows it. The alternative is to remove the older one, and so lose it.
-2. **Should the slope change how much mist arrives?** It doesn't, so glass at 10 degrees yields 41.5%
+1. **Should the slope change how much mist arrives?** It doesn't, so glass at 10 degrees yields 41.5%
    in a minute, against 45.0% upright. In a level wind, it would meet about a sixth as much mist.
 
 ## Rules that must always hold
@@ -18,6 +15,8 @@
 7. A mesh with no holes on the surface has exactly the yield table of the same design as a pane.
 8. Of two surfaces of one size, the one with less hole never has less mist blow around it.
 9. No surface catches more than the mist that blew toward it.
+10. A finished run never leaves a table beside another run's frames without saying so.
+11. With seed 1, the flaws stay where they've always been, since the owner's yield tables rest on them.
 
 ## Other rules
 - Water is counted from the moment that the surface, or a drop on it, catches it. Mist that blows
@@ -52,4 +51,5 @@
 - A design is UTF-8, and its lines may end in LF, CR LF or CR.
 - Two designs with the same name, ignoring case, are refused. Nothing is written unless every design
   can be read.
-- `--no-frames` leaves earlier frames alone, though it replaces the yield table beside them.
+- A frame is anything in a surface's folder that's named `frame-`, six digits and `.ppm`.
+- Surfaces are run one at a time. If a run stops, those that it hadn't reached keep their old results.

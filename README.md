@@ -23,7 +23,13 @@ Or film one, in thicker mist and at a gentler slope:
 
 Each surface gets a folder named after its file, such as `out/leaf/`. It holds `yield.csv`, with the
 running totals after each second, and `frame-000001.ppm` onward. A frame is about 1.4 MB, so this
-film takes 500 MB. **Filming again replaces all of that folder's frames.**
+film takes 500 MB.
+
+**Filming again replaces all of that folder's frames.** It removes the old table first and writes the
+new one last, so a film that's interrupted, or fails, has no table. `--no-frames` replaces only the
+table. If the folder has frames, it says on standard error that they're from an earlier run, even if
+the options are the same. Other files are left alone. Frames aren't synced to the disk, so film
+again if the power fails during a run or just after it.
 
 | Option | Default | Range | |
 |-|-|-|-|

@@ -77,11 +77,24 @@ fn is_frame_name(name: Str) -> Bool {
   digits.size == 6 and digits.bytes.all(byte => byte.is_digit()) and name == "frame-{digits}.ppm"
 }
 
-// The frames of an earlier, longer run would otherwise play on after the end of this one's.
-fn remove_old_frames(folder: Path) {
-  for name in io.list_names(folder) {
-    if is_frame_name(name) { io.remove("{folder}/{name}", durable: false) }
-  }
+fn frames_in(folder: Path) -> List<Text> {
+  io.list_names(folder).filter(name => is_frame_name(name))
+}
+
+// The table goes first, so that a film that's cut short has none. The frames of an earlier, longer
+// run would otherwise play on after the end of this one's.
+fn remove_earlier_run(folder: Path) {
+  io.remove("{folder}/yield.csv")
+  for name in frames_in(folder) { io.remove("{folder}/{name}", durable: false) }
+  io.sync(folder)
+}
+
+fn warn_of_earlier_frames(folder: Path) {
+  if frames_in(folder).is_empty() { return }
+  place = system.unquoted_line("{folder}")
+  Log.line(
+    "droplets: the frames in {place} are from an earlier run, and may not match its new yield.csv"
+  )
 }
 
 // Returns how many frames should have been taken after this many ticks.
@@ -98,7 +111,7 @@ fn run_trial(trial: Trial, options: Options) -> Outcome {
   last_tick = options.seconds * ticks_per_second
   var filming: Camera? = none
   if not options.no_frames {
-    remove_old_frames(folder)
+    remove_earlier_run(folder)
     filming = Camera(state.surface, options.pixels, gutter_capacity: state.mist_after(last_tick))
   }
 
@@ -112,11 +125,14 @@ fn run_trial(trial: Trial, options: Options) -> Outcome {
     }
   }
 
+  if options.no_frames { warn_of_earlier_frames(folder) }
   io.save("{folder}/yield.csv", yields.history(tallies))
   Outcome { name: trial.name, tally: Tally.of(state) }
 }
 
 fn run(options: Options) {
+  claim if options.no_frames { io.remove never called }
+
   var outcomes = List<Outcome>()
   for trial in read_trials(options) { outcomes.push(run_trial(trial, options)) }
   io.write_stdout(yields.comparison(outcomes))

@@ -1,6 +1,7 @@
 // These tests run the real main on a simulated machine.
+import system { FakeDisk }
 import server/scenarios {
-  CommandResult, current_failure, main_host, read_file, read_file_bytes, run_command, write_file,
+  CommandResult, main_host, read_file, read_file_bytes, run_command, write_file,
 }
 
 fn with_tool(scene: fn()) {
@@ -360,21 +361,43 @@ const tiny_film = "wax.txt --seconds 1 --fps 2 --pixels 16"
 
 test "wherever a film is stopped, a table is only left beside all of its own frames"
     with scenarios {
+  set_time_limit(120s)
   with_tool(() => {
     _ = run_command("{tiny_film} -o whole")
     whole = results_in("whole/wax")
     earlier = leave_earlier_results("o/wax")
-    run = simulate(() => run_command("{tiny_film} -o o"))
+    run = simulate(except: [:power_loss], () => run_command("{tiny_film} -o o"))
     left = results_in("o/wax")
-    if run.exit_code == 0 { expect left.table_text == whole.table_text }
-    if current_failure() is some(:power_loss(_)) {
-      // Frames aren't synced, so a power cut may spoil new ones. It mustn't bring back old ones.
-      if left.table_text == whole.table_text { expect not left.frames.has(earlier.frames[0]) }
-      if left.table_text == earlier.table_text { expect left == earlier }
-    } else {
-      expect left.table_text is none or left == earlier or left == whole
+    if run.exit_code == 0 { expect left == whole }
+    expect left.table_text is none or left == earlier or left == whole
+  })
+}
+
+// Frames aren't synced, so a power cut may spoil new ones. It mustn't bring back old ones.
+test "a power cut never leaves a table beside another run's frames" with scenarios {
+  with_tool(() => {
+    earlier = leave_earlier_results("o/wax")
+    run = simulate(only: [:power_loss], () => run_command("{tiny_film} -o o"))
+    left = results_in("o/wax")
+    if run.exit_code == 0 {
+      expect left.table_text is some(text) and text.starts_with("seconds")
+    }
+
+    if left.table_text == earlier.table_text {
+      expect left == earlier
+    } else if left.table_text is not none {
+      expect not left.frames.has(earlier.frames[0])
     }
   })
+}
+
+// Otherwise a power cut while the new table was being saved could bring old frames back beside it.
+test "once an earlier run is removed, no power cut brings any of it back"
+    with Fs, Disk, FileInfo, FileControl = FakeDisk.new() {
+  for name in ["yield.csv", frame_name(1), frame_name(2)] { Fs.files["o/{name}"] = [1] }
+  remove_earlier_run("o")
+  Disk.restart(each(0..10))
+  expect io.list_names("o").is_empty()
 }
 
 test "wherever --no-frames is stopped, it keeps the frames, and has warned of any new table"
