@@ -1,4 +1,5 @@
 // These tests run the real main on a simulated machine.
+import sim
 import system { FakeDisk }
 import server/scenarios {
   CommandResult, main_host, read_file, read_file_bytes, run_command, write_file,
@@ -420,4 +421,34 @@ test "a mistake leaves an earlier run's frames and table as they were" with scen
     expect run.exit_code == 2 and not run.stderr.contains("earlier run")
     expect results_in("o/wax") == earlier
   })
+}
+
+// Each of these has a table of its own length, and frames of its own size.
+table Job    | options: Str                      | table_rows: Int | frame_sizes: Str {
+  small_film | "--seconds 1 --fps 2 --pixels 16" | 1               | "685 685 0"
+  large_film | "--seconds 3 --fps 1 --pixels 18" | 3               | "877 877 877"
+  table_only | "--seconds 2 --no-frames"         | 2               | "0 0 0"
+}
+
+// Starts `second` while `first` is paused at one of its file operations, and returns false if it
+// has fewer than that.
+fn expect_no_silent_mix(first: Job, second: Job, operation: Int) -> Bool {
+  (first_run, some(second_run)) = sim.pause_at_file_operation(
+    operation,
+    1s,
+    () => run_command("wax.txt -o o {first.options}"),
+    _ => run_command("wax.txt -o o {second.options}"),
+  ) else return false
+  expect first_run.exit_code == 0 and second_run.exit_code == 0
+
+  rows = yield_table("o/wax").lines().size - 1
+  (owner, run) = if rows == first.table_rows { (first, first_run) } else { (second, second_run) }
+  sizes = results_in("o/wax").frames.map(bytes => "{bytes?.size else 0}").join(" ")
+  expect rows == owner.table_rows
+  expect run.stderr == if sizes == owner.frame_sizes { "" } else { warning("o/wax") }
+  true
+}
+
+test "two films at once leave the frames and the table of just one" with scenarios {
+  with_tool(() => { expect expect_no_silent_mix(:small_film, :large_film, 25) })
 }
