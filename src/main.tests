@@ -452,3 +452,18 @@ fn expect_no_silent_mix(first: Job, second: Job, operation: Int) -> Bool {
 test "two films at once leave the frames and the table of just one" with scenarios {
   with_tool(() => { expect expect_no_silent_mix(:small_film, :large_film, 25) })
 }
+
+test "whenever a second run starts, the table matches the frames or its run has warned"
+    with scenarios {
+  set_time_limit(120s)
+  with_tool(() => {
+    (first, second) = each(
+      (Job.small_film, Job.large_film),
+      (Job.small_film, Job.table_only),
+      (Job.table_only, Job.small_film),
+    )
+    operation = each(1..=60)
+    was_paused = expect_no_silent_mix(first, second, operation)
+    if operation == 60 { expect not was_paused }  // So no operation was left out.
+  })
+}
