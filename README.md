@@ -31,6 +31,9 @@ table. If the folder has frames, it says on standard error that they're from an 
 the options are the same. Other files are left alone. Frames aren't synced to the disk, so film
 again if the power fails during a run or just after it.
 
+A run waits while another is filming into the same surface's folder. On a disk with no locks, or from
+two machines, it can't tell, so give each run its own `--out` there.
+
 | Option | Default | Range | |
 |-|-|-|-|
 | `--seconds` | 20 | 1 to 3600 | How long the mist blows |

@@ -97,6 +97,12 @@ fn warn_of_earlier_frames(folder: Path) {
   )
 }
 
+// Keeps other runs out of a folder until the lock is dropped. A disk with no locks can't do that,
+// but is still good for one run at a time.
+fn wait_for_turn(folder: Path) -> io.Lock? {
+  io.lock("{folder}/") catch io.Error { reason: :unsupported, .. } { none }
+}
+
 // Returns how many frames should have been taken after this many ticks.
 fn frames_due(options: Options, ticks: Int) -> Int {
   max(ticks - options.skip * ticks_per_second, 0) * options.fps / ticks_per_second
@@ -110,7 +116,11 @@ fn run_trial(trial: Trial, options: Options) -> Outcome {
   var state = World(Surface(trial.design, options.seed), weather)
   last_tick = options.seconds * ticks_per_second
   var filming: Camera? = none
+
+  // A film needs the folder to itself throughout, and --no-frames only at the end.
+  var turn: io.Lock? = none
   if not options.no_frames {
+    turn = wait_for_turn(folder)
     remove_earlier_run(folder)
     filming = Camera(state.surface, options.pixels, gutter_capacity: state.mist_after(last_tick))
   }
@@ -125,8 +135,13 @@ fn run_trial(trial: Trial, options: Options) -> Outcome {
     }
   }
 
-  if options.no_frames { warn_of_earlier_frames(folder) }
+  if options.no_frames {
+    turn = wait_for_turn(folder)
+    warn_of_earlier_frames(folder)
+  }
+
   io.save("{folder}/yield.csv", yields.history(tallies))
+  _ = take turn
   Outcome { name: trial.name, tally: Tally.of(state) }
 }
 

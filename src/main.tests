@@ -467,3 +467,12 @@ test "whenever a second run starts, the table matches the frames or its run has 
     if operation == 60 { expect not was_paused }  // So no operation was left out.
   })
 }
+
+test "a disk with no locks still gets its results" with scenarios {
+  with_tool(() => {
+    main_host().edit_disk(disk => { disk.has_flock = false })
+    expect run_command("{tiny_film} -o o").exit_code == 0
+    run = run_command("{tiny_film} -o o --no-frames")
+    expect run.exit_code == 0 and run.stderr == warning("o/wax")
+  })
+}
