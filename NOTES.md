@@ -1,8 +1,7 @@
 # Notes
 
 ## Open questions about the spec
-1. **Should the slope change how much mist arrives?** It doesn't, so glass at 10 degrees yields 41.5%
-   in a minute, against 45.0% upright. In a level wind, it would meet about a sixth as much mist.
+There are none.
 
 ## Rules that must always hold
 1. Every unit of water that was caught is on the surface, evaporated, collected or lost over an edge.
@@ -33,7 +32,7 @@
 - A fresh trail grips 45% less and draws running drops toward it. It dries in under 7 seconds, and
   holds no water itself. A running drop leaves water behind only as beads.
 - Of the mist that doesn't blow around a mesh, what meets a hole goes through, unless a drop covers
-  it. Slope doesn't change how much arrives.
+  it.
 - A mesh with no holes on the surface is still pictured as threads, and not as glass.
 - The view through a drop shows no trails, on a mesh or on a pane.
 - A bare spot catches 40% of the mist that meets it if it repels, 70% if it's plain, and all if it

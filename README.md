@@ -46,6 +46,9 @@ two machines, it can't tell, so give each run its own `--out` there.
 | `--skip` | 0 | | Seconds to wait before filming |
 | `--no-frames` | | | Write only the tables |
 
+`--mist` is what blows toward each square millimeter of the surface, at any slope. A real surface
+that's laid back in a level wind would meet less.
+
 Water runs off in waves, so compare surfaces over a minute or more. Even then, two or three points of
 yield can come from the seed, so **a close comparison needs several seeds**: average each surface's
 yield over them. With one seed, all surfaces have the same flaw at the same place, which may happen
