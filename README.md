@@ -129,8 +129,11 @@ touch merge.
 - **Mist that blows around.** The holes are just where the weave has them. The percentage that blows
   around follows the rule above, and of two surfaces of one size, it's never lower for the one with
   less hole. Turning that share of the mist away is only tested.
+- **Footage.** With `--no-frames`, a run never asks for a file to be removed. That it writes no
+  frames and warns of old ones, and that an unfinished film has no table, are only tested, with
+  kills, power cuts, disk faults and two runs at once.
 
-The rest is only tested: reading designs and options, the shapes of patches, beads and trails, that
-a yield doesn't depend on the other surfaces or on filming, that a mesh with no holes yields just
-what its pane does, the pictures and the files. The proofs are about steps that finish, and don't
-show that one will. Overflow and indexes are checked at run time.
+The rest is only tested: reading designs and options, the shapes of patches, beads and trails, the
+flaws that a seed gives, that a yield doesn't depend on the other surfaces or on filming, that a mesh
+with no holes yields just what its pane does, the pictures and the files. The proofs are about steps
+that finish, and don't show that one will. Overflow and indexes are checked at run time.

@@ -147,6 +147,7 @@ fn run_trial(trial: Trial, options: Options) -> Outcome {
 
 fn run(options: Options) {
   claim if options.no_frames { io.remove never called }
+  claim never uses files except [files.read, io.make_folders, io.lock, io.remove, io.save, io.sync]
 
   var outcomes = List<Outcome>()
   for trial in read_trials(options) { outcomes.push(run_trial(trial, options)) }
