@@ -15,7 +15,8 @@ There are none.
 8. Of two surfaces of one size, the one with less hole never has less mist blow around it.
 9. No surface catches more than the mist that blew toward it.
 10. A finished run never leaves a table beside another run's frames without saying so.
-11. With seed 1, the flaws stay where they've always been, since the owner's yield tables rest on them.
+11. With seed 1, the flaws stay where they've always been, since the owner's yield tables rest on
+    them.
 
 ## Other rules
 - Water is counted from the moment that the surface, or a drop on it, catches it. Mist that blows
@@ -51,4 +52,5 @@ There are none.
 - Two designs with the same name, ignoring case, are refused. Nothing is written unless every design
   can be read.
 - A frame is anything in a surface's folder that's named `frame-`, six digits and `.ppm`.
-- Surfaces are run one at a time. If a run stops, those that it hadn't reached keep their old results.
+- Surfaces are run one at a time. If a run stops, those that it hadn't reached keep their old
+  results.

@@ -25,14 +25,14 @@ Each surface gets a folder named after its file, such as `out/leaf/`. It holds `
 running totals after each second, and `frame-000001.ppm` onward. A frame is about 1.4 MB, so this
 film takes 500 MB.
 
-**Filming again replaces all of that folder's frames.** It removes the old table first and writes the
-new one last, so a film that's interrupted, or fails, has no table. `--no-frames` replaces only the
-table. If the folder has frames, it says on standard error that they're from an earlier run, even if
-the options are the same. Other files are left alone. Frames aren't synced to the disk, so film
-again if the power fails during a run or just after it.
+**Filming again replaces all of that folder's frames.** It removes the old table first and writes
+the new one last, so a film that's interrupted, or fails, has no table. `--no-frames` replaces only
+the table. If the folder has frames, it says on standard error that they're from an earlier run,
+even if the options are the same. Other files are left alone. Frames aren't synced to the disk, so
+film again if the power fails during a run or just after it.
 
-A run waits while another is filming into the same surface's folder. On a disk with no locks, or from
-two machines, it can't tell, so give each run its own `--out` there.
+A run waits while another is filming into the same surface's folder. On a disk with no locks, or
+from two machines, it can't tell, so give each run its own `--out` there.
 
 | Option | Default | Range | |
 |-|-|-|-|
@@ -49,12 +49,12 @@ two machines, it can't tell, so give each run its own `--out` there.
 `--mist` is what blows toward each square millimeter of the surface, at any slope. A real surface
 that's laid back in a level wind would meet less.
 
-Water runs off in waves, so compare surfaces over a minute or more. Even then, two or three points of
-yield can come from the seed, so **a close comparison needs several seeds**: average each surface's
-yield over them. With one seed, all surfaces have the same flaw at the same place, which may happen
-to suit one design better. Two mirror images that differ by 1.8 points at seed 1 are within 0.2 over
-seeds 1 to 200, which `slow/mirror.sh` repeats. The numbers come from a simple model that's tuned to
-look right, and don't predict what a real collector would yield.
+Water runs off in waves, so compare surfaces over a minute or more. Even then, two or three points
+of yield can come from the seed, so **a close comparison needs several seeds**: average each
+surface's yield over them. With one seed, all surfaces have the same flaw at the same place, which
+may happen to suit one design better. Two mirror images that differ by 1.8 points at seed 1 are
+within 0.2 over seeds 1 to 200, which `slow/mirror.sh` repeats. The numbers come from a simple model
+that's tuned to look right, and don't predict what a real collector would yield.
 
 A run's time grows with area × mist × seconds: a sample surface takes about 10 seconds to film at the
 defaults, and one that's 500 mm square takes about 30 seconds for each second of mist. Each thousand
@@ -134,6 +134,6 @@ touch merge.
   kills, power cuts, disk faults and two runs at once.
 
 The rest is only tested: reading designs and options, the shapes of patches, beads and trails, the
-flaws that a seed gives, that a yield doesn't depend on the other surfaces or on filming, that a mesh
-with no holes yields just what its pane does, the pictures and the files. The proofs are about steps
-that finish, and don't show that one will. Overflow and indexes are checked at run time.
+flaws that a seed gives, that a yield doesn't depend on the other surfaces or on filming, that a
+mesh with no holes yields just what its pane does, the pictures and the files. The proofs are about
+steps that finish, and don't show that one will. Overflow and indexes are checked at run time.
