@@ -1,13 +1,17 @@
 # Notes
 
 ## Open questions about the spec
-There are none.
+1. A drop that's leaving has been counted, so it can't merge, but it's still in the picture, where
+   rule 4 says that it mustn't touch another. So it swerves off its line to clear the drops that are
+   in its way, and mist that lands beneath it only shows once it has passed. Would you rather that
+   it kept to its line and overlapped them?
 
 ## Rules that must always hold
 1. Every unit of water that was caught is on the surface, evaporated, collected or lost over an edge.
 2. A merged drop holds exactly the sum of its parts.
 3. A resting drop moves only when it outweighs the grip beneath it.
-4. Drops that touch have merged by the time that I see them.
+4. Drops that touch have merged by the time that I see them. Only between steps, in slow motion, may
+   drops that haven't merged overlap.
 5. Water is only counted as collected if it ran into the gutter.
 6. The comparison is fair: a surface's yield depends on its design, the weather and the seed, and
    not on the other surfaces or on how it's filmed.
@@ -17,6 +21,10 @@ There are none.
 10. A finished run never leaves a table beside another run's frames without saying so.
 11. With seed 1, the flaws stay where they've always been, since the owner's yield tables rest on
     them.
+12. No camera option changes the water.
+13. A close-up shows the drops that the whole picture has at that place and moment, at their true
+    size.
+14. The followed drop is the one that the printed line describes.
 
 ## Other rules
 - Water is counted from the moment that the surface, or a drop on it, catches it. Mist that blows
@@ -45,9 +53,21 @@ There are none.
   only on the seed and on how far it is from the top left corner. Every seed's are equally strong.
 - A drop leaves when its center crosses an edge. It's lost if that's a side, or the bottom beside
   the gutter. A drop with no thread beneath it falls through a mesh, and is lost too.
+- In the picture, a drop that has left speeds up as it goes. One that's collected sinks into the
+  gutter's water, and one that misses falls clear of the gutter, or behind it where there's no room.
 - Surfaces are ranked by yield, and a tie keeps the order of the command line.
 - The gutter in the pictures would be full if it held all the mist of the whole run.
 - A frame's sides are rounded down to even numbers, for video encoders.
+- Patches are pictured as they were drawn, and trails as the paths that drops swept. The water feels
+  both as whole cells.
+- `--at` may be on the picture's very edge, and may have up to six decimal places.
+- Where three or more drops merge in a step, they do so two at a time, and the followed drop is the
+  larger of each two. It may first appear as a bead that another drop shed.
+- Of collected drops that tie, the leftmost is the one that crossed the bottom edge furthest left.
+- The camera eases to rest within a quarter of a second after the followed drop is collected.
+- Between steps, a new drop or a bead swells where it is, and one that dries up or falls through a
+  mesh shrinks away.
+- Without `--slow`, a frame that's due between two steps shows the later one.
 - A design is UTF-8, and its lines may end in LF, CR LF or CR.
 - Two designs with the same name, ignoring case, are refused. Nothing is written unless every design
   can be read.
