@@ -1,31 +1,20 @@
 // The parts of the picture that never move: the landscape, and the patches and threads before it.
 // Lengths are in micrometers.
 import shading { Rgb, gray, rgb, smoothstep }
-import ./image { blend_cells }
+import ./coatings { Coatings }
 import ./surface { Mesh, Surface, cell_size }
 
 // Returns `behind`, as it looks through the surface at a point. `pixel` is a pixel's width.
 pub fn through_surface(
   surface: Surface,
+  coatings: Coatings,
   behind: Rgb,
   x: F32,
   y: F32,
   pixel: F32,
   has_wet_threads: Bool = false,
 ) -> Rgb {
-  // This is 1 on a patch that attracts, and -1 on one that repels.
-  coating = blend_cells(
-    x / F32(cell_size),
-    y / F32(cell_size),
-    surface.design.width,
-    surface.design.height,
-    (column, row) => match surface.material(column, row) {
-      :attract => F32(1.0)
-      :repel => -1.0
-      :plain | :hole => 0.0
-    },
-    (a, b, t) => shading.mix(a, b, t),
-  )
+  coating = coatings.at(surface.design, x, y, pixel)
   tint = if coating > 0.0 { rgb(0.1, 0.72, 0.8) } else { rgb(0.36, 0.2, 0.06) }
   mesh = surface.design.mesh else return behind.mix(tint, 0.27 * coating.abs())
 

@@ -1,6 +1,7 @@
 // Takes the picture of a surface, with the gutter below it. Lengths are in micrometers.
 import shading { Rgb, rgb, saturate, smoothstep, vec2 }
 import ./backdrop { through_surface }
+import ./coatings { Coatings }
 import ./image { Image, blend_cells }
 import ./lens { Lens, add_reflections, refract }
 import ./scenery { Scenery }
@@ -11,6 +12,7 @@ pub type Pixels = Int where 16 <= it <= 4096
 
 pub type Camera {
   scenery: Scenery,
+  coatings: Coatings,
   pixel: F32,    // The width of one.
   clear: Image,  // The surface with no water on it.
   damp: Image,   // A pane that's misted over, or a mesh whose threads are all wet.
@@ -24,23 +26,23 @@ pub fn Camera.new(surface: Surface, longer_side: Pixels, gutter_capacity: Int) -
   longer = max(width, height)
   (columns, rows) = (even(width * longer_side / longer), even(height * longer_side / longer))
   pixel = F32(longer) / F32(even(longer_side))
-  scenery = Scenery()
+  (scenery, coatings) = (Scenery(), Coatings(surface.design))
 
   // The holes of a mesh can't mist over, so only its threads differ between these two.
   frost: F32 = if surface.design.mesh is none { 1.0 } else { 0.0 }
   clear = Image.painted(columns, rows, (x, y) => {
     behind = scenery.soft.sample(x / F32(columns), y / F32(rows)) * 0.92
-    through_surface(surface, behind, x * pixel, y * pixel, pixel)
+    through_surface(surface, coatings, behind, x * pixel, y * pixel, pixel)
   })
 
   damp = Image.painted(columns, rows, (x, y) => {
     (u, v) = (x / F32(columns), y / F32(rows))
     milky = scenery.misted.sample(u, v).mix(rgb(0.78, 0.84, 0.9), 0.2)
     behind = (scenery.soft.sample(u, v) * 0.92).mix(milky, frost)
-    through_surface(surface, behind, x * pixel, y * pixel, pixel, has_wet_threads: true)
+    through_surface(surface, coatings, behind, x * pixel, y * pixel, pixel, has_wet_threads: true)
   })
 
-  Camera { scenery, pixel, clear, damp, gutter_capacity }
+  Camera { scenery, coatings, pixel, clear, damp, gutter_capacity }
 }
 
 // Video encoders need both sides to be even.
@@ -82,7 +84,8 @@ fn Camera.draw_drop(self, surface: Surface, drop: Lens, first_row: Int, edit ban
       // What's right under the drop is magnified, and faint beside the landscape.
       view = refract(@scenery, at, behind, pixels)
       under = drop.center.mix(point, 0.6 + 0.25 * at.length_squared())
-      seen = view.mix(through_surface(surface, view, under.x, under.y, 2.0 * @pixel), 0.55)
+      seen =
+        view.mix(through_surface(surface, @coatings, view, under.x, under.y, 2.0 * @pixel), 0.55)
 
       // The smallest drops fade into the haze.
       opacity = drop.opacity(at) * saturate(pixels / 3.5)

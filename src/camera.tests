@@ -189,7 +189,8 @@ type GutterWidth = Int where 1 <= it <= 30
 fn bare_camera() -> Camera {
   blank = Image { width: 0, height: 0, pixels: [] }
   scenery = Scenery { sharp: blank, soft: blank, misted: blank }
-  Camera { scenery, pixel: 1.0, clear: blank, damp: blank, gutter_capacity: 1 }
+  coatings = Coatings(design_file.parse("size 1 1"))
+  Camera { scenery, coatings, pixel: 1.0, clear: blank, damp: blank, gutter_capacity: 1 }
 }
 
 test "every gutter has a wall at each end, and is open for at least its middle half" (

@@ -43,16 +43,26 @@ fn is_within(across: F64, down: F64, radius: F64) -> Bool {
 }
 
 fn is_on_dot(x: F64, y: F64, dot_row: Int, pitch: F64, radius: F64) -> Bool {
+  (across, down) = offset_from_dot(x, y, dot_row, pitch)
+  is_within(across, down, radius)
+}
+
+fn offset_from_dot(x: F64, y: F64, dot_row: Int, pitch: F64) -> (F64, F64) {
   along = x / pitch - if dot_row % 2 == 0 { 0.5 } else { 0.0 }
-  is_within((along - along.round()) * pitch, y - (F64(dot_row) + 0.5) * pitch, radius)
+  ((along - along.round()) * pitch, y - (F64(dot_row) + 0.5) * pitch)
 }
 
 fn is_near_line(x: F64, y: F64, from: Point, to: Point, reach: F64) -> Bool {
+  (across, down) = offset_from_line(x, y, from, to)
+  is_within(across, down, reach)
+}
+
+fn offset_from_line(x: F64, y: F64, from: Point, to: Point) -> (F64, F64) {
   (across, down) = (x - F64(from.x), y - F64(from.y))
   (run, rise) = (F64(to.x - from.x), F64(to.y - from.y))
-  if from == to { return is_within(across, down, reach) }
+  if from == to { return (across, down) }
   nearest = ((across * run + down * rise) / (run * run + rise * rise)).clamp(0.0, 1.0)
-  is_within(across - nearest * run, down - nearest * rise, reach)
+  (across - nearest * run, down - nearest * rise)
 }
 
 // A point is inside if a ray from it to the right crosses the outline an odd number of times.
@@ -66,4 +76,55 @@ fn is_in_polygon(x: F64, y: F64, corners: Corners) -> Bool {
   }
 
   is_inside
+}
+
+// Returns how far a point is outside the shape as it was drawn, or minus how far it's inside. Where
+// dots overlap, it may be further inside than this says.
+pub fn Shape.distance(self, x: F64, y: F64) -> F64 {
+  match self {
+    :all => -F64.infinity()
+    :rect(corner, width, height) => {
+      across = max(F64(corner.x) - x, x - F64(corner.x + width))
+      down = max(F64(corner.y) - y, y - F64(corner.y + height))
+      length(max(across, 0.0), max(down, 0.0)) + min(max(across, down), 0.0)
+    }
+    :disc(center, radius) => length(x - F64(center.x), y - F64(center.y)) - F64(radius)
+    :line(from, to, width) => {
+      // An upright or level line is where its cells are, which may be half a cell along.
+      shift = F64(width % 2) / 2.0
+      right = if from.x == to.x and from.y != to.y { shift } else { 0.0 }
+      down = if from.y == to.y and from.x != to.x { shift } else { 0.0 }
+      distance_to_line(x - right, y - down, from, to) - F64(width) / 2.0
+    }
+    :polygon(corners) => {
+      var nearest = F64.infinity()
+      for at, corner in corners {
+        nearest = min(nearest, distance_to_line(x, y, corner, corners[(at + 1) % corners.size]))
+      }
+
+      if is_in_polygon(x, y, corners) { -nearest } else { nearest }
+    }
+    :dots(pitch, radius) => {
+      // The nearest dot is in the row above the point or the one below it.
+      above = (y / F64(pitch) - 0.5).floor().to_int() else panic("a position is finite")
+      min(distance_to_dot(x, y, above, F64(pitch)), distance_to_dot(x, y, above + 1, F64(pitch)))
+        - F64(radius)
+    }
+    :stripes(pitch, width) => {
+      along = (x - F64((pitch - width) / 2) - F64(width) / 2.0) / F64(pitch)
+      (along - along.round()).abs() * F64(pitch) - F64(width) / 2.0
+    }
+  }
+}
+
+fn length(across: F64, down: F64) -> F64 { (across * across + down * down).sqrt() }
+
+fn distance_to_dot(x: F64, y: F64, dot_row: Int, pitch: F64) -> F64 {
+  (across, down) = offset_from_dot(x, y, dot_row, pitch)
+  length(across, down)
+}
+
+fn distance_to_line(x: F64, y: F64, from: Point, to: Point) -> F64 {
+  (across, down) = offset_from_line(x, y, from, to)
+  length(across, down)
 }

@@ -1,0 +1,67 @@
+import ./design_file
+import ./shape { Point, Shape }
+import ./surface { Patch, Surface }
+
+type Place = Int where -10 <= it <= 50
+type Span = Int where 1 <= it <= 25
+data Sketch { kind: Kind, attracts: Bool, x: [Place; 4], y: [Place; 4], a: Span, b: Span }
+type Kind = rect | disc | line | upright | level | polygon | dots | stripes
+
+fn Sketch.patch(self) -> Patch {
+  points = [0, 1, 2, 3].map(at => Point { x: @x[at], y: @y[at] })
+  shape: Shape = match @kind {
+    :rect => :rect(points[0], @a, @b)
+    :disc => :disc(points[0], @a)
+    :line => :line(points[0], points[1], @a)
+    :upright => :line(Point { x: @x[0], y: -50 }, Point { x: @x[0], y: 99 }, @a)
+    :level => :line(Point { x: -50, y: @y[0] }, Point { x: 99, y: @y[0] }, @a)
+    :polygon => :polygon(points)
+    :dots => :dots(@a, @b)
+    :stripes => :stripes(@a, @b)
+  }
+
+  Patch { coating: if @attracts { :attract } else { :repel }, shape }
+}
+
+test "the picture has each cell's own coating, unless an edge passes by its center" (
+  sketches: [Sketch; 3],
+) {
+  design = Design { ..design_file.parse("size 4.3 3.7"), patches: sketches.map(it => it.patch()) }
+  (surface, coatings) = (Surface(design), Coatings(design))
+  for row in 0..37 {
+    for column in 0..43 {
+      (x, y) = (F64(column) + 0.5, F64(row) + 0.5)
+
+      // The round ends of an upright or level line may be half a cell from its cells.
+      is_near = sketches.any(it => {
+        it.patch().shape.distance(x, y).abs() < if it.kind == :line { 0.51 } else { 0.02 }
+      })
+
+      if is_near { continue }
+      seen = coatings.at(design, F32(100.0 * x), F32(100.0 * y), 1.0)
+      expect seen == tone(surface.material(column, row))
+    }
+  }
+}
+
+// Adds up one row of pixels that are 5 micrometers wide, to find how much of it attracts.
+fn attracting_width(design: Design, y: F32) -> F32 {
+  coatings = Coatings(design)
+  5.0 * List.filled_by(1200, at => coatings.at(design, 5.0 * F32(at) + 2.5, y, 5.0)).sum()
+}
+
+test "slanting and curved edges are within 2 micrometers of where they were drawn" {
+  y = F32(each(0..20) * 37 + 1500)
+  wedge = design_file.parse("size 6 6\nattract polygon 0 0 1 0 1.6 6 0 6")
+  expect (attracting_width(wedge, y) - (1000.0 + y / 10.0)).abs() < 2.0
+  disc = design_file.parse("size 6 6\nattract disc 3 3 2")
+  chord = 2.0 * (2000.0 * 2000.0 - (3000.0 - y) * (3000.0 - y)).sqrt()
+  expect (attracting_width(disc, y) - chord).abs() < 4.0
+}
+
+test "a pixel that an edge crosses is a blend, but patches that meet leave no seam" {
+  design = design_file.parse("size 3 1\nattract rect 0 0 1 1\nattract rect 1 0 1 1")
+  coatings = Coatings(design)
+  expect coatings.at(design, each(-500.0, 0.0, 1000.0), 500.0, 10.0) == 1.0
+  expect coatings.at(design, 2000.0, 500.0, 10.0) == 0.5
+}
