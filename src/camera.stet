@@ -1,57 +1,85 @@
-// Takes the picture of a surface, with the gutter below it. Lengths are in micrometers.
-import shading { Rgb, rgb, saturate, smoothstep, vec2 }
+// Takes the picture of a surface, with the gutter below it, or a close-up of a part of that
+// picture. Lengths are in micrometers.
+import shading { Rgb, Vec2, rgb, saturate, smoothstep, vec2 }
 import ./backdrop { through_surface }
 import ./coatings { Coatings }
+import ./framing { Framing, Pixels, Spot, View }
 import ./image { Image, blend_cells }
 import ./lens { Lens, add_reflections, refract }
 import ./scenery { Scenery }
 import ./surface { Surface, cell_size }
 import ./world { World }
 
-pub type Pixels = Int where 16 <= it <= 4096
-
 pub type Camera {
+  pub readonly framing: Framing,
   scenery: Scenery,
   coatings: Coatings,
-  pixel: F32,    // The width of one.
-  clear: Image,  // The surface with no water on it.
-  damp: Image,   // A pane that's misted over, or a mesh whose threads are all wet.
   gutter_capacity: Int,
+
+  // These three change when the camera moves.
+  corner: Vec2 = vec2(0.0, 0.0),
+  clear: Image = Image.empty(),  // The surface with no water on it.
+  damp: Image = Image.empty(),   // A pane that's misted over, or a mesh whose threads are all wet.
 }
 
-// The picture has `longer_side` pixels on its longer side. The gutter is drawn full when it holds
+// A frame has `longer_side` pixels on its longer side. The gutter is drawn full when it holds
 // `gutter_capacity`.
-pub fn Camera.new(surface: Surface, longer_side: Pixels, gutter_capacity: Int) -> Camera {
-  (width, height) = (surface.width(), surface.height() + surface.height() / 8)
-  longer = max(width, height)
-  (columns, rows) = (even(width * longer_side / longer), even(height * longer_side / longer))
-  pixel = F32(longer) / F32(even(longer_side))
-  (scenery, coatings) = (Scenery(), Coatings(surface.design))
+pub fn Camera.new(
+  surface: Surface,
+  longer_side: Pixels,
+  gutter_capacity: Int,
+  view: View? = none,
+  at: Spot? = none,
+) -> Camera {
+  var camera = Camera {
+    framing: Framing(surface.design, longer_side, view),
+    scenery: Scenery(),
+    coatings: Coatings(surface.design),
+    gutter_capacity,
+  }
 
-  // The holes of a mesh can't mist over, so only its threads differ between these two.
-  frost: F32 = if surface.design.mesh is none { 1.0 } else { 0.0 }
-  clear = Image.painted(columns, rows, (x, y) => {
-    behind = scenery.soft.sample(x / F32(columns), y / F32(rows)) * 0.92
-    through_surface(surface, coatings, behind, x * pixel, y * pixel, pixel)
-  })
-
-  damp = Image.painted(columns, rows, (x, y) => {
-    (u, v) = (x / F32(columns), y / F32(rows))
-    milky = scenery.misted.sample(u, v).mix(rgb(0.78, 0.84, 0.9), 0.2)
-    behind = (scenery.soft.sample(u, v) * 0.92).mix(milky, frost)
-    through_surface(surface, coatings, behind, x * pixel, y * pixel, pixel, has_wet_threads: true)
-  })
-
-  Camera { scenery, coatings, pixel, clear, damp, gutter_capacity }
+  camera.aim(surface, at else Spot.center_of(surface.design))
+  camera
 }
 
-// Video encoders need both sides to be even.
-fn even(pixels: Int) -> Size { max(pixels - pixels % 2, 2) }
+pub fn Camera.aim(edit self, surface: Surface, center: Spot) {
+  start = @framing.corner(center)
+  corner = vec2(F32(F64(start.x) / 1000.0), F32(F64(start.y) / 1000.0))
+  if corner == @corner and @clear.width > 0 { return }
+  @corner = corner
+  @clear = @backdrop(surface, is_damp: false)
+  @damp = @backdrop(surface, is_damp: true)
+}
+
+// Returns the point of the picture that's at a place in the frame, which is given in pixels.
+fn Camera.point_at(self, x: F32, y: F32) -> Vec2 { @corner + vec2(x, y) * @framing.pixel }
+
+// Returns the part of the landscape that's straight behind a point, from 0 to 1.
+fn Camera.straight_behind(self, point: Vec2) -> Vec2 {
+  point.over(vec2(F32(@framing.across.picture / 1000), F32(@framing.down.picture / 1000)))
+}
+
+fn Camera.backdrop(self, surface: Surface, is_damp: Bool) -> Image {
+  Image.painted(@framing.columns, @framing.rows, (x, y) => {
+    point = @point_at(x, y)
+    far = @straight_behind(point)
+
+    // The holes of a mesh can't mist over, so only its threads look damp.
+    behind = if is_damp and surface.design.mesh is none {
+      @scenery.misted.sample(far.x, far.y).mix(rgb(0.78, 0.84, 0.9), 0.2)
+    } else {
+      @scenery.soft.sample(far.x, far.y) * 0.92
+    }
+
+    through_surface(surface, @coatings, behind, point.x, point.y, @framing.pixel, is_damp)
+  })
+}
 
 pub fn Camera.shoot(self, state: World) -> Image {
   // Running drops are drawn last, so that their tails pass over the beads that they shed.
-  lenses =
+  var lenses =
     state.drops.sorted_by(each => each.speed > 0).map(each => Lens.of(each, state.surface.pull()))
+  lenses.retain(each => not @pixels_around(each.bounds(), 0, @framing.rows).is_empty())
   var picture = @without_drops(state)
   picture.pixels.parallel_chunks(16 * @clear.width, (first, edit band) => {
     for each in lenses {
@@ -62,21 +90,33 @@ pub fn Camera.shoot(self, state: World) -> Image {
   picture
 }
 
+// A rectangle of pixels, which doesn't include its right column or its bottom row.
+data Region { left: Int, top: Int, right: Int, bottom: Int }
+
+fn Region.is_empty(self) -> Bool { @left == @right or @top == @bottom }
+
+// Returns the pixels that a box may touch, within a range of rows.
+fn Camera.pixels_around(self, box: (Vec2, Vec2), first_row: Int, end_row: Int) -> Region {
+  (low, high) = ((box.0 - @corner) / @framing.pixel, (box.1 - @corner) / @framing.pixel)
+  Region {
+    left: (low.x - 1.0).to_int_clamped(0, @framing.columns),
+    top: (low.y - 1.0).to_int_clamped(first_row, end_row),
+    right: (high.x + 2.0).to_int_clamped(0, @framing.columns),
+    bottom: (high.y + 2.0).to_int_clamped(first_row, end_row),
+  }
+}
+
 // Draws the part of a drop that's in a band of rows, which starts at `first_row`.
 fn Camera.draw_drop(self, surface: Surface, drop: Lens, first_row: Int, edit band: [Rgb]) {
-  (low, high) = drop.bounds()
-  (columns, end_row) = (@clear.width, first_row + band.size / @clear.width)
-  top = (low.y / @pixel - 1.0).to_int_clamped(first_row, end_row)
-  bottom = (high.y / @pixel + 2.0).to_int_clamped(first_row, end_row)
-  if top == bottom { return }
+  columns = @framing.columns
+  region = @pixels_around(drop.bounds(), first_row, first_row + band.size / columns)
+  if region.is_empty() { return }
 
-  left = (low.x / @pixel - 1.0).to_int_clamped(0, columns)
-  right = (high.x / @pixel + 2.0).to_int_clamped(0, columns)
-  pixels = drop.radius / @pixel
-  behind = drop.center.over(vec2(F32(columns), F32(@clear.height)) * @pixel)
-  for row in top..bottom {
-    for column in left..right {
-      point = vec2(F32(column) + 0.5, F32(row) + 0.5) * @pixel
+  pixels = drop.radius / @framing.pixel
+  behind = @straight_behind(drop.center)
+  for row in region.top..region.bottom {
+    for column in region.left..region.right {
+      point = @point_at(F32(column) + 0.5, F32(row) + 0.5)
       at = drop.locate(point)
       coverage = saturate((1.0 - at.length()) * pixels + 0.5)
       if coverage == 0.0 { continue }
@@ -84,8 +124,10 @@ fn Camera.draw_drop(self, surface: Surface, drop: Lens, first_row: Int, edit ban
       // What's right under the drop is magnified, and faint beside the landscape.
       view = refract(@scenery, at, behind, pixels)
       under = drop.center.mix(point, 0.6 + 0.25 * at.length_squared())
-      seen =
-        view.mix(through_surface(surface, @coatings, view, under.x, under.y, 2.0 * @pixel), 0.55)
+      seen = view.mix(
+        through_surface(surface, @coatings, view, under.x, under.y, 2.0 * @framing.pixel),
+        0.55,
+      )
 
       // The smallest drops fade into the haze.
       opacity = drop.opacity(at) * saturate(pixels / 3.5)
@@ -100,19 +142,21 @@ fn Camera.without_drops(self, state: World) -> Image {
   area = F32(state.surface.width()) * F32(state.surface.height()) / 1_000_000.0
   haze = saturate(F32(state.caught - state.evaporated) / area / 30.0)
   Image.painted(@clear.width, @clear.height, (x, y) => {
-    if y * @pixel < F32(state.surface.height()) {
+    point = @point_at(x, y)
+    if point.y < F32(state.surface.height()) {
       @surface_color(state, haze, x, y)
     } else {
-      @gutter_color(state, x * @pixel, y * @pixel)
+      @gutter_color(state, point.x, point.y)
     }
   })
 }
 
 // A trail wipes a pane clear, and makes a mesh's threads shine. Either fades as the trail dries.
 fn Camera.surface_color(self, state: World, haze: F32, x: F32, y: F32) -> Rgb {
+  point = @point_at(x, y)
   wetness = blend_cells(
-    x * @pixel / F32(cell_size),
-    y * @pixel / F32(cell_size),
+    point.x / F32(cell_size),
+    point.y / F32(cell_size),
     state.surface.design.width,
     state.surface.design.height,
     (column, row) => F32(state.trails.wetness(column, row)) / 100.0,
@@ -145,5 +189,5 @@ fn Camera.gutter_color(self, state: World, x: F32, y: F32) -> Rgb {
   below = down - 0.92 * (1.0 - F32(state.collected) / F32(@gutter_capacity))
   water = rgb(0.2, 0.62, 0.76).mix(rgb(0.05, 0.27, 0.45), saturate(2.0 * below))
     + rgb(0.5, 0.3, 0.2) * smoothstep(0.05, 0.0, below)
-  empty.mix(water, saturate(below * depth / @pixel + 0.5))
+  empty.mix(water, saturate(below * depth / @framing.pixel + 0.5))
 }

@@ -187,10 +187,13 @@ type GutterWidth = Int where 1 <= it <= 30
 
 // This camera can only draw a gutter, and is much quicker to make than a real one.
 fn bare_camera() -> Camera {
-  blank = Image { width: 0, height: 0, pixels: [] }
-  scenery = Scenery { sharp: blank, soft: blank, misted: blank }
-  coatings = Coatings(design_file.parse("size 1 1"))
-  Camera { scenery, coatings, pixel: 1.0, clear: blank, damp: blank, gutter_capacity: 1 }
+  (blank, design) = (Image.empty(), design_file.parse("size 1 1"))
+  Camera {
+    framing: Framing(design, 1126, none),
+    scenery: Scenery { sharp: blank, soft: blank, misted: blank },
+    coatings: Coatings(design),
+    gutter_capacity: 1,
+  }
 }
 
 test "every gutter has a wall at each end, and is open for at least its middle half" (
@@ -209,4 +212,37 @@ test "every gutter has a wall at each end, and is open for at least its middle h
   )
   color = bare_camera().gutter_color(state, F32(500 + micrometers_in), halfway_down)
   expect (color.r > 0.3) == is_steel
+}
+
+type Column = Int where 0 <= it <= 120
+type Row = Int where 0 <= it <= 150
+
+test "a close-up is just its part of the whole picture, with the drops that its edges cut" (
+  left: Column,
+  top: Row,
+  is_mesh: Bool,
+) {
+  weave = if is_mesh { "mesh 2 0.8" } else { "" }
+  state = misted_for(100, "size 16 16\ngutter 3 11\nrepel disc 5 9 4\n{weave}")
+  whole = Camera(state.surface, 180, 200_000).shoot(state)
+  at = Spot { x: (left + 20) * 100_000, y: (top + 15) * 100_000 }
+  close = Camera(state.surface, 40, 200_000, View { width: 40, height: 30 }, at).shoot(state)
+  expect (close.width, close.height) == (40, 30)
+  for index, color in close.pixels {
+    expect color == whole.pixels[(top + index / 40) * 160 + left + index % 40]
+  }
+}
+
+test "however close the camera is, a drop has its true size and place" {
+  var state = World(surface_of("size 500 1"), Weather { mist: 1, drying: 0, seed: 1 })
+  state.tick()
+  speck = state.drops.filter(each => 100 < each.y < 900).max_by(each => each.x)
+    else panic("some mist was caught")
+  at = Spot { x: 1000 * speck.x, y: 0 }
+  camera = Camera(state.surface, 500, 1, View { width: 10, height: 10 }, at)
+  (picture, empty) = (camera.shoot(state), camera.without_drops(state))
+  for index, color in picture.pixels {
+    gap = vec2(F32(index % 500 * 2 + 1 - 500), F32(index / 500 * 2 + 1 - speck.y)).length() - 78.0
+    if gap.abs() > 1.5 { expect (color != empty.pixels[index]) == (gap < 0.0) }
+  }
 }

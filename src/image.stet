@@ -4,6 +4,8 @@ import shading { Rgb }
 
 pub data Image { width: Size, height: Size, pixels: List<Rgb> }
 
+pub fn Image.empty() -> Image { Image { width: 0, height: 0, pixels: [] } }
+
 // `paint` is given the center of each pixel, in pixels from the top left corner.
 pub fn Image.painted(width: Size, height: Size, paint: pure fn(F32, F32) -> Rgb) -> Image {
   pixels =

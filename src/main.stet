@@ -3,8 +3,9 @@ import cli
 import io
 import system
 import unicode
-import ./camera { Camera, Pixels }
+import ./camera { Camera }
 import ./design_file
+import ./framing { Pixels, Spot, View }
 import ./surface { Design, Slope, Surface }
 import ./world { Drying, Mist, Weather, World, ticks_per_second }
 import ./yields { Outcome, Tally }
@@ -21,16 +22,22 @@ data Options {
   fps: FrameRate = 30,    // frames for each second
   pixels: Pixels = 800,   // the longer side of a frame
   skip: Size = 0,         // seconds to wait before the first frame
+  view: View?,            // film a close-up of this many millimeters, such as 16x9
+  at: Spot?,              // the view's center, in millimeters from the top left, such as 24,10.5
   no_frames: Bool,        // write only the yield tables
-} where skip < seconds, "--skip has to be less than --seconds"
+}
+  where skip < seconds, "--skip has to be less than --seconds",
+    at is none or view is not none, "--at needs --view"
 
-Options is cli.Cli { designs as "DESIGN", out as "-o --out FOLDER" }
+Options is cli.Cli {
+  designs as "DESIGN", out as "-o --out FOLDER", view as "--view WxH", at as "--at X,Y"
+}
 
 type DesignFiles = List<cli.File> where it.size > 0
 type Seconds = Int where 1 <= it <= 3600
 type FrameRate = Int where 1 <= it <= ticks_per_second
 
-// Something is wrong with a design, or with how it's named.
+// Something is wrong with a design, with how it's named, or with how it's to be framed.
 type BadInput { message: Text }
 
 type Trial { name: Text, design: Design }
@@ -51,12 +58,25 @@ fn read_design(file: cli.File) -> Design {
   }
 }
 
+fn check_framing(options: Options, file: Str, design: Design) {
+  (width, height) = framing.picture_size(design)
+  picture = "the picture of {file}, which is {F64(width) / 1e6} by {F64(height) / 1e6} mm"
+  if options.view is some(view) and not view.fits(design) {
+    fail BadInput { message: "--view is larger than {picture}" }
+  }
+
+  if options.at is some(at) and not at.is_in_picture(design) {
+    fail BadInput { message: "--at is outside {picture}" }
+  }
+}
+
 // Reads every design before any is run, so that a mistake in the last doesn't waste a long wait.
 fn read_trials(options: Options) -> List<Trial> {
   var trials = List<Trial>()
   for file in options.designs {
     var design = read_design(file)
     if options.slope is some(slope) { design.slope = slope }
+    check_framing(options, file.text(), design)
 
     // Some disks ignore case, and one surface's results would overwrite the other's.
     name = surface_name(file.text())
@@ -122,7 +142,8 @@ fn run_trial(trial: Trial, options: Options) -> Outcome {
   if not options.no_frames {
     turn = wait_for_turn(folder)
     remove_earlier_run(folder)
-    filming = Camera(state.surface, options.pixels, gutter_capacity: state.mist_after(last_tick))
+    capacity = state.mist_after(last_tick)
+    filming = Camera(state.surface, options.pixels, capacity, options.view, options.at)
   }
 
   var tallies = List<Tally>()

@@ -476,3 +476,67 @@ test "a disk with no locks still gets its results" with scenarios {
     expect run.exit_code == 0 and run.stderr == warning("o/wax")
   })
 }
+
+fn frames_of(folder: Str) -> List<List<u8>> {
+  var frames = List<List<u8>>()
+  while read_file_bytes("{folder}/{frame_name(frames.size + 1)}") is some(bytes) {
+    frames.push(bytes)
+  }
+
+  frames
+}
+
+// Returns the frames of a film of wax.txt, whose picture is 5 by 5.625 mm.
+fn film_with(options: Str) -> List<List<u8>> {
+  expect run_command("wax.txt --out o --seconds 2 --mist 1000 --pixels 20 {options}").exit_code == 0
+  frames_of("o/wax")
+}
+
+test "a view is on the surface's center, unless --at says, and stays inside the picture"
+    with scenarios {
+  with_tool(() => {
+    close = "--fps 1 --view 2x1"
+    expect film_with(close)[0].starts_with("P6\n20 10\n255\n")
+    expect film_with(close) == film_with("{close} --at 2.5,2.5")
+    expect film_with(close) != film_with("{close} --at 2.5,2.6")
+    expect film_with("{close} --at 5,0") == film_with("{close} --at 4,0.5")
+    expect film_with("{close} --at 0,5.625") == film_with("{close} --at 1,5.125")
+  })
+}
+
+test "a view of the whole picture is an ordinary film" with scenarios {
+  with_tool(() => {
+    write_file("wax.txt", "size 8 8")
+    expect film_with("--fps 1 --view 8x9 --at 7,1") == film_with("--fps 1")
+  })
+}
+
+test "a mistake in a camera option is named, and changes nothing" with scenarios {
+  with_tool(() => {
+    write_file("wide.txt", "size 24 24\n")
+    write_file("pane.txt", "size 8 8\n")
+    earlier = leave_earlier_results("out/wide")
+    mistakes: List<(Str, Str)> = [
+      ("--view 8x9.1", "--view"),
+      ("--view 8.1x9", "--view"),
+      ("--view 900000000000000000x1", "--view"),
+      ("--view 0.9x3", "--view"),
+      ("--view 4.25x3", "--view"),
+      ("--view 4", "--view"),
+      ("--at 4,4", "--at"),
+      ("--view 4x3 --at 4", "--at"),
+      ("--view 4x3 --at 8.1,4", "--at"),
+      ("--view 4x3 --at 4,9.1", "--at"),
+      ("--view 4x3 --at -0.1,4", "--at"),
+      ("--view 4x3 --at 4,-0.1", "--at"),
+    ]
+    for (options, name) in mistakes {
+      for ending in ["", "--no-frames"] {
+        run = run_command("wide.txt pane.txt --out out {options} {ending}")
+        expect run.exit_code == 2 and run.stdout == "" and run.stderr.lines()[0].contains(name)
+      }
+    }
+
+    expect results_in("out/wide") == earlier and results_in("out/pane").table_text is none
+  })
+}
