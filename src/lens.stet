@@ -50,15 +50,22 @@ pub fn Lens.opacity(self, at: Vec2) -> F32 {
 
 // Returns what's seen at `at` in the unit circle. `behind` is the part of the landscape that's
 // straight behind the drop, from 0 to 1, and `pixels` is the drop's radius in pixels.
-pub fn refract(scenery: Scenery, at: Vec2, behind: Vec2, pixels: F32) -> Rgb {
+pub fn refract(landscape: Scenery, at: Vec2, behind: Vec2, pixels: F32) -> Rgb {
   // Rays cross over in the drop, and bend more toward the rim, where its face is steeper.
   bend = 0.36 + 0.22 * at.length_squared()
   seen = vec2(0.5, 0.52).mix(behind, 0.3) - at * bend
 
-  // A tiny drop has too few pixels for the detail, which would sparkle.
-  soft = scenery.soft.sample(seen.x, seen.y)
-  if pixels < 6.0 { return soft }
-  soft.mix(scenery.sharp.sample(seen.x, seen.y), smoothstep(6.0, 16.0, pixels))
+  // A tiny drop has too few pixels for the detail, which would sparkle. A huge one has more than
+  // the stored picture does, which would blur.
+  if pixels < 6.0 { return landscape.soft.sample(seen.x, seen.y) }
+  sharp = landscape.sharp.sample(seen.x, seen.y)
+  if pixels < 16.0 {
+    return landscape.soft.sample(seen.x, seen.y).mix(sharp, smoothstep(6.0, 16.0, pixels))
+  }
+
+  if pixels < 80.0 { return sharp }
+  exact = scenery.color_at(seen.x, seen.y, min(0.9 / pixels, 0.004))
+  sharp.mix(exact, smoothstep(80.0, 120.0, pixels))
 }
 
 // Adds the dark rim, where light is trapped by reflection, and the glints of the sky.

@@ -26,3 +26,14 @@ test "a drop is never cut off by its bounds" (water: u16, speed: u8, heading: He
     expect lens.locate(point).length() >= 1.0
   }
 }
+
+test "the skyline stays sharp in a drop that fills the frame" {
+  (landscape, pixels) = (Scenery(), F32(each(400, 1600)))
+
+  // Down this column of pixels, the far ridge gives way to the sky.
+  reds = List.filled_by(
+    pixels.to_int_clamped(0, 1600) / 2,
+    row => refract(landscape, vec2(0.3, F32(row) / pixels), vec2(0.5, 0.5), pixels).r,
+  )
+  expect List.filled_by(reds.size - 1, row => reds[row + 1] - reds[row]).any(rise => rise > 0.15)
+}

@@ -3,29 +3,36 @@ import shading { Rgb, noise, rgb, smoothstep, vec2 }
 import ./image { Image }
 
 pub data Scenery {
-  sharp: Image,   // What a large drop shows.
+  sharp: Image,   // What a drop shows, unless it's seen from very close.
   soft: Image,    // What clear glass shows, since the camera is focused on the drops.
   misted: Image,  // What misted glass shows.
 }
 
 pub fn Scenery.new() -> Scenery {
-  sharp = Image.painted(384, 384, (x, y) => color_at(x / 384.0, y / 384.0))
+  sharp = Image.painted(384, 384, (x, y) => color_at(x / 384.0, y / 384.0, 0.004))
   soft = sharp.blurred(3)
   misted = soft.blurred(8)
   Scenery { sharp, soft, misted }
 }
 
-fn color_at(u: F32, v: F32) -> Rgb {
-  var color = sky(u, v)
-  for ridge in 0..5 {
+// The landscape runs from 0 to 1 each way, and goes on beyond. `softness` is the width of its
+// edges.
+pub fn color_at(u: F32, v: F32, softness: F32) -> Rgb {
+  // This goes from front to back, so that it can stop at what hides the rest.
+  var color = shading.black, showing: F32 = 1.0
+  for ridge in reverse 0..5 {
     nearness = F32(ridge) / 4.0
+    if v < 0.36 + 0.4 * nearness - 0.12 * nearness * nearness { continue }  // It's never this high.
     depth = v - ridge_top(u, ridge, nearness)
     land = rgb(0.52, 0.4, 0.5).mix(rgb(0.01, 0.09, 0.1), nearness.sqrt())
     fog = rgb(0.98, 0.74, 0.58).mix(rgb(0.1, 0.3, 0.33), nearness.sqrt())
-    color = color.mix(land.mix(fog, smoothstep(0.01, 0.17, depth)), smoothstep(0.0, 0.004, depth))
+    cover = smoothstep(0.002 - softness / 2.0, 0.002 + softness / 2.0, depth)
+    color += land.mix(fog, smoothstep(0.01, 0.17, depth)) * (showing * cover)
+    showing *= 1.0 - cover
+    if showing == 0.0 { return color }
   }
 
-  color
+  color + sky(u, v) * showing
 }
 
 fn sky(u: F32, v: F32) -> Rgb {
@@ -46,7 +53,7 @@ fn ridge_top(u: F32, ridge: Int, nearness: F32) -> F32 {
 
   // Each fir is a triangle of its own height.
   along = u * (62.0 - 44.0 * nearness)
-  height = 0.3 + shading.random(along.to_int_clamped(0, 99) + 100 * ridge)
+  height = 0.3 + shading.random(along.floor().to_int_clamped(-99, 99) + 100 * ridge)
   hills - 0.09 * nearness * nearness * height * (1.0 - (2.0 * shading.fract(along) - 1.0).abs())
 }
 
