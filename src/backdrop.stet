@@ -14,12 +14,13 @@ pub fn through_surface(
   pixel: F32,
   has_wet_threads: Bool = false,
 ) -> Rgb {
-  coating = coatings.at(surface.design, x, y, pixel)
-  tint = if coating > 0.0 { rgb(0.1, 0.72, 0.8) } else { rgb(0.36, 0.2, 0.06) }
-  mesh = surface.design.mesh else return behind.mix(tint, 0.27 * coating.abs())
+  cover = coatings.at(surface.design, x, y, pixel)
+  coated = cover.attract + cover.repel
+  tint = rgb(0.1, 0.72, 0.8).mix(rgb(0.36, 0.2, 0.06), cover.repel / max(coated, 0.01))
+  mesh = surface.design.mesh else return behind.mix(tint, 0.27 * coated)
 
   // Of the two threads that cross here, the one on top alternates, as in a weave.
-  color = rgb(0.2, 0.22, 0.24).mix(tint, 0.7 * coating.abs())
+  color = rgb(0.2, 0.22, 0.24).mix(tint, 0.7 * coated)
   (warp, weft) = (thread_near(mesh, x), thread_near(mesh, y))
   (under, over) = if (warp.index + weft.index) % 2 == 0 { (warp, weft) } else { (weft, warp) }
   beneath = under.drawn_on(behind, color * 0.7, pixel, has_wet_threads)

@@ -26,3 +26,11 @@ test "a patch that attracts is blue, and one that repels is brown" {
     [500, 1500, 2500].map(x => through_surface(surface, coatings, gray(0.5), F32(x), 500.0, 10.0))
   expect colors[0].b > colors[0].r and colors[1] == gray(0.5) and colors[2].r > colors[2].b
 }
+
+test "no plain line shows between a patch that attracts and one that repels" {
+  surface = Surface(design_file.parse("size 2 1\nrepel all\nattract rect 0 0 1 1"))
+  coatings = Coatings(surface.design)
+  reds =
+    [990, 1000, 1010].map(x => through_surface(surface, coatings, gray(1.0), F32(x), 500.0, 10.0).r)
+  expect reds[0] < reds[1] < reds[2]
+}

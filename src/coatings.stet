@@ -33,32 +33,36 @@ fn block_at(design: Design, column: Int, row: Int) -> Block {
   Block { edges, beneath: :plain }
 }
 
-table tone(coating: Material) -> F32 {
-  :attract        => 1.0
-  :repel          => -1.0
-  :plain or :hole => 0.0
+// How much of a pixel attracts water, and how much repels it, from 0 to 1.
+pub data Cover { attract: F32 = 0.0, repel: F32 = 0.0 }
+
+fn Cover.add(edit self, coating: Material, share: F32) {
+  if coating == :attract { @attract += share }
+  if coating == :repel { @repel += share }
 }
 
-// Returns 1 on a patch that attracts, and -1 on one that repels, averaged over a pixel. These
-// lengths are in micrometers. The surface's edges go on forever.
-pub fn Coatings.at(self, design: Design, x: F32, y: F32, pixel: F32) -> F32 {
+// These lengths are in micrometers. The surface's edges go on forever.
+pub fn Coatings.at(self, design: Design, x: F32, y: F32, pixel: F32) -> Cover {
   side = min(F64(pixel) / F64(cell_size), 1.0)
   across = (F64(x) / F64(cell_size)).clamp(side / 2.0, F64(design.width) - side / 2.0)
   down = (F64(y) / F64(cell_size)).clamp(side / 2.0, F64(design.height) - side / 2.0)
   column = (across / F64(block_side)).to_int_clamped(0, @columns - 1)
   row = (down / F64(block_side)).to_int_clamped(0, @rows - 1)
   block = @blocks[row * @columns + column]
-  if block.coating_around(design, across, down, 0.71 * side) is some(all) { return tone(all) }
+  var cover = Cover {}
+  if block.coating_around(design, across, down, 0.71 * side) is some(coating) {
+    cover.add(coating, 1.0)
+    return cover
+  }
 
   // Blending each patch by its distance would leave a seam where two of them meet.
-  var total: F32 = 0.0
   for sample in 0..8 {
     (right, lower) = ((F64(sample) - 3.5) / 8.0, (F64(sample * 3 % 8) - 3.5) / 8.0)
     coating = block.coating_around(design, across + right * side, down + lower * side, 0.0)
-    total += tone(coating else panic("no edge is nearer than 0"))
+    cover.add(coating else panic("no edge is nearer than 0"), 1.0 / 8.0)
   }
 
-  total / 8.0
+  cover
 }
 
 // Returns the coating of a circle, or none if an edge may cross it.

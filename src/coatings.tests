@@ -39,7 +39,11 @@ test "the picture has each cell's own coating, unless an edge passes by its cent
 
       if is_near { continue }
       seen = coatings.at(design, F32(100.0 * x), F32(100.0 * y), 1.0)
-      expect seen == tone(surface.material(column, row))
+      expect seen == match surface.material(column, row) {
+        :attract => Cover { attract: 1.0 }
+        :repel => Cover { repel: 1.0 }
+        :plain | :hole => Cover {}
+      }
     }
   }
 }
@@ -47,7 +51,7 @@ test "the picture has each cell's own coating, unless an edge passes by its cent
 // Adds up one row of pixels that are 5 micrometers wide, to find how much of it attracts.
 fn attracting_width(design: Design, y: F32) -> F32 {
   coatings = Coatings(design)
-  5.0 * List.filled_by(1200, at => coatings.at(design, 5.0 * F32(at) + 2.5, y, 5.0)).sum()
+  5.0 * List.filled_by(1200, at => coatings.at(design, 5.0 * F32(at) + 2.5, y, 5.0).attract).sum()
 }
 
 test "slanting and curved edges are within 2 micrometers of where they were drawn" {
@@ -62,6 +66,6 @@ test "slanting and curved edges are within 2 micrometers of where they were draw
 test "a pixel that an edge crosses is a blend, but patches that meet leave no seam" {
   design = design_file.parse("size 3 1\nattract rect 0 0 1 1\nattract rect 1 0 1 1")
   coatings = Coatings(design)
-  expect coatings.at(design, each(-500.0, 0.0, 1000.0), 500.0, 10.0) == 1.0
-  expect coatings.at(design, 2000.0, 500.0, 10.0) == 0.5
+  expect coatings.at(design, each(-500.0, 0.0, 1000.0), 500.0, 10.0) == Cover { attract: 1.0 }
+  expect coatings.at(design, 2000.0, 500.0, 10.0) == Cover { attract: 0.5 }
 }
