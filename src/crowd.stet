@@ -13,7 +13,7 @@ pub type Crowd {
   rows: Count,
   slots: List<Drop?>,  // A slot is emptied when its drop merges, and is skipped from then on.
   buckets: List<List<List<Int>>>,  // The slots in each column of each row.
-  mergers: ProofOnly<List<Merger>> = proof_only([]),
+  mergers: List<Merger> = [],
 }
   claim @buckets.size == @rows and every row in @buckets { row.size == @columns }
 
@@ -209,20 +209,24 @@ fn Crowd.merge_in(edit self, new: Drop) {
 
     other = @slots[slot].take() else panic("a drop was found in this slot")
     made = drop.merge(other, growing)
-    @mergers = proof_only(@mergers + [Merger { a: other, b: growing, made }])
+    @mergers.push(Merger { a: other, b: growing, made })
     growing = made
   }
 
   @place(growing)
 }
 
+// The mergers are in the order that they were made.
+pub data Merged { drops: List<Drop>, mergers: List<Merger> }
+
 // Merges drops until none touches another.
-pub fn merge_touching(drops: [Drop], width: Size, height: Size) -> List<Drop> {
-  claim water_in(result) == water_in(drops)
-  claim drop.none_touch(result)
-  claim merging.can_become(drops, result)
+pub fn merge_touching(drops: [Drop], width: Size, height: Size) -> Merged {
+  claim water_in(result.drops) == water_in(drops)
+  claim drop.none_touch(result.drops)
+  claim merging.can_become(drops, result.drops)
+  claim merging.explains(result.mergers, drops, result.drops)
   claim if every each in drops { each.is_within(width, height) } {
-    every each in result { each.is_within(width, height) }
+    every each in result.drops { each.is_within(width, height) }
   }
 
   var crowd = Crowd.empty(width, height)
@@ -253,5 +257,5 @@ pub fn merge_touching(drops: [Drop], width: Size, height: Size) -> List<Drop> {
   }
 
   proof merging.can_become_by(History { mergers: crowd.mergers }, drops, merged)
-  merged
+  Merged { drops: merged, mergers: crowd.mergers }
 }

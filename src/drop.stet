@@ -7,6 +7,7 @@ pub type Water = Int where it >= 1
 pub type Heading = Int where -1200 <= it <= 1200
 
 pub type Drop {
+  pub id: Int = 0,  // It tells which drop this is from step to step, and never affects the water.
   pub x: Int,
   pub y: Int,
   pub readonly water: Water,
@@ -52,6 +53,8 @@ pub fn Drop.new(x: Int, y: Int, water: Water) -> Drop {
 // Returns the same drop in the same place, with a different amount of water.
 pub fn Drop.holding(self, water: Water) -> Drop { Drop { ..self, water, radius: radius_of(water) } }
 
+pub fn Drop.numbered(self, id: Int) -> Drop { Drop { ..self, id } }
+
 pub spec fn Drop.is_within(self, width: Int, height: Int) -> Bool {
   0 <= @x < width and 0 <= @y < height
 }
@@ -94,11 +97,12 @@ spec fn is_centered(merged: Drop, a: Drop, b: Drop) -> Bool {
     and (merged.y * merged.water - a.y * a.water - b.y * b.water).abs() < merged.water
 }
 
-// Returns the drop that two drops make, which is centered on their water. It moves on, or rests, as
-// the larger one did.
+// Returns the drop that two drops make, which is centered on their water. It carries on the larger
+// one's id, and moves on, or rests, as that one did.
 pub fn merge(a: Drop, b: Drop) -> Drop {
   claim is_made_of(result, a, b)
   claim if a.water >= b.water { moves_alike(result, a) } else { moves_alike(result, b) }
+  claim result.id == if a.water >= b.water { a.id } else { b.id }
 
   (large, small) = if a.water >= b.water { (a, b) } else { (b, a) }
   water = a.water + b.water

@@ -42,3 +42,8 @@ test "a drop of any size has the volume of a hemisphere" (water: Amount) {
   // A radius is rounded, and that of one nanoliter is only given to five digits.
   expect (radius - exact).abs() <= 0.5 + exact / 250_000.0
 }
+
+test "a merged drop has the id of its larger part" {
+  (large, small) = (Drop(0, 0, 11).numbered(2), Drop(50, 0, 10).numbered(1))
+  expect merge(large, small).id == 2 and merge(small, large).id == 2
+}

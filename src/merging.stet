@@ -1,8 +1,8 @@
-// What merging may do to a crowd of drops, in whatever order it takes them. Only claims use this
-// module.
+// What merging may do to a crowd of drops, in whatever order it takes them. Apart from `Merger`,
+// only claims use this module.
 import ./drop { Drop, are_apart, is_made_of }
 
-pub spec data Merger { a: Drop, b: Drop, made: Drop }
+pub data Merger { a: Drop, b: Drop, made: Drop }
 pub spec data History { mergers: List<Merger> }
 
 // Each merger is of two drops that touch. Each drop that was there before, or that a merger made,

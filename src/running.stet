@@ -80,7 +80,8 @@ fn grip_in_row(surface: Surface, trails: Trails, drop: Drop, row: Int) -> (Int, 
   (total, cells)
 }
 
-pub type Fate = stays(Drop) | collected | lost
+// A drop that leaves is given where its center crossed the bottom edge, or else just past a side.
+pub type Fate = stays(Drop) | collected(Drop) | spilled(Drop) | fell_through
 
 // Returns what becomes of a drop in one tick.
 pub fn advance(surface: Surface, trails: Trails, drop: Drop) -> Fate {
@@ -94,18 +95,21 @@ pub fn advance(surface: Surface, trails: Trails, drop: Drop) -> Fate {
     runs_down_to(surface, trails, drop, moved)
   }
 
-  claim if result is :stays(moved) { moved.water == drop.water }
+  claim if result is :stays(moved) | :collected(moved) | :spilled(moved) {
+    moved.water == drop.water and moved.id == drop.id
+  }
+
   claim if result is :stays(moved) and drop.is_within(surface.width(), surface.height()) {
     moved.is_within(surface.width(), surface.height())
   }
 
   // Nothing runs to the gutter of a level surface.
-  claim if surface.design.slope == 0 { result is not :collected }
+  claim if surface.design.slope == 0 { result is not :collected(_) }
 
-  claim (result is :collected) == runs_into_gutter(surface, trails, drop)
-  claim (result is :lost) == is_spilled(surface, trails, drop)
+  claim (result is :collected(_)) == runs_into_gutter(surface, trails, drop)
+  claim (result is :spilled(_) | :fell_through) == is_spilled(surface, trails, drop)
 
-  moved = next_place(surface, trails, drop) else return :lost
+  moved = next_place(surface, trails, drop) else return :fell_through
   if moved.speed == 0 { return :stays(moved) }
   fate_at(surface, stop_at_bottom(surface, drop, moved))
 }
@@ -211,22 +215,22 @@ fn fate_at(surface: Surface, drop: Drop) -> Fate {
   spec bottom = surface.design.height * 100
   spec is_over_gutter = surface.design.gutter.from * 100 <= drop.x < surface.design.gutter.to * 100
   claim if 0 <= drop.x < surface.design.width * 100 {
-    (result is :collected) == (drop.y >= bottom and is_over_gutter)
+    (result is :collected(_)) == (drop.y >= bottom and is_over_gutter)
   } else {
-    result is :lost
+    result is :spilled(_)
   }
 
-  if drop.x < 0 or drop.x >= surface.width() { return :lost }
+  if drop.x < 0 or drop.x >= surface.width() { return :spilled(drop) }
   if drop.y < surface.height() { return :stays(drop) }
   gutter = surface.design.gutter
-  if gutter.from <= drop.x / cell_size < gutter.to { :collected } else { :lost }
+  if gutter.from <= drop.x / cell_size < gutter.to { :collected(drop) } else { :spilled(drop) }
 }
 
 // Now and then a running drop pinches off a bead, which rests just clear of its back. Returns the
 // bead, whose water is taken from the drop.
 pub fn shed_bead(surface: Surface, edit drop: Drop, edit rng: random.Rng) -> Drop? {
   claim drop.water + (result?.water else 0) == old drop.water
-  claim drop.x == old drop.x and drop.y == old drop.y
+  claim drop.x == old drop.x and drop.y == old drop.y and drop.id == old drop.id
   claim if result is some(bead) { bead.is_within(surface.width(), surface.height()) }
   claim if old drop.speed == 0 { result is none and drop == old drop }
 

@@ -63,14 +63,14 @@ test "the grip agrees with a look at every cell" (x: Position, y: Position, wate
 
 test "a drop with nothing beneath it falls through the mesh" {
   surface = surface_of("mesh 5 1")
-  expect advance(surface, Trails(surface), Drop(2500, 2500, 100)) == :lost
+  expect advance(surface, Trails(surface), Drop(2500, 2500, 100)) == :fell_through
 }
 
 test "only the gutter collects" {
   surface = surface_of("gutter 2 6")
-  expect fate_at(surface, Drop(each(2000, 5999), 10_000, 1)) == :collected
-  expect fate_at(surface, Drop(each(1999, 6000), 10_000, 1)) == :lost
-  expect fate_at(surface, Drop(each(-1, 10_000), 5000, 1)) == :lost
+  expect fate_at(surface, Drop(each(2000, 5999), 10_000, 1)) is :collected(_)
+  expect fate_at(surface, Drop(each(1999, 6000), 10_000, 1)) is :spilled(_)
+  expect fate_at(surface, Drop(each(-1, 10_000), 5000, 1)) is :spilled(_)
   expect fate_at(surface, Drop(3000, 9999, 1)) is :stays(_)
 }
 
@@ -86,12 +86,12 @@ fn fate_of_slanting(design: Str, x: Int, side: Int) -> Fate {
 
 test "a drop that crosses the bottom beside the gutter is lost, though it's heading that way" {
   (x, side) = each((1950, 1), (6050, -1))
-  expect fate_of_slanting("gutter 2 6", x, side) == :lost
+  expect fate_of_slanting("gutter 2 6", x, side) is :spilled(_)
 }
 
 test "a drop that crosses the bottom above the gutter is collected, though it's heading away" {
   (design, x, side) = each(("gutter 2 6", 2050, -1), ("gutter 2 6", 5950, 1), ("", 9950, 1))
-  expect fate_of_slanting(design, x, side) == :collected
+  expect fate_of_slanting(design, x, side) is :collected(_)
 }
 
 type Offset = Int where -400 <= it <= 400
@@ -111,15 +111,20 @@ test "a drop goes where its center first leaves the surface, however far it runs
   moved = next_place(surface, trails, drop) else panic("it's on a pane")
 
   // This walks down the drop's path a micrometer at a time.
-  var expected = Fate.stays(moved)
+  fate = advance(surface, trails, drop)
   for down in 1..=moved.speed {
     x = F64(drop.x) + F64((moved.x - drop.x) * down) / F64(moved.speed)
     if 0.0 <= x < 10_000.0 and down < above { continue }
-    expected = if F64(1000 * left) <= x < F64(1000 * right) { :collected } else { :lost }
-    break
+    (:collected(gone) | :spilled(gone)) = fate else panic("it should have left")
+    expect (fate is :collected(_)) == (F64(1000 * left) <= x < F64(1000 * right))
+    if 0.0 <= x < 10_000.0 {
+      expect (gone.x, gone.y) == (x.floor().to_int_clamped(0, 9999), 10_000)
+    }
+
+    return
   }
 
-  expect advance(surface, trails, drop) == expected
+  expect fate == :stays(moved)
 }
 
 test "a wet trail grips less" {

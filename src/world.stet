@@ -3,7 +3,7 @@ import random
 import ./crowd { Crowd }
 import ./drop { Drop, Water, water_in }
 import ./holding
-import ./merging
+import ./merging { Merger }
 import ./mist_specks
 import ./running
 import ./surface { Surface }
@@ -21,6 +21,10 @@ pub data Weather { mist: Mist, drying: Drying, seed: Int }
 
 const attraction_range = 2000  // In micrometers.
 
+// A drop that ran over an edge: as it was before its last move, and where that took it. A move over
+// the bottom edge ends there.
+pub data Departure { from: Drop, to: Drop, is_collected: Bool }
+
 pub type World {
   pub readonly surface: Surface,
   pub readonly weather: Weather,
@@ -31,6 +35,13 @@ pub type World {
   pub readonly evaporated: Size = 0,
   pub readonly collected: Size = 0,
   pub readonly lost: Size = 0,
+
+  // What happened in the latest tick.
+  pub readonly mergers: List<Merger> = [],
+  pub readonly departures: List<Departure> = [],
+
+  // Each new drop gets the next id.
+  pub readonly last_id: Int = 0,
 
   // The mist has a generator to itself, so that surfaces of one size meet the very same specks.
   mist_rng: random.Rng,
@@ -112,7 +123,9 @@ pub fn World.tick(edit self) {
   @move_drops()
   @sort_drops()
   spec sorted = @drops
-  @drops = crowd.merge_touching(@drops, @surface.width(), @surface.height())
+  merged = crowd.merge_touching(@drops, @surface.width(), @surface.height())
+  @drops = merged.drops
+  @mergers = merged.mergers
   prove every each in sorted {
     @drops.has(each) or merging.was_touched(each, sorted, @drops)
   } by {
@@ -240,7 +253,8 @@ fn World.catch_mist(edit self) {
       @drops[slot] = @drops[slot].holding(@drops[slot].water + 1)
       @caught += 1
     } else if luck < reach * @surface.material_under(speck.x, speck.y).catch_percent {
-      @drops.push(speck)
+      @last_id += 1
+      @drops.push(speck.numbered(@last_id))
       @caught += 1
     }
   }
@@ -352,7 +366,7 @@ fn World.move_drops(edit self) {
   claim @caught == old @caught and @evaporated == old @evaporated
   claim if @surface.design.slope == 0 { @collected == old @collected }
 
-  var remaining = List<Drop>(), collected = 0, lost = 0
+  var remaining = List<Drop>(), departures = List<Departure>(), collected = 0, lost = 0
   for at, each in @drops {
     invariant collected == water_collected(@surface, @trails, @drops[..at])
     invariant lost == water_spilled(@surface, @trails, @drops[..at])
@@ -363,17 +377,26 @@ fn World.move_drops(edit self) {
       :stays(moved) => {
         var runner = moved
         if running.shed_bead(@surface, edit runner, edit @rng) is some(bead) {
-          remaining.push(bead)
+          @last_id += 1
+          remaining.push(bead.numbered(@last_id))
         }
 
         remaining.push(runner)
       }
-      :collected => collected += each.water
-      :lost => lost += each.water
+      :collected(to) => {
+        collected += each.water
+        departures.push(Departure { from: each, to, is_collected: true })
+      }
+      :spilled(to) => {
+        lost += each.water
+        departures.push(Departure { from: each, to, is_collected: false })
+      }
+      :fell_through => lost += each.water
     }
   }
 
   @drops = remaining
+  @departures = departures
   @collected += collected
   @lost += lost
 }

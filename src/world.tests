@@ -354,3 +354,26 @@ test "each seed has flaws of its own, which are the same on surfaces of any size
   expect turns_all_over("23.7 19", seed) == turns
   expect (turns_all_over("18 18", other) == turns) == (other == seed)
 }
+
+test "in any weather, a tick's record says what became of each drop" (
+  sample: Sample,
+  mist: Mist,
+  seed: Int,
+) {
+  var world = world_of(sample.design, mist, seed: seed)
+  for _ in 0..90 {
+    (before, last_id, collected) = (world.drops, world.last_id, world.collected)
+    world.tick()
+
+    // No id is used twice, and none comes back.
+    swallowed = world.mergers.map(each => each.a.id + each.b.id - each.made.id)
+    ids = world.drops.map(each => each.id) + swallowed + world.departures.map(each => each.to.id)
+    (now, earlier) = (Set.of(ids), Set.of(before.map(each => each.id)))
+    expect now.size == ids.size and ids.all(id => id > last_id or earlier.has(id))
+
+    // Nothing is drying, so only a mesh can lose a drop in any other way.
+    if sample != :net { expect now.has_all(earlier) }
+    expect world.collected - collected
+      == world.departures.filter(each => each.is_collected).sum(each => each.to.water)
+  }
+}
