@@ -4,11 +4,15 @@ import shading { Rgb, Vec2, rgb, saturate, smoothstep, vec2 }
 import ./backdrop { through_surface }
 import ./coatings { Coatings }
 import ./framing { Framing, Pixels, Spot, View }
-import ./image { Image, blend_cells }
+import ./image { Image }
 import ./lens { Lens, add_reflections, refract }
+import ./scene { Scene }
 import ./scenery { Scenery }
+import ./stroke { Circle, Stroke }
 import ./surface { Surface, cell_size }
-import ./world { World }
+
+// A frame is drawn in bands of this many rows, and its trails in square tiles.
+const tile_side = 16
 
 pub type Camera {
   pub readonly framing: Framing,
@@ -75,15 +79,14 @@ fn Camera.backdrop(self, surface: Surface, is_damp: Bool) -> Image {
   })
 }
 
-pub fn Camera.shoot(self, state: World) -> Image {
+pub fn Camera.shoot(self, surface: Surface, scene: Scene) -> Image {
   // Running drops are drawn last, so that their tails pass over the beads that they shed.
-  var lenses =
-    state.drops.sorted_by(each => each.speed > 0).map(each => Lens.of(each, state.surface.pull()))
-  lenses.retain(each => not @pixels_around(each.bounds(), 0, @framing.rows).is_empty())
-  var picture = @without_drops(state)
-  picture.pixels.parallel_chunks(16 * @clear.width, (first, edit band) => {
-    for each in lenses {
-      @draw_drop(state.surface, each, first / @clear.width, edit band)
+  var figures = scene.figures.filter(each => @shows(each.lens.bounds(), 0, @framing.rows))
+  figures.sort_by(each => each.is_running)
+  var picture = @without_drops(surface, scene)
+  picture.pixels.parallel_chunks(tile_side * @framing.columns, (first, edit band) => {
+    for each in figures {
+      @draw_drop(surface, each.lens, first / @framing.columns, edit band)
     }
   })
 
@@ -104,6 +107,10 @@ fn Camera.pixels_around(self, box: (Vec2, Vec2), first_row: Int, end_row: Int) -
     right: (high.x + 2.0).to_int_clamped(0, @framing.columns),
     bottom: (high.y + 2.0).to_int_clamped(first_row, end_row),
   }
+}
+
+fn Camera.shows(self, box: (Vec2, Vec2), first_row: Int, end_row: Int) -> Bool {
+  not @pixels_around(box, first_row, end_row).is_empty()
 }
 
 // Draws the part of a drop that's in a band of rows, which starts at `first_row`.
@@ -137,46 +144,58 @@ fn Camera.draw_drop(self, surface: Surface, drop: Lens, first_row: Int, edit ban
   }
 }
 
-fn Camera.without_drops(self, state: World) -> Image {
-  // The glass clouds over with the first 30 or so nanoliters on each square millimeter.
-  area = F32(state.surface.width()) * F32(state.surface.height()) / 1_000_000.0
-  haze = saturate(F32(state.caught - state.evaporated) / area / 30.0)
-  Image.painted(@clear.width, @clear.height, (x, y) => {
-    point = @point_at(x, y)
-    if point.y < F32(state.surface.height()) {
-      @surface_color(state, haze, x, y)
-    } else {
-      @gutter_color(state, point.x, point.y)
+fn Camera.without_drops(self, surface: Surface, scene: Scene) -> Image {
+  (columns, rows) = (@framing.columns, @framing.rows)
+  strokes = scene.strokes.filter(each => @shows(each.bounds(), 0, rows))
+  var pixels = List.filled(columns * rows, shading.black)
+  pixels.parallel_chunks(tile_side * columns, (first, edit band) => {
+    (top, bottom) = (first / columns, (first + band.size) / columns)
+    in_band = strokes.filter(each => @shows(each.bounds(), top, bottom))
+    for left in 0..columns by tile_side {
+      tile = Region { left, top, right: min(left + tile_side, columns), bottom }
+      @draw_tile(surface, scene, in_band, tile, edit band)
     }
   })
+
+  Image { width: columns, height: rows, pixels }
+}
+
+fn Camera.draw_tile(
+  self,
+  surface: Surface,
+  scene: Scene,
+  strokes: [Stroke],
+  tile: Region,
+  edit band: [Rgb],
+) {
+  (columns, half) = (@framing.columns, F32(tile_side) / 2.0)
+  center = @point_at(F32(tile.left) + half, F32(tile.top) + half)
+  showing = stroke.showing_in(strokes, Circle { center, radius: 1.5 * half * @framing.pixel })
+  softness = min(2.0 * @framing.pixel, F32(cell_size))
+  for row in tile.top..tile.bottom {
+    for column in tile.left..tile.right {
+      point = @point_at(F32(column) + 0.5, F32(row) + 0.5)
+      band[(row - tile.top) * columns + column] = if point.y < F32(surface.height()) {
+        wetness = stroke.wetness_at(showing, point, softness)
+        at = row * columns + column
+        @clear.pixels[at].mix(@damp.pixels[at], dampness(surface, scene.haze, wetness))
+      } else {
+        @gutter_color(surface, scene.collected, point.x, point.y)
+      }
+    }
+  }
 }
 
 // A trail wipes a pane clear, and makes a mesh's threads shine. Either fades as the trail dries.
-fn Camera.surface_color(self, state: World, haze: F32, x: F32, y: F32) -> Rgb {
-  point = @point_at(x, y)
-  wetness = blend_cells(
-    point.x / F32(cell_size),
-    point.y / F32(cell_size),
-    state.surface.design.width,
-    state.surface.design.height,
-    (column, row) => F32(state.trails.wetness(column, row)) / 100.0,
-    (a, b, t) => shading.mix(a, b, t),
-  )
-  at = y.to_int_clamped(0, @clear.height - 1) * @clear.width + x.to_int_clamped(0, @clear.width - 1)
-  dampness = if state.surface.design.mesh is none {
-    haze * (1.0 - wetness * wetness)
-  } else {
-    wetness
-  }
-
-  @clear.pixels[at].mix(@damp.pixels[at], dampness)
+fn dampness(surface: Surface, haze: F32, wetness: F32) -> F32 {
+  if surface.design.mesh is none { haze * (1.0 - wetness * wetness) } else { wetness }
 }
 
 // The gutter is a steel trough with a glass front, which shows how much it has collected.
-fn Camera.gutter_color(self, state: World, x: F32, y: F32) -> Rgb {
-  gutter = state.surface.design.gutter
-  depth = F32(state.surface.height()) / 8.0
-  down = (y - F32(state.surface.height())) / depth
+fn Camera.gutter_color(self, surface: Surface, collected: F32, x: F32, y: F32) -> Rgb {
+  gutter = surface.design.gutter
+  depth = F32(surface.height()) / 8.0
+  down = (y - F32(surface.height())) / depth
   inside = min(x - F32(gutter.from * cell_size), F32(gutter.to * cell_size) - x) / depth
   if inside < 0.0 { return rgb(0.03, 0.06, 0.07) * (0.5 + down) }
 
@@ -185,8 +204,8 @@ fn Camera.gutter_color(self, state: World, x: F32, y: F32) -> Rgb {
   if inside < wall or down > 0.92 { return rgb(0.6, 0.64, 0.66) * (1.0 - 0.4 * down) }
 
   empty = rgb(0.06, 0.1, 0.13) * (0.4 + 1.2 * down)
-  if state.collected == 0 { return empty }
-  below = down - 0.92 * (1.0 - F32(state.collected) / F32(@gutter_capacity))
+  if collected == 0.0 { return empty }
+  below = down - 0.92 * (1.0 - collected / F32(@gutter_capacity))
   water = rgb(0.2, 0.62, 0.76).mix(rgb(0.05, 0.27, 0.45), saturate(2.0 * below))
     + rgb(0.5, 0.3, 0.2) * smoothstep(0.05, 0.0, below)
   empty.mix(water, saturate(below * depth / @framing.pixel + 0.5))

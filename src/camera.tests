@@ -1,13 +1,15 @@
 import ./design_file
+import ./stage { Take, misted_for }
 import ./surface { Design, Gutter, Mesh, Side }
-import ./world { Weather }
 
 fn surface_of(design: Str) -> Surface { Surface(design_file.parse(design)) }
 
+fn Camera.picture(self, shot: Take) -> Image { @shoot(shot.state.surface, shot.scene()) }
+fn Camera.glass(self, shot: Take) -> Image { @without_drops(shot.state.surface, shot.scene()) }
+
 fn size_of(design: Str, longer_side: Pixels) -> (Int, Int) {
   surface = surface_of(design)
-  picture =
-    Camera(surface, longer_side, 0).shoot(World(surface, Weather { mist: 0, drying: 0, seed: 1 }))
+  picture = Camera(surface, longer_side, 0).picture(Take.of(surface))
   (picture.width, picture.height)
 }
 
@@ -19,22 +21,22 @@ test "a picture has the shape of the surface and its gutter, with even sides" {
 }
 
 test "the gutter fills as it collects" {
-  var state = World(surface_of("size 8 8"), Weather { mist: 1000, drying: 0, seed: 1 })
-  camera = Camera(state.surface, 180, state.mist_after(180))
-  expect camera.shoot(state).sample(0.5, 0.98).b < 0.3
-  for _ in 0..180 { state.tick() }
-  expect camera.shoot(state).sample(0.5, 0.98).b > 0.4
+  var shot = Take.of(surface_of("size 8 8"), mist: 1000)
+  camera = Camera(shot.state.surface, 180, shot.state.mist_after(180))
+  expect camera.picture(shot).sample(0.5, 0.98).b < 0.3
+  shot.run(180)
+  expect camera.picture(shot).sample(0.5, 0.98).b > 0.4
 }
 
 test "drops are drawn where they are, and nowhere else" {
-  var state = World(surface_of("size 16 16\nrepel all"), Weather { mist: 2, drying: 0, seed: 1 })
-  for _ in 0..6 { state.tick() }
-  camera = Camera(state.surface, 360, 1)  // A pixel is 50 micrometers.
-  (picture, empty) = (camera.shoot(state), camera.without_drops(state))
-  expect state.drops.size > 5
+  var shot = Take.of(surface_of("size 16 16\nrepel all"), mist: 2)
+  shot.run(6)
+  camera = Camera(shot.state.surface, 360, 1)  // A pixel is 50 micrometers.
+  (picture, empty) = (camera.picture(shot), camera.glass(shot))
+  expect shot.state.drops.size > 5
   for at, color in picture.pixels {
     (x, y) = (at % 320 * 50 + 25, at / 320 * 50 + 25)
-    gap = state.drops
+    gap = shot.state.drops
         .map(each => ((each.x - x).pow(2) + (each.y - y).pow(2)).isqrt() - each.radius)
         .min()
       else panic("there are drops")
@@ -43,22 +45,16 @@ test "drops are drawn where they are, and nowhere else" {
   }
 }
 
-fn misted_for(ticks: Int, design: Str) -> World {
-  var state = World(surface_of(design), Weather { mist: 1000, drying: 0, seed: 1 })
-  for _ in 0..ticks { state.tick() }
-  state
-}
-
 // Returns the pixel at a point in micrometers, in a picture whose pixels are 100 of them.
 fn Image.at(self, x: Int, y: Int) -> Rgb { @pixels[y / 100 * @width + x / 100] }
 
 test "in a frame, a drop shows the landscape upside down" {
-  state = misted_for(90, "size 16 16\nslope 0")
-  picture = Camera(state.surface, 180, 1).shoot(state)
-  large = state.drops.filter(
+  shot = misted_for(90, "size 16 16\nslope 0")
+  picture = Camera(shot.state.surface, 180, 1).picture(shot)
+  large = shot.state.drops.filter(
     each => each.radius > 1000
-      and state.surface.contains(each.x, each.y - each.radius)
-      and state.surface.contains(each.x, each.y + each.radius)
+      and shot.state.surface.contains(each.x, each.y - each.radius)
+      and shot.state.surface.contains(each.x, each.y + each.radius)
   )
   expect large.size >= 3
   for each in large {
@@ -69,19 +65,25 @@ test "in a frame, a drop shows the landscape upside down" {
 }
 
 test "a fresh trail is clear in the picture, and the rest of the glass is misted" {
-  state = misted_for(100, "size 16 16\nrepel rect 0 0 4 16")
-  camera = Camera(state.surface, 180, 1)
-  glass = camera.without_drops(state)
+  shot = misted_for(100, "size 16 16\nrepel rect 0 0 4 16")
+  camera = Camera(shot.state.surface, 180, 1)
+  glass = camera.glass(shot)
   var wiped = 0, misted = 0
   for row in 0..160 {
     for column in 0..160 {
       at = row * 160 + column
-      (seen, wetness) = (glass.pixels[at], state.trails.wetness(column, row))
+      (seen, wetness) = (glass.pixels[at], shot.state.trails.wetness(column, row))
+      if wetness == 0 or wetness == 100 {
+        expected = if wetness == 0 { camera.damp.pixels[at] } else { camera.clear.pixels[at] }
+        if not is_close(seen, expected) {
+          expect is_at_a_trails_edge(shot, column, row)
+          continue
+        }
+      }
+
       if wetness == 100 {
-        expect is_close(seen, camera.clear.pixels[at])
         wiped += 1
       } else if wetness == 0 {
-        expect is_close(seen, camera.damp.pixels[at])
         if not is_close(seen, camera.clear.pixels[at]) { misted += 1 }
       }
     }
@@ -90,30 +92,42 @@ test "a fresh trail is clear in the picture, and the rest of the glass is misted
   expect wiped > 100 and misted > 1000
 }
 
+// The picture's trails have smooth edges, which don't keep to whole cells. They also fill the notch
+// between two ticks' circles, which is about two cells deep after a large merger.
+fn is_at_a_trails_edge(shot: Take, column: Int, row: Int) -> Bool {
+  (design, trails) = (shot.state.surface.design, shot.state.trails)
+  [-2, 0, 2].any(across => [-2, 0, 2].any(down => {
+    (x, y) =
+      ((column + across).clamp(0, design.width - 1), (row + down).clamp(0, design.height - 1))
+    (trails.wetness(x, y) - trails.wetness(column, row)).abs() > 1
+  }))
+}
+
 fn is_close(a: Rgb, b: Rgb) -> Bool {
   (a.r - b.r).abs() + (a.g - b.g).abs() + (a.b - b.b).abs() < 0.01
 }
 
 test "the holes of a mesh don't mist over" {
-  state = misted_for(10, "size 16 16\nmesh 4 0.4")
-  camera = Camera(state.surface, 180, 1)
+  shot = misted_for(10, "size 16 16\nmesh 4 0.4")
+  camera = Camera(shot.state.surface, 180, 1)
   (x, y) = (each(2000, 14_000), each(2000, 6000, 14_000))
-  expect is_close(camera.without_drops(state).at(x, y), camera.clear.at(x, y))
+  expect is_close(camera.glass(shot).at(x, y), camera.clear.at(x, y))
 }
 
 fn level(color: Rgb) -> F32 { (color.r + color.g + color.b) / 3.0 }
 
 test "threads that a drop has just run down are plainly brighter than when they were dry" {
-  var state = World(surface_of("size 24 16\nmesh 2 1.4"), Weather { mist: 80, drying: 6, seed: 1 })
-  camera = Camera(state.surface, 240, 1)
-  dry = camera.without_drops(state)
-  for _ in 0..24 * 60 { state.tick() }
-  seen = camera.without_drops(state)
+  var shot = Take.of(surface_of("size 24 16\nmesh 2 1.4"), mist: 80, drying: 6)
+  camera = Camera(shot.state.surface, 240, 1)
+  dry = camera.glass(shot)
+  shot.run(24 * 60)
+  seen = camera.glass(shot)
   var fresh = 0
   for row in 0..160 {
     for column in 0..240 {
-      if state.surface.material(column, row) == :hole { continue }
-      if state.trails.wetness(column, row) < 75 { continue }
+      if shot.state.surface.material(column, row) == :hole { continue }
+      if shot.state.trails.wetness(column, row) < 75 { continue }
+      if is_at_a_trails_edge(shot, column, row) { continue }
       expect level(seen.at(column * 100, row * 100)) > level(dry.at(column * 100, row * 100)) + 0.15
       fresh += 1
     }
@@ -135,17 +149,17 @@ test "on any weave, a trail brightens just its threads, in their own color, unti
 ) {
   patched = design_file.parse("size 8 8\nrepel rect 0 0 8 2\nattract rect 0 6 8 2")
   design = Design { ..patched, mesh: Mesh { pitch: thread + hole, thread } }
-  var state = World(Surface(design), Weather { mist: 0, drying: 0, seed: 1 })
-  camera = Camera(state.surface, 180, 1)  // A cell is two pixels wide.
-  dry = camera.without_drops(state)
-  world.sweep(edit state, 4000)
-  var before = camera.without_drops(state)
+  var shot = Take.of(Surface(design))
+  camera = Camera(shot.state.surface, 180, 1)  // A cell is two pixels wide.
+  dry = camera.glass(shot)
+  shot.sweep(4000)
+  var before = camera.glass(shot)
   for wetness in [100, 75, 50, 25, 0] {
-    expect state.trails.wetness(40, 40) == wetness
-    seen = camera.without_drops(state)
+    expect shot.state.trails.wetness(40, 40) == wetness
+    seen = camera.glass(shot)
     for at in 0..160 * 160 {
       (column, row) = (at % 160 / 2, at / 160 / 2)
-      (color, material) = (seen.pixels[at], state.surface.material(column, row))
+      (color, material) = (seen.pixels[at], shot.state.surface.material(column, row))
       from_middle = (column * 100 + 50 - 4000).abs()
       if material == :hole or from_middle > 2200 or wetness == 0 {
         expect color == dry.pixels[at]
@@ -159,14 +173,14 @@ test "on any weave, a trail brightens just its threads, in their own color, unti
     }
 
     before = seen
-    for _ in 0..100 { state.tick() }
+    shot.run(100)
   }
 }
 
 test "the gutter is drawn where the design has it, and is as full as what it collected" {
-  state = misted_for(180, "size 16 16\ngutter 4 10")
-  expect 0 < 2 * state.collected < state.caught
-  picture = Camera(state.surface, 180, gutter_capacity: 2 * state.collected).shoot(state)
+  shot = misted_for(180, "size 16 16\ngutter 4 10")
+  expect 0 < 2 * shot.state.collected < shot.state.caught
+  picture = Camera(shot.state.surface, 180, gutter_capacity: 2 * shot.state.collected).picture(shot)
 
   // It's 2 mm deep, so half full is about a millimeter below the surface.
   (inside, beside) = (each(4300, 9700), each(3900, 10_100))
@@ -175,9 +189,9 @@ test "the gutter is drawn where the design has it, and is as full as what it col
 }
 
 test "a narrow gutter below a tall surface shows its water" {
-  state = misted_for(60, "size 4 64\nrepel all\ngutter 1.4 2.6")
-  expect state.collected > 0
-  picture = Camera(state.surface, 720, gutter_capacity: 2 * state.collected).shoot(state)
+  shot = misted_for(60, "size 4 64\nrepel all\ngutter 1.4 2.6")
+  expect shot.state.collected > 0
+  picture = Camera(shot.state.surface, 720, gutter_capacity: 2 * shot.state.collected).picture(shot)
 
   // It's 8 mm deep, so half full is about 4 mm below the surface.
   expect picture.at(2000, 67_000).b < 0.3 and picture.at(2000, 68_500).b > 0.4
@@ -201,7 +215,6 @@ test "every gutter has a wall at each end, and is open for at least its middle h
   width: GutterWidth,
 ) {
   design = Design { width: 40, height, slope: 90, gutter: Gutter { from: 5, to: 5 + width } }
-  state = World(Surface(design), Weather { mist: 0, drying: 0, seed: 1 })
   halfway_down = F32(height * 100) * (1.0 + 1.0 / 16.0)
   (micrometers_in, is_steel) = each(
     (1, true),
@@ -210,7 +223,7 @@ test "every gutter has a wall at each end, and is open for at least its middle h
     (74 * width, false),
     (100 * width - 1, true),
   )
-  color = bare_camera().gutter_color(state, F32(500 + micrometers_in), halfway_down)
+  color = bare_camera().gutter_color(Surface(design), 0.0, F32(500 + micrometers_in), halfway_down)
   expect (color.r > 0.3) == is_steel
 }
 
@@ -223,10 +236,10 @@ test "a close-up is just its part of the whole picture, with the drops that its 
   is_mesh: Bool,
 ) {
   weave = if is_mesh { "mesh 2 0.8" } else { "" }
-  state = misted_for(100, "size 16 16\ngutter 3 11\nrepel disc 5 9 4\n{weave}")
-  whole = Camera(state.surface, 180, 200_000).shoot(state)
+  shot = misted_for(100, "size 16 16\ngutter 3 11\nrepel disc 5 9 4\n{weave}")
+  whole = Camera(shot.state.surface, 180, 200_000).picture(shot)
   at = Spot { x: (left + 20) * 100_000, y: (top + 15) * 100_000 }
-  close = Camera(state.surface, 40, 200_000, View { width: 40, height: 30 }, at).shoot(state)
+  close = Camera(shot.state.surface, 40, 200_000, View { width: 40, height: 30 }, at).picture(shot)
   expect (close.width, close.height) == (40, 30)
   for index, color in close.pixels {
     expect color == whole.pixels[(top + index / 40) * 160 + left + index % 40]
@@ -234,15 +247,36 @@ test "a close-up is just its part of the whole picture, with the drops that its 
 }
 
 test "however close the camera is, a drop has its true size and place" {
-  var state = World(surface_of("size 500 1"), Weather { mist: 1, drying: 0, seed: 1 })
-  state.tick()
-  speck = state.drops.filter(each => 100 < each.y < 900).max_by(each => each.x)
+  var shot = Take.of(surface_of("size 500 1"), mist: 1)
+  shot.run(1)
+  speck = shot.state.drops.filter(each => 100 < each.y < 900).max_by(each => each.x)
     else panic("some mist was caught")
   at = Spot { x: 1000 * speck.x, y: 0 }
-  camera = Camera(state.surface, 500, 1, View { width: 10, height: 10 }, at)
-  (picture, empty) = (camera.shoot(state), camera.without_drops(state))
+  camera = Camera(shot.state.surface, 500, 1, View { width: 10, height: 10 }, at)
+  (picture, empty) = (camera.picture(shot), camera.glass(shot))
   for index, color in picture.pixels {
     gap = vec2(F32(index % 500 * 2 + 1 - 500), F32(index / 500 * 2 + 1 - speck.y)).length() - 78.0
     if gap.abs() > 1.5 { expect (color != empty.pixels[index]) == (gap < 0.0) }
   }
+}
+
+test "in a close-up, a slanting trail's edge is straight to within a tenth of a pixel" {
+  from = Circle { center: vec2(4000.0, 2000.0), radius: 1500.0 }
+  to = Circle { ..from, center: vec2(5000.0, 12_000.0) }
+  scene = Scene { figures: [], strokes: [Stroke { from, to }], haze: 1.0, collected: 0.0 }
+  surface = surface_of("size 16 16")
+  at = Spot { x: 6_000_000, y: 7_000_000 }
+  camera = Camera(surface, 160, 1, View { width: 10, height: 10 }, at)
+  picture = camera.without_drops(surface, scene)
+  wiped = List.filled_by(
+    160,
+    row => List
+      .filled_by(160, column => {
+        index = row * 160 + column
+        (clear, damp) = (camera.clear.pixels[index].b, camera.damp.pixels[index].b)
+        ((picture.pixels[index].b - damp) / (clear - damp)).abs().sqrt()
+      })
+      .sum(),
+  )
+  for row, width in wiped { expect (width - wiped[0] - 0.1 * F32(row)).abs() < 0.1 }
 }

@@ -15,7 +15,7 @@ pub fn Image.painted(width: Size, height: Size, paint: pure fn(F32, F32) -> Rgb)
 
 // Blends the four values of a grid that are nearest to a point, which is given in the grid's cells.
 // The grid's edges go on forever.
-pub inline fn blend_cells<T: Owned>(
+inline fn blend_cells<T: Owned>(
   x: F32,
   y: F32,
   columns: Int,

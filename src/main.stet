@@ -6,6 +6,7 @@ import unicode
 import ./camera { Camera }
 import ./design_file
 import ./framing { Pixels, Spot, View }
+import ./stage { Stage }
 import ./surface { Design, Slope, Surface }
 import ./world { Drying, Mist, Weather, World, ticks_per_second }
 import ./yields { Outcome, Tally }
@@ -135,7 +136,7 @@ fn run_trial(trial: Trial, options: Options) -> Outcome {
   weather = Weather { mist: options.mist, drying: options.drying, seed: options.seed }
   var state = World(Surface(trial.design, options.seed), weather)
   last_tick = options.seconds * ticks_per_second
-  var filming: Camera? = none
+  var filming: Camera? = none, stage = Stage()
 
   // A film needs the folder to itself throughout, and --no-frames only at the end.
   var turn: io.Lock? = none
@@ -150,9 +151,12 @@ fn run_trial(trial: Trial, options: Options) -> Outcome {
   for tick in 1..=last_tick {
     state.tick()
     if tick % ticks_per_second == 0 { tallies.push(Tally.of(state)) }
+    camera = filming else continue
+    stage.watch(state)
     frame = frames_due(options, tick)
-    if filming is some(ready) and frame > frames_due(options, tick - 1) {
-      io.save("{folder}/{frame_name(frame)}", ready.shoot(state).to_ppm(), durable: false)
+    if frame > frames_due(options, tick - 1) {
+      picture = camera.shoot(state.surface, stage.scene(state))
+      io.save("{folder}/{frame_name(frame)}", picture.to_ppm(), durable: false)
     }
   }
 

@@ -269,14 +269,15 @@ test "each frame is the picture of its own tick, at 30 a second unless --fps say
     _ = run_command("wax.txt --out o --seconds 2 --skip 1 --mist 1000 --pixels 36 {option}")
 
     design = design_file.parse("size 5 5\nrepel all\ngutter 0 3")
-    var state = World(Surface(design), Weather { mist: 1000, drying: 6, seed: 1 })
-    camera = Camera(state.surface, 36, gutter_capacity: 50_000)  // That's all the run's mist.
+    var shot = stage.Take.of(Surface(design), mist: 1000, drying: 6)
+    camera = Camera(shot.state.surface, 36, gutter_capacity: 50_000)  // That's all the run's mist.
     for at, tick in ticks {
-      while state.ticks < 60 + tick { state.tick() }
-      expect read_file_bytes("o/wax/{frame_name(at + 1)}") == camera.shoot(state).to_ppm()
+      shot.run(60 + tick - shot.state.ticks)
+      expect read_file_bytes("o/wax/{frame_name(at + 1)}")
+        == camera.shoot(shot.state.surface, shot.scene()).to_ppm()
     }
 
-    expect state.collected > 0
+    expect shot.state.collected > 0
     expect read_file_bytes("o/wax/{frame_name(ticks.size + 1)}") is none
   })
 }

@@ -2,7 +2,7 @@
 import ./drop { Drop }
 import ./surface { Surface }
 
-const ticks_to_dry = 400
+pub const ticks_to_dry = 400
 
 pub type Wetness = Int where 0 <= it <= 100  // In percent.
 
