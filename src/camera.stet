@@ -5,8 +5,9 @@ import ./backdrop { through_surface }
 import ./coatings { Coatings }
 import ./framing { Framing, Pixels, Spot, View }
 import ./image { Image }
+import ./leaving { Course }
 import ./lens { Lens, add_reflections, refract }
-import ./scene { Scene }
+import ./scene { Figure, Scene }
 import ./scenery { Scenery }
 import ./stroke { Circle, Stroke }
 import ./surface { Surface, cell_size }
@@ -86,7 +87,7 @@ pub fn Camera.shoot(self, surface: Surface, scene: Scene) -> Image {
   var picture = @without_drops(surface, scene)
   picture.pixels.parallel_chunks(tile_side * @framing.columns, (first, edit band) => {
     for each in figures {
-      @draw_drop(surface, each.lens, first / @framing.columns, edit band)
+      @draw_drop(surface, scene, each, first / @framing.columns, edit band)
     }
   })
 
@@ -114,8 +115,15 @@ fn Camera.shows(self, box: (Vec2, Vec2), first_row: Int, end_row: Int) -> Bool {
 }
 
 // Draws the part of a drop that's in a band of rows, which starts at `first_row`.
-fn Camera.draw_drop(self, surface: Surface, drop: Lens, first_row: Int, edit band: [Rgb]) {
-  columns = @framing.columns
+fn Camera.draw_drop(
+  self,
+  surface: Surface,
+  scene: Scene,
+  figure: Figure,
+  first_row: Int,
+  edit band: [Rgb],
+) {
+  (drop, columns) = (figure.lens, @framing.columns)
   region = @pixels_around(drop.bounds(), first_row, first_row + band.size / columns)
   if region.is_empty() { return }
 
@@ -137,7 +145,13 @@ fn Camera.draw_drop(self, surface: Surface, drop: Lens, first_row: Int, edit ban
       )
 
       // The smallest drops fade into the haze.
-      opacity = drop.opacity(at) * saturate(pixels / 3.5)
+      var opacity = drop.opacity(at) * saturate(pixels / 3.5)
+      if figure.course is some(course) {
+        // A drop may hang in front of the gutter until it leaves, so this takes hold gradually.
+        sunk = saturate(2.0 * (drop.center.y - F32(surface.height())) / drop.radius)
+        opacity *= 1.0 - sunk * @hidden_by_gutter(surface, scene.collected, course, point)
+      }
+
       edit pixel = band[(row - first_row) * columns + column]
       pixel = pixel.mix(add_reflections(seen, at, pixels), coverage * opacity)
     }
@@ -193,20 +207,50 @@ fn dampness(surface: Surface, haze: F32, wetness: F32) -> F32 {
 
 // The gutter is a steel trough with a glass front, which shows how much it has collected.
 fn Camera.gutter_color(self, surface: Surface, collected: F32, x: F32, y: F32) -> Rgb {
-  gutter = surface.design.gutter
   depth = F32(surface.height()) / 8.0
   down = (y - F32(surface.height())) / depth
-  inside = min(x - F32(gutter.from * cell_size), F32(gutter.to * cell_size) - x) / depth
+  inside = inside_gutter(surface, x) / depth
   if inside < 0.0 { return rgb(0.03, 0.06, 0.07) * (0.5 + down) }
 
-  // A narrow gutter has thinner walls, which leave room to see the water.
-  wall = min(0.08, F32((gutter.to - gutter.from) * cell_size) / 4.0 / depth)
+  wall = wall_width(surface) / depth
   if inside < wall or down > 0.92 { return rgb(0.6, 0.64, 0.66) * (1.0 - 0.4 * down) }
 
   empty = rgb(0.06, 0.1, 0.13) * (0.4 + 1.2 * down)
   if collected == 0.0 { return empty }
-  below = down - 0.92 * (1.0 - collected / F32(@gutter_capacity))
+  below = (y - @waterline(surface, collected)) / depth
   water = rgb(0.2, 0.62, 0.76).mix(rgb(0.05, 0.27, 0.45), saturate(2.0 * below))
     + rgb(0.5, 0.3, 0.2) * smoothstep(0.05, 0.0, below)
   empty.mix(water, saturate(below * depth / @framing.pixel + 0.5))
+}
+
+// Returns how far x is from the nearer end of the gutter, which is below 0 outside it.
+fn inside_gutter(surface: Surface, x: F32) -> F32 {
+  gutter = surface.design.gutter
+  min(x - F32(gutter.from * cell_size), F32(gutter.to * cell_size) - x)
+}
+
+// A narrow gutter has thinner walls, which leave room to see the water.
+fn wall_width(surface: Surface) -> F32 {
+  gutter = surface.design.gutter
+  min(0.08 * F32(surface.height()) / 8.0, F32((gutter.to - gutter.from) * cell_size) / 4.0)
+}
+
+fn Camera.waterline(self, surface: Surface, collected: F32) -> F32 {
+  F32(surface.height()) * (1.0 + 0.92 / 8.0 * (1.0 - collected / F32(@gutter_capacity)))
+}
+
+// Returns 1 where a drop that has left can't be seen. One that was collected is between the
+// gutter's walls, until it meets the water. Any other falls behind the gutter.
+fn Camera.hidden_by_gutter(
+  self,
+  surface: Surface,
+  collected: F32,
+  course: Course,
+  point: Vec2,
+) -> F32 {
+  if point.y < F32(surface.height()) { return 0.0 }
+  inside = inside_gutter(surface, point.x)
+  if course != :into_gutter { return shading.step(0.0, inside) }
+  if inside < wall_width(surface) { return 1.0 }
+  saturate((point.y - @waterline(surface, collected)) / @framing.pixel + 0.5)
 }

@@ -280,3 +280,17 @@ test "in a close-up, a slanting trail's edge is straight to within a tenth of a 
   )
   for row, width in wiped { expect (width - wiped[0] - 0.1 * F32(row)).abs() < 0.1 }
 }
+
+test "a collected drop shows only above the gutter's water, and a lost one only outside the gutter" {
+  (surface, course) = (surface_of("size 16 32\ngutter 8 16"), each(Course.all))
+  camera = Camera(surface, 360, gutter_capacity: 2)
+  lens = Lens { center: vec2(8000.0, 34_000.0), radius: 1900.0, tail: 0.0, lean: 0.0 }
+  figure = Figure { id: 1, lens, is_running: true, course }
+  scene = Scene { figures: [figure], strokes: [], haze: 0.0, collected: 1.0 }
+  (picture, empty) = (camera.shoot(surface, scene), camera.without_drops(surface, scene))
+  shows = [(7000, 33_500), (7000, 34_500), (9000, 33_500), (9000, 34_500)].map(
+    ((x, y)) => picture.at(x, y) != empty.at(x, y)
+  )
+  expect shows
+    == if course == :into_gutter { [false, false, true, false] } else { [true, true, false, false] }
+}

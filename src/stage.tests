@@ -1,5 +1,6 @@
 import shading { vec2 }
 import ./design_file
+import ./leaving { Course }
 import ./stroke
 import ./surface { Surface }
 import ./world { Mist, Weather }
@@ -57,4 +58,71 @@ test "every cell that the water feels as wet is at least that wet in the picture
 fn is_on_a_rim(strokes: [Stroke], column: Int, row: Int) -> Bool {
   center = vec2(F32(column) + 0.5, F32(row) + 0.5) * 100.0
   strokes.any(each => ((center - each.to.center).length() - each.to.radius).abs() < 0.01)
+}
+
+pub fn Take.put(edit self, new: Drop) { world.put(edit @state, new) }
+
+// Runs a drop off a surface, and returns its figure in each tick from the one where it's counted.
+fn exit_of(design: Str, x: Int) -> List<Figure> {
+  var shot = misted_for(0, design, mist: 0), figures = List<Figure>()
+  shot.put(Drop(x, 4000, 9000))
+  for _ in 0..600 {
+    shot.run(1)
+    figure = shot.scene().figures.first_where(each => each.id == 1) else return figures
+    expect (figure.course is not none) == (shot.state.collected + shot.state.lost > 0)
+    if figure.course is not none { figures.push(figure) }
+  }
+
+  panic("it should be gone by now")
+}
+
+test "a drop that leaves by the bottom falls on, all inside the gutter or all outside it" {
+  (gutter, course) = each(("0 11", Course.into_gutter), ("11 20", Course.past_gutter))
+  figures = exit_of("size 20 40\ngutter {gutter}\nrepel all\nplain rect 8.5 0 3 40", 10_000)
+  expect figures.size > 5 and figures.all(each => each.course == course)
+  for at in 1..figures.size {
+    expect 0.0 < figures[at].lens.center.y - figures[at - 1].lens.center.y < figures[at].lens.radius
+  }
+
+  last = figures[figures.size - 1].lens
+  expect last.bounds().0.y >= 45_000.0 and last.center.x + last.radius <= 11_000.0
+}
+
+test "a drop that leaves by a side carries on until it's out of sight" {
+  (line, x, course) =
+    each(("3 2 -9 14", 3000, Course.over_left), ("17 2 29 14", 17_000, Course.over_right))
+  figures = exit_of("size 20 40\nrepel all\nplain line {line} 3", x)
+  expect figures.size > 3 and figures.all(each => each.course == course)
+  (low, high) = figures[figures.size - 1].lens.bounds()
+  expect high.x <= 0.0 or low.x >= 20_000.0
+}
+
+test "in any weather, no two drops in a scene touch, and none flickers or shows twice" (
+  sample: world.Sample,
+  mist: Mist,
+  seed: Int,
+) {
+  var shot = misted_for(0, sample.design, mist, seed), shown = Set<Int>(), ever = Set<Int>()
+  for _ in 0..150 {
+    shot.run(1)
+    figures = shot.scene().figures
+    now = Set.of(figures.map(each => each.id))
+    expect now.size == figures.size and now.all(id => shown.has(id) or not ever.has(id))
+
+    // The world's own drops are apart, and each is shown unless it's a speck beneath a leaver.
+    for leaver in figures.filter(each => each.course is not none) {
+      expect figures.count(
+        each => (each.lens.center - leaver.lens.center).length()
+          < each.lens.radius + leaver.lens.radius
+      ) == 1
+    }
+
+    for each in shot.state.drops {
+      if now.has(each.id) { continue }
+      expect not ever.has(each.id) and shot.stage.leavers.any(leaver => leaver.drop.touches(each))
+    }
+
+    ever.add_all(now)
+    shown = now
+  }
 }

@@ -15,6 +15,11 @@ fn World.run(edit self, ticks: Int) {
   for _ in 0..ticks { @tick() }
 }
 
+pub fn put(edit world: World, new: Drop) {
+  world.last_id += 1
+  world.add(new.numbered(world.last_id))
+}
+
 // Leaves a fresh trail 4 mm wide, straight down the surface, and no water.
 pub fn sweep(edit world: World, x: Int) {
   for y in 0..=world.surface.height() by 100 {
@@ -214,12 +219,12 @@ test "a patch that attracts draws in mist from around it, but not from far off" 
   expect 9 * strips[5] < 10 * strips[2] and 9 * strips[2] < 10 * strips[5]
 }
 
-table Sample | design: Str {
-  glass      | "size 6 6"
-  gentle     | "size 6 6\nslope 30\nrepel all"
-  beetle     | "size 6 6\nrepel all\nattract dots 3 0.8\ngutter 1 3"
-  net        | "size 6 6\nmesh 2.5 0.3"
-  sliver     | "size 1 9\nrepel all"
+pub table Sample | design: Str {
+  glass          | "size 6 6"
+  gentle         | "size 6 6\nslope 30\nrepel all"
+  beetle         | "size 6 6\nrepel all\nattract dots 3 0.8\ngutter 1 3"
+  net            | "size 6 6\nmesh 2.5 0.3"
+  sliver         | "size 1 9\nrepel all"
 }
 
 test "in any weather, drops stay apart and on the surface, and the water adds up" (
