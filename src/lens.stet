@@ -24,6 +24,29 @@ pub fn Lens.of(drop: Drop, pull: Int) -> Lens {
   }
 }
 
+// Returns the lens that's this far on its way to being `other`, from 0 to 1.
+pub fn Lens.mix(self, other: Lens, along: F32) -> Lens {
+  Lens {
+    center: @center + (other.center - @center) * along,
+    radius: @radius + (other.radius - @radius) * along,
+    tail: @tail + (other.tail - @tail) * along,
+    lean: @lean + (other.lean - @lean) * along,
+  }
+}
+
+// Returns this lens at the nearest place where it's well inside a larger one, whatever that one's
+// tail and wobble.
+pub fn Lens.sunk_into(self, larger: Lens) -> Lens {
+  (offset, room) = (@center - larger.center, 0.8 * max(larger.radius - @radius, 0.0))
+  center = if offset.length() <= room {
+    @center
+  } else {
+    larger.center + offset * (room / offset.length())
+  }
+
+  Lens { center, radius: 0.7 * min(@radius, larger.radius), tail: 0.0, lean: 0.0 }
+}
+
 // Returns the top left and bottom right corners of a box that holds the whole drop.
 pub fn Lens.bounds(self) -> (Vec2, Vec2) {
   side = 1.1 + @lean.abs() * (1.0 + @tail)

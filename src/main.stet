@@ -5,8 +5,8 @@ import system
 import unicode
 import ./camera { Camera }
 import ./design_file
+import ./film { Film, FrameRate, Slowdown, Timing }
 import ./framing { Pixels, Spot, View }
-import ./stage { Stage }
 import ./surface { Design, Slope, Surface }
 import ./world { Drying, Mist, Weather, World, ticks_per_second }
 import ./yields { Outcome, Tally }
@@ -25,10 +25,12 @@ data Options {
   skip: Size = 0,         // seconds to wait before the first frame
   view: View?,            // film a close-up of this many millimeters, such as 16x9
   at: Spot?,              // the view's center, in millimeters from the top left, such as 24,10.5
+  slow: Slowdown?,        // take this many times as many frames
   no_frames: Bool,        // write only the yield tables
 }
   where skip < seconds, "--skip has to be less than --seconds",
-    at is none or view is not none, "--at needs --view"
+    at is none or view is not none, "--at needs --view",
+    (seconds - skip) * fps * (slow else 1) <= most_frames, "--slow would take over 999,999 frames"
 
 Options is cli.Cli {
   designs as "DESIGN", out as "-o --out FOLDER", view as "--view WxH", at as "--at X,Y"
@@ -36,7 +38,9 @@ Options is cli.Cli {
 
 type DesignFiles = List<cli.File> where it.size > 0
 type Seconds = Int where 1 <= it <= 3600
-type FrameRate = Int where 1 <= it <= ticks_per_second
+
+// A frame's name has six digits.
+const most_frames = 999_999
 
 // Something is wrong with a design, with how it's named, or with how it's to be framed.
 type BadInput { message: Text }
@@ -124,11 +128,6 @@ fn wait_for_turn(folder: Path) -> io.Lock? {
   io.lock("{folder}/") catch io.Error { reason: :unsupported, .. } { none }
 }
 
-// Returns how many frames should have been taken after this many ticks.
-fn frames_due(options: Options, ticks: Int) -> Int {
-  max(ticks - options.skip * ticks_per_second, 0) * options.fps / ticks_per_second
-}
-
 fn run_trial(trial: Trial, options: Options) -> Outcome {
   folder: Path = "{options.out.path()}/{trial.name}"
   io.make_folders(folder)
@@ -136,7 +135,8 @@ fn run_trial(trial: Trial, options: Options) -> Outcome {
   weather = Weather { mist: options.mist, drying: options.drying, seed: options.seed }
   var state = World(Surface(trial.design, options.seed), weather)
   last_tick = options.seconds * ticks_per_second
-  var filming: Camera? = none, stage = Stage()
+  timing = Timing { skip: options.skip, fps: options.fps, slow: options.slow }
+  var filming: Film? = none
 
   // A film needs the folder to itself throughout, and --no-frames only at the end.
   var turn: io.Lock? = none
@@ -144,19 +144,18 @@ fn run_trial(trial: Trial, options: Options) -> Outcome {
     turn = wait_for_turn(folder)
     remove_earlier_run(folder)
     capacity = state.mist_after(last_tick)
-    filming = Camera(state.surface, options.pixels, capacity, options.view, options.at)
+    camera = Camera(state.surface, options.pixels, capacity, options.view, options.at)
+    filming = Film(timing, camera, state)
   }
 
   var tallies = List<Tally>()
   for tick in 1..=last_tick {
     state.tick()
     if tick % ticks_per_second == 0 { tallies.push(Tally.of(state)) }
-    camera = filming else continue
-    stage.watch(state)
-    frame = frames_due(options, tick)
-    if frame > frames_due(options, tick - 1) {
-      picture = camera.shoot(state.surface, stage.scene(state))
-      io.save("{folder}/{frame_name(frame)}", picture.to_ppm(), durable: false)
+    edit rolling = filming else continue
+    rolling.watch(state)
+    for frame in timing.frames_due(tick - 1) + 1..=timing.frames_due(tick) {
+      io.save("{folder}/{frame_name(frame)}", rolling.frame(state, frame).to_ppm(), durable: false)
     }
   }
 

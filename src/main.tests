@@ -4,6 +4,7 @@ import system { FakeDisk }
 import server/scenarios {
   CommandResult, main_host, read_file, read_file_bytes, run_command, write_file,
 }
+import ./stage
 
 fn with_tool(scene: fn()) {
   files: List<(Str, [u8])> = [
@@ -530,6 +531,11 @@ test "a mistake in a camera option is named, and changes nothing" with scenarios
       ("--view 4x3 --at 4,9.1", "--at"),
       ("--view 4x3 --at -0.1,4", "--at"),
       ("--view 4x3 --at 4,-0.1", "--at"),
+      ("--slow 1", "--slow"),
+      ("--slow 33", "--slow"),
+      ("--slow 2.5", "--slow"),
+      ("--seconds 3600 --fps 60 --slow 5", "--slow"),
+      ("--seconds 1001 --skip 1 --fps 50 --slow 20", "--slow"),
     ]
     for (options, name) in mistakes {
       for ending in ["", "--no-frames"] {
@@ -539,5 +545,52 @@ test "a mistake in a camera option is named, and changes nothing" with scenarios
     }
 
     expect results_in("out/wide") == earlier and results_in("out/pane").table_text is none
+  })
+}
+
+test "a slow film has more frames, and at a whole step each is the ordinary film's" with scenarios {
+  with_tool(() => {
+    (fps, slow) = each((60, 2), (20, 8), (7, 3), (1, 2))
+    options = each("--skip 1", "--skip 1 --view 3x2 --at 2,4.5")
+    steps = film_with("{options} --fps 60")
+    slowed = film_with("{options} --fps {fps} --slow {slow}")
+    expect slowed.size == fps * slow
+    for at, picture in slowed {
+      sixtieths = 60 * (at + 1)
+      if sixtieths % (fps * slow) == 0 {
+        expect picture == steps[sixtieths / (fps * slow) - 1]
+      } else {
+        expect not steps.has(picture)
+      }
+    }
+  })
+}
+
+test "a slow film can start with the mist" with scenarios {
+  with_tool(() => {
+    slowed = film_with("--fps 60 --slow 2")
+    expect slowed.size == 240 and slowed[1] == film_with("--fps 60")[0]
+  })
+}
+
+test "a slow film may have just 999,999 frames" with scenarios {
+  with_tool(() => {
+    write_file("dot.txt", "size 1 1")
+    options = "--seconds 1002 --skip 1 --fps 37 --slow 27 --mist 0"
+    expect run_command("dot.txt -o o --no-frames {options}").exit_code == 0
+  })
+}
+
+test "a slow close-up has the yield table that the ordinary film has" with scenarios {
+  with_tool(() => {
+    write_file("pane.txt", "size 12 12\n")
+    options = "--skip 29 --fps 20 --pixels 64 --view 6.4x3.6 --at 11.5,13 --slow 8"
+    expect run_command("pane.txt --out out --seconds 30 {options}") == comparison([
+      "surface   caught  on surface  evaporated    lost  collected  yield",
+      "pane     198,887      55,208      16,446  21,964    105,269  30.5%",
+    ])
+    expect frames_of("out/pane").size == 160
+    _ = run_command("pane.txt --out plain --seconds 30 --no-frames")
+    expect yield_table("out/pane") == yield_table("plain/pane")
   })
 }

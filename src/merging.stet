@@ -3,6 +3,12 @@
 import ./drop { Drop, are_apart, is_made_of }
 
 pub data Merger { a: Drop, b: Drop, made: Drop }
+
+// Returns the id that ends here. The larger part's goes on in the drop that they make.
+pub fn Merger.smaller_id(self) -> Int {
+  if @made.id == @a.id { @b.id } else { @a.id }
+}
+
 pub spec data History { mergers: List<Merger> }
 
 // Each merger is of two drops that touch. Each drop that was there before, or that a merger made,

@@ -15,6 +15,17 @@ pub data Stroke { from: Circle, to: Circle, age: F32 = 0.0 }  // The age is in t
 
 pub fn Stroke.wetness(self) -> F32 { 1.0 - @age / F32(ticks_to_dry) }
 
+// Returns the stroke as it was a part of a tick ago, when the newest was still being made.
+pub fn Stroke.earlier_by(self, part: F32) -> Stroke {
+  if @age > 0.0 { return Stroke { ..self, age: @age - part } }
+  to = Circle {
+    center: @to.center.mix(@from.center, part),
+    radius: shading.mix(@to.radius, @from.radius, part),
+  }
+
+  Stroke { ..self, to }
+}
+
 // Returns the top left and bottom right corners of a box that holds the whole stroke.
 pub fn Stroke.bounds(self) -> (Vec2, Vec2) {
   reach = vec2(1.0, 1.0) * max(@from.radius, @to.radius)
