@@ -6,8 +6,8 @@ import ./coatings { Coatings }
 import ./framing { Framing, Pixels, Spot, View }
 import ./image { Image }
 import ./leaving { Course }
-import ./lens { Lens, add_reflections, refract }
-import ./scene { Figure, Scene }
+import ./lens { add_reflections, refract }
+import ./scene { Figure, Hit, Scene }
 import ./scenery { Scenery }
 import ./stroke { Circle, Stroke }
 import ./surface { Surface, cell_size }
@@ -81,13 +81,21 @@ fn Camera.backdrop(self, surface: Surface, is_damp: Bool) -> Image {
 }
 
 pub fn Camera.shoot(self, surface: Surface, scene: Scene) -> Image {
-  // Running drops are drawn last, so that their tails pass over the beads that they shed.
-  var figures = scene.figures.filter(each => @shows(each.lens.bounds(), 0, @framing.rows))
-  figures.sort_by(each => each.is_running)
+  var in_view = List<(Region, read Figure)>()
+  for each in scene.figures {
+    region = @pixels_around(each.bounds())
+    if not region.is_empty() { in_view.push((region, each)) }
+  }
+
+  // Running drops are drawn last, so that their tails pass over the beads that they shed. Going
+  // by size too keeps drops that overlap from swapping places from one frame to the next.
+  in_view.sort_by(((_, each)) => (each.is_running, each.lens.radius))
   var picture = @without_drops(surface, scene)
-  picture.pixels.parallel_chunks(tile_side * @framing.columns, (first, edit band) => {
-    for each in figures {
-      @draw_drop(surface, scene, each, first / @framing.columns, edit band)
+  columns = @framing.columns
+  picture.pixels.parallel_chunks(tile_side * columns, (first, edit band) => {
+    (top, bottom) = (first / columns, (first + band.size) / columns)
+    for (region, each) in in_view {
+      if region.meets_rows(top, bottom) { @draw_drop(surface, scene, each, region, top, edit band) }
     }
   })
 
@@ -99,19 +107,17 @@ data Region { left: Int, top: Int, right: Int, bottom: Int }
 
 fn Region.is_empty(self) -> Bool { @left == @right or @top == @bottom }
 
-// Returns the pixels that a box may touch, within a range of rows.
-fn Camera.pixels_around(self, box: (Vec2, Vec2), first_row: Int, end_row: Int) -> Region {
+fn Region.meets_rows(self, top: Int, bottom: Int) -> Bool { @top < bottom and top < @bottom }
+
+// Returns the pixels that a box may touch.
+fn Camera.pixels_around(self, box: (Vec2, Vec2)) -> Region {
   (low, high) = ((box.0 - @corner) / @framing.pixel, (box.1 - @corner) / @framing.pixel)
   Region {
     left: (low.x - 1.0).to_int_clamped(0, @framing.columns),
-    top: (low.y - 1.0).to_int_clamped(first_row, end_row),
+    top: (low.y - 1.0).to_int_clamped(0, @framing.rows),
     right: (high.x + 2.0).to_int_clamped(0, @framing.columns),
-    bottom: (high.y + 2.0).to_int_clamped(first_row, end_row),
+    bottom: (high.y + 2.0).to_int_clamped(0, @framing.rows),
   }
-}
-
-fn Camera.shows(self, box: (Vec2, Vec2), first_row: Int, end_row: Int) -> Bool {
-  not @pixels_around(box, first_row, end_row).is_empty()
 }
 
 // Draws the part of a drop that's in a band of rows, which starts at `first_row`.
@@ -120,54 +126,68 @@ fn Camera.draw_drop(
   surface: Surface,
   scene: Scene,
   figure: Figure,
+  region: Region,
   first_row: Int,
   edit band: [Rgb],
 ) {
-  (drop, columns) = (figure.lens, @framing.columns)
-  region = @pixels_around(drop.bounds(), first_row, first_row + band.size / columns)
-  if region.is_empty() { return }
-
-  pixels = drop.radius / @framing.pixel
-  behind = @straight_behind(drop.center)
-  for row in region.top..region.bottom {
+  columns = @framing.columns
+  end_row = first_row + band.size / columns
+  var parts = figure.parts.map(part => (@pixels_around(part.bounds()), part))
+  parts.retain(((around, _)) => around.meets_rows(first_row, end_row))
+  for row in max(region.top, first_row)..min(region.bottom, end_row) {
     for column in region.left..region.right {
       point = @point_at(F32(column) + 0.5, F32(row) + 0.5)
-      at = drop.locate(point)
-      coverage = saturate((1.0 - at.length()) * pixels + 0.5)
-      if coverage == 0.0 { continue }
+      var hit = Hit.of(figure.lens, point)
+      for (around, part) in parts {
+        if around.left <= column < around.right { hit = hit.joined(part, point) }
+      }
 
-      // What's right under the drop is magnified, and faint beside the landscape.
-      view = refract(@scenery, at, behind, pixels)
-      under = drop.center.mix(point, 0.6 + 0.25 * at.length_squared())
-      seen = view.mix(
-        through_surface(surface, @coatings, view, under.x, under.y, 2.0 * @framing.pixel),
-        0.55,
-      )
-
-      // The smallest drops fade into the haze.
-      var opacity = drop.opacity(at) * saturate(pixels / 3.5)
+      if hit.depth <= -0.5 * @framing.pixel { continue }
+      (color, cover) = @drop_color(surface, hit, point)
+      var opacity = cover
       if figure.course is some(course) {
         // A drop may hang in front of the gutter until it leaves, so this takes hold gradually.
-        sunk = saturate(2.0 * (drop.center.y - F32(surface.height())) / drop.radius)
+        sunk = saturate(2.0 * (hit.lens.center.y - F32(surface.height())) / hit.lens.radius)
         opacity *= 1.0 - sunk * @hidden_by_gutter(surface, scene.collected, course, point)
       }
 
       edit pixel = band[(row - first_row) * columns + column]
-      pixel = pixel.mix(add_reflections(seen, at, pixels), coverage * opacity)
+      pixel = pixel.mix(color, opacity)
     }
   }
 }
 
+// Returns the color of a drop at a point, and how much it hides what's behind.
+inline fn Camera.drop_color(self, surface: Surface, hit: Hit, point: Vec2) -> (Rgb, F32) {
+  (drop, at, pixel) = (hit.lens, hit.at, @framing.pixel)
+  pixels = drop.radius / pixel
+
+  // What's right under the drop is magnified, and faint beside the landscape.
+  view = refract(@scenery, at, @straight_behind(drop.center), pixels)
+  under = drop.center.mix(point, 0.6 + 0.25 * at.length_squared())
+  seen = view.mix(through_surface(surface, @coatings, view, under.x, under.y, 2.0 * pixel), 0.55)
+
+  // The smallest drops fade into the haze.
+  opacity = drop.opacity(at) * saturate(pixels / 3.5)
+  (add_reflections(seen, at, pixels), saturate(hit.depth / pixel + 0.5) * opacity)
+}
+
 fn Camera.without_drops(self, surface: Surface, scene: Scene) -> Image {
   (columns, rows) = (@framing.columns, @framing.rows)
-  strokes = scene.strokes.filter(each => @shows(each.bounds(), 0, rows))
+  var strokes = scene.strokes.map(each => (@pixels_around(each.bounds()), each))
+  strokes.retain(((around, _)) => not around.is_empty())
   var pixels = List.filled(columns * rows, shading.black)
   pixels.parallel_chunks(tile_side * columns, (first, edit band) => {
     (top, bottom) = (first / columns, (first + band.size) / columns)
-    in_band = strokes.filter(each => @shows(each.bounds(), top, bottom))
+    in_band = strokes.filter(((around, _)) => around.meets_rows(top, bottom))
     for left in 0..columns by tile_side {
       tile = Region { left, top, right: min(left + tile_side, columns), bottom }
-      @draw_tile(surface, scene, in_band, tile, edit band)
+      var near = List<Stroke>()
+      for (around, each) in in_band {
+        if around.left < tile.right and left < around.right { near.push(each) }
+      }
+
+      @draw_tile(surface, scene, near, tile, edit band)
     }
   })
 

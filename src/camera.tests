@@ -1,4 +1,5 @@
 import ./design_file
+import ./lens { Lens }
 import ./stage { Take, misted_for }
 import ./surface { Design, Gutter, Mesh, Side }
 

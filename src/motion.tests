@@ -1,5 +1,8 @@
-import shading { vec2 }
+import shading { Vec2, vec2 }
+import ./camera { Camera }
 import ./drop { Drop }
+import ./framing { Spot, View }
+import ./image { Image }
 import ./stage { Take, misted_for }
 import ./stroke
 import ./world { Mist, Sample }
@@ -45,8 +48,12 @@ test "in any weather, each drop shows once between two ticks, and one that only 
     figures = motion.at(0.4).figures
     ids = figures.map(each => each.id)
     expect Set.of(ids).size == ids.size
-    expect Set.of(ids)
-      == Set.of((motion.before.figures + motion.after.figures).map(each => each.id))
+    either = Set.of((motion.before.figures + motion.after.figures).map(each => each.id))
+    expect either.has_all(Set.of(ids))
+    earlier = Set.of(motion.before.figures.map(each => each.id))
+    grown_from_another =
+      motion.changes.count(each => each.from.radius > 0.0 and not earlier.has(each.to.id))
+    expect figures.size + figures.sum(each => each.parts.size) + grown_from_another == either.size
 
     merged = Set.of(shot.state.mergers.map(each => each.made.id))
     for resting in shot.state.drops {
@@ -55,4 +62,50 @@ test "in any weather, each drop shows once between two ticks, and one that only 
       expect lens.center == vec2(F32(resting.x), F32(resting.y))
     }
   }
+}
+
+// Returns the center of each pixel that's plainly different, in a picture whose pixels are 100
+// micrometers wide.
+fn changes_between(a: Image, b: Image) -> List<Vec2> {
+  var changed = List<Vec2>()
+  for at, color in a.pixels {
+    change = color - b.pixels[at]
+    if change.r.abs() + change.g.abs() + change.b.abs() < 0.05 { continue }
+    changed.push(vec2(F32(at % a.width) + 0.5, F32(at / a.width) + 0.5) * 100.0)
+  }
+
+  changed
+}
+
+test "the picture doesn't jump just after a tick, or just before the next" {
+  seed = each(0, 1, 2, 3, Int.max_value())
+  rest = each("", "repel all\ngutter 1 3", "mesh 2.5 0.3")
+  var shot = misted_for(40, "size 6 6\n{rest}", seed: seed)
+  camera =
+    Camera(shot.state.surface, 66, 100_000, View { width: 60, height: 66 }, Spot { x: 0, y: 0 })
+  for _ in 0..10 {
+    motion = next_motion(edit shot)
+    for (whole, passed) in [(motion.before, F32(0.0001)), (motion.after, F32(0.9999))] {
+      near = camera.shoot(shot.state.surface, motion.at(passed))
+      for point in changes_between(camera.shoot(shot.state.surface, whole), near) {
+        // Where a sag or a tail was drawn over another drop, the two may now be one.
+        expect whole.figures.count(each => scene.Hit.of(each.lens, point).depth > -50.0) >= 2
+      }
+    }
+  }
+}
+
+test "merging drops are joined by a neck, and become one" {
+  var shot = misted_for(0, "size 10 10\nslope 0", mist: 0)
+  shot.put(Drop(4000, 5000, 2094))
+  shot.put(Drop(6000, 5000, 2094))
+  motion = next_motion(edit shot)
+  [figure] = motion.at(0.25).figures else panic("they're drawn as one")
+
+  // This point is in the crook of their two circles.
+  point = vec2(5050.0, 5770.0)
+  alone = scene.Hit.of(figure.lens, point)
+  expect alone.depth < 0.0 and scene.Hit.of(figure.parts[0].lens, point).depth < 0.0
+  expect alone.joined(figure.parts[0], point).depth > 0.0
+  expect motion.at(1.0).figures.map(each => (each.lens.radius, each.parts.size)) == [(1260.0, 0)]
 }

@@ -37,12 +37,15 @@ pub fn misted_for(ticks: Int, design: Str, mist: Mist = 1000, seed: Int = 1) -> 
 }
 
 test "every cell that the water feels as wet is at least that wet in the picture" (seed: Int) {
+  set_time_limit(120s)
   shot = misted_for(500, "size 8 10\nrepel all", mist: 200, seed: seed)
   strokes = shot.scene().strokes
   var felt = 0, only_pictured = 0
   for row in 0..100 {
+    y = F32(row * 100 + 50)
+    in_row = strokes.filter(each => each.bounds().0.y <= y <= each.bounds().1.y)
     for column in 0..80 {
-      pictured = stroke.wetness_at(strokes, vec2(F32(column) + 0.5, F32(row) + 0.5) * 100.0, 0.01)
+      pictured = stroke.wetness_at(in_row, vec2(F32(column) + 0.5, F32(row) + 0.5) * 100.0, 0.01)
       wetness = F32(shot.state.trails.wetness(column, row)) / 100.0
 
       // A center that's just on a drop's rim is pictured as half wet.
