@@ -6,6 +6,7 @@ import unicode
 import ./camera { Camera }
 import ./design_file
 import ./film { Film, FrameRate, Slowdown, Timing }
+import ./following { Catch }
 import ./framing { Pixels, Spot, View }
 import ./surface { Design, Slope, Surface }
 import ./world { Drying, Mist, Weather, World, ticks_per_second }
@@ -25,11 +26,14 @@ data Options {
   skip: Size = 0,         // seconds to wait before the first frame
   view: View?,            // film a close-up of this many millimeters, such as 16x9
   at: Spot?,              // the view's center, in millimeters from the top left, such as 24,10.5
+  follow: Bool,           // move the view with the largest drop that's collected
   slow: Slowdown?,        // take this many times as many frames
   no_frames: Bool,        // write only the yield tables
 }
   where skip < seconds, "--skip has to be less than --seconds",
     at is none or view is not none, "--at needs --view",
+    not follow or view is not none, "--follow needs --view",
+    not follow or at is none, "--at can't be used with --follow",
     (seconds - skip) * fps * (slow else 1) <= most_frames, "--slow would take over 999,999 frames"
 
 Options is cli.Cli {
@@ -148,10 +152,11 @@ fn run_trial(trial: Trial, options: Options) -> Outcome {
     filming = Film(timing, camera, state)
   }
 
-  var tallies = List<Tally>()
+  var tallies = List<Tally>(), best_catch: Catch? = none
   for tick in 1..=last_tick {
     state.tick()
     if tick % ticks_per_second == 0 { tallies.push(Tally.of(state)) }
+    if tick > timing.skipped_ticks() { best_catch = following.best_catch(best_catch, state) }
     edit rolling = filming else continue
     rolling.watch(state)
     for frame in timing.frames_due(tick - 1) + 1..=timing.frames_due(tick) {
@@ -166,7 +171,7 @@ fn run_trial(trial: Trial, options: Options) -> Outcome {
 
   io.save("{folder}/yield.csv", yields.history(tallies))
   _ = take turn
-  Outcome { name: trial.name, tally: Tally.of(state) }
+  Outcome { name: trial.name, tally: Tally.of(state), best_catch }
 }
 
 fn run(options: Options) {
@@ -175,7 +180,8 @@ fn run(options: Options) {
 
   var outcomes = List<Outcome>()
   for trial in read_trials(options) { outcomes.push(run_trial(trial, options)) }
-  io.write_stdout(yields.comparison(outcomes))
+  ending: Text = if options.follow { yields.followed_drops(outcomes) } else { "" }
+  io.write_stdout(yields.comparison(outcomes) + ending)
 }
 
 fn main() -> u8 {

@@ -531,6 +531,8 @@ test "a mistake in a camera option is named, and changes nothing" with scenarios
       ("--view 4x3 --at 4,9.1", "--at"),
       ("--view 4x3 --at -0.1,4", "--at"),
       ("--view 4x3 --at 4,-0.1", "--at"),
+      ("--follow", "--follow"),
+      ("--view 4x3 --at 4,4 --follow", "--follow"),
       ("--slow 1", "--slow"),
       ("--slow 33", "--slow"),
       ("--slow 2.5", "--slow"),
@@ -592,5 +594,63 @@ test "a slow close-up has the yield table that the ordinary film has" with scena
     expect frames_of("out/pane").size == 160
     _ = run_command("pane.txt --out plain --seconds 30 --no-frames")
     expect yield_table("out/pane") == yield_table("plain/pane")
+  })
+}
+
+fn followed(rows: [Str], lines: [Str]) -> CommandResult {
+  printed = comparison(rows)
+  CommandResult { ..printed, stdout: "{printed.stdout}{lines.join("\n")}\n" }
+}
+
+test "--follow ends with each surface's drop, in the table's order, even with --no-frames"
+    with scenarios {
+  with_tool(() => {
+    write_file("pane.txt", "size 8 8\n")
+    write_file("net.txt", "size 8 8\nmesh 2 0.5\n")
+    options = "--no-frames --seconds 10 --mist 300 --view 4x3 --follow"
+    expect run_command("pane.txt net.txt --out out {options}") == followed(
+      [
+        "surface   caught  on surface  evaporated   lost  collected  yield",
+        "net      130,159      17,419       1,630  4,738    106,372  55.4%",
+        "pane     110,436      10,897       2,538      0     97,001  50.5%",
+      ],
+      ["net: drop of 20,997 nl collected at 2.80 s", "pane: drop of 17,752 nl collected at 6.48 s"],
+    )
+  })
+}
+
+test "a drop that's collected in the skipped seconds isn't followed" with scenarios {
+  with_tool(() => {
+    write_file("net.txt", "size 8 8\nmesh 2 0.5\n")
+    options = "--mist 300 --skip 8 --fps 10 --pixels 64 --view 8x9 --follow --slow 12"
+    expect run_command("net.txt --out out --seconds 10 {options}") == followed(
+      [
+        "surface   caught  on surface  evaporated   lost  collected  yield",
+        "net      130,159      17,419       1,630  4,738    106,372  55.4%",
+      ],
+      ["net: drop of 9,603 nl collected at 8.63 s"],
+    )
+    expect frames_of("out/net").size == 240
+  })
+}
+
+test "a drop that misses the gutter isn't followed, and there may be none to follow"
+    with scenarios {
+  with_tool(() => {
+    write_file("level.txt", "size 8 8\nslope 0\n")
+    write_file("narrow.txt", "size 12 12\ngutter 0 4\n")
+    options = "--seconds 10 --mist 300 --fps 2 --pixels 64 --view 4x4"
+    expect run_command("level.txt narrow.txt --out out {options} --follow") == followed(
+      [
+        "surface   caught  on surface  evaporated     lost  collected  yield",
+        "narrow   248,175      34,708       5,476  154,371     53,620  12.4%",
+        "level    112,173     110,402       1,771        0          0   0.0%",
+      ],
+      ["narrow: drop of 23,459 nl collected at 5.97 s", "level: no drop collected"],
+    )
+
+    _ = run_command("level.txt narrow.txt --out still {options}")
+    expect frames_of("out/level") == frames_of("still/level")
+    expect yield_table("out/narrow") == yield_table("still/narrow")
   })
 }

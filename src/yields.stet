@@ -1,5 +1,6 @@
 // The tables that say where each surface's water went.
 import unicode
+import ./following { Catch }
 import ./world { World }
 
 // A surface's totals so far, in nanoliters.
@@ -48,11 +49,20 @@ pub fn history(tallies: [Tally]) -> Text {
   text
 }
 
-pub data Outcome { name: Text, tally: Tally }
+pub data Outcome { name: Text, tally: Tally, best_catch: Catch? = none }
 
 // Returns the share of the mist that reached the gutter, which doesn't favor a larger surface.
 fn Tally.yield_percent(self) -> F64? {
   if @mist == 0 { none } else { 100.0 * F64(@collected) / F64(@mist) }
+}
+
+fn ranked(outcomes: [Outcome]) -> List<Outcome> {
+  outcomes.sorted_by(each => -(each.tally.yield_percent() else 0.0))
+}
+
+// Returns a line about each surface's followed drop, in the order of the comparison.
+pub fn followed_drops(outcomes: [Outcome]) -> Text {
+  ranked(outcomes).map(each => "{each.name}: {following.describe(each.best_catch)}\n").join("")
 }
 
 // Returns the table that compares the surfaces, with the best yield first.
@@ -60,7 +70,7 @@ pub fn comparison(outcomes: [Outcome]) -> Text {
   var rows: List<List<Text>> = [
     ["surface", "caught", "on surface", "evaporated", "lost", "collected", "yield"],
   ]
-  for outcome in outcomes.sorted_by(each => -(each.tally.yield_percent() else 0.0)) {
+  for outcome in ranked(outcomes) {
     tally = outcome.tally
     rows.push([
       outcome.name,
