@@ -4,17 +4,19 @@ import ./image { Image }
 import ./motion { Motion }
 import ./scene { Scene }
 import ./stage { Stage }
+import ./tracking { Track, settling_ticks }
 import ./world { World, ticks_per_second }
 
 pub type FrameRate = Int where 1 <= it <= ticks_per_second
 pub type Slowdown = Int where 2 <= it <= 32
 
-// `skip` is in seconds.
-pub data Timing { skip: Size, fps: FrameRate, slow: Slowdown? }
+// `seconds` and `skip` count the mist's time, however slow the film is.
+pub data Timing { seconds: Size, skip: Size, fps: FrameRate, slow: Slowdown? }
 
 // Returns how many frames are taken in each second of mist.
 fn Timing.rate(self) -> Int { @fps * (@slow else 1) }
 
+pub fn Timing.last_tick(self) -> Int { @seconds * ticks_per_second }
 pub fn Timing.skipped_ticks(self) -> Int { @skip * ticks_per_second }
 
 // Returns how many frames should have been taken after this many ticks.
@@ -30,13 +32,15 @@ fn Timing.parts_passed(self, tick: Int, frame: Int) -> Int {
 pub type Film {
   timing: Timing,
   camera: Camera,
+  follows: Bool,
+  track: Track? = none,
   stage: Stage = Stage(),
   motion: Motion? = none,  // That of the latest tick, in a slow film.
 }
 
 // `state` is the world before its first tick.
-pub fn Film.new(timing: Timing, take camera: Camera, state: World) -> Film {
-  var film = Film { timing, camera }
+pub fn Film.new(timing: Timing, take camera: Camera, state: World, follows: Bool) -> Film {
+  var film = Film { timing, camera, follows }
   film.watch(state)
   film
 }
@@ -44,6 +48,13 @@ pub fn Film.new(timing: Timing, take camera: Camera, state: World) -> Film {
 // This has to be called after every tick.
 pub fn Film.watch(edit self, state: World) {
   @stage.watch(state)
+
+  // The camera starts early, so that it's already moving with a drop that's running in frame 1.
+  if @follows and state.ticks == max(@timing.skipped_ticks() - settling_ticks, 0) {
+    @track =
+      Track.scout(state, @stage, @camera.framing, @timing.skipped_ticks(), @timing.last_tick())
+  }
+
   if @timing.slow is none or state.ticks < @timing.skipped_ticks() { return }
   now = @stage.scene(state)
   before = if @motion is some(latest) { latest.at(1.0) } else { now }
@@ -52,10 +63,16 @@ pub fn Film.watch(edit self, state: World) {
 
 // Returns one of the frames that fell due in the latest tick.
 pub fn Film.frame(edit self, state: World, number: Int) -> Image {
+  parts = @timing.rate()
+  passed = if @timing.slow is none { parts } else { @timing.parts_passed(state.ticks, number) }
   scene: Scene = if @motion is some(latest) {
-    latest.at(F32(@timing.parts_passed(state.ticks, number)) / F32(@timing.rate()))
+    latest.at(F32(passed) / F32(parts))
   } else {
     @stage.scene(state)
+  }
+
+  if @track is some(track) {
+    @camera.aim(state.surface, track.aim(@camera.framing, scene, state.ticks, passed, parts))
   }
 
   @camera.shoot(state.surface, scene)

@@ -10,8 +10,10 @@ fn Catch.beats(self, other: Catch) -> Bool {
   (-@drop.water, @tick, @drop.x) < (-other.drop.water, other.tick, other.drop.x)
 }
 
-// Returns the best of `so_far` and the drops that were collected in the latest tick.
-pub fn best_catch(so_far: Catch?, state: World) -> Catch? {
+// Returns the best of `so_far` and the drops that were collected in the latest tick, unless that
+// tick is one of those that are skipped.
+pub fn best_catch(so_far: Catch?, state: World, skipped_ticks: Int) -> Catch? {
+  if state.ticks <= skipped_ticks { return so_far }
   var best = so_far
   for each in state.departures {
     if not each.is_collected { continue }

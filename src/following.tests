@@ -11,12 +11,12 @@ test "the time is to the nearest hundredth" {
 }
 
 // Each drop starts at its x and y, above a gutter from 0 to 30 mm. Returns the place of the best.
-fn best_of(drops: [(Int, Int, Int)]) -> Int? {
+fn best_of(drops: [(Int, Int, Int)], skipped_ticks: Int = 0) -> Int? {
   var shot = misted_for(0, "size 40 10\ngutter 0 30", mist: 0), best: Catch? = none
   for (x, y, water) in drops { shot.put(Drop(x, y, water)) }
   for _ in 0..3 {
     shot.run(1)
-    best = best_catch(best, shot.state)
+    best = best_catch(best, shot.state, skipped_ticks)
   }
 
   expect shot.state.collected + shot.state.lost == drops.sum(each => each.2)
@@ -28,4 +28,8 @@ test "the largest drop that's collected is chosen, then the earliest, and then t
   expect best_of([(5000, 9950, 9000), (15_000, 9999, 9000)]) == 1
   expect best_of([(15_000, 9999, 9000), (5000, 9999, 9000), (25_000, 9999, 9000)]) == 1
   expect best_of([(35_000, 9999, 9000)]) is none
+}
+
+test "a drop that's collected in the last skipped tick isn't chosen" {
+  expect best_of([(5000, 9999, 20_000), (15_000, 9950, 9000)], skipped_ticks: 1) == 1
 }

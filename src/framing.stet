@@ -69,6 +69,12 @@ pub fn Extent.slid_inside(self, center: Int) -> Int {
   center.clamp(@view / 2, @picture - @view + @view / 2)
 }
 
+// Returns the nearest center that has `subject` in the middle half of the frame, as far as the
+// picture's edges allow.
+pub fn Extent.keeping_in_middle(self, center: Int, subject: Int) -> Int {
+  @slid_inside(center.clamp(subject - @frame / 4, subject + @frame / 4))
+}
+
 // Returns where the frame starts. A view of the whole picture matches an ordinary film.
 fn Extent.start(self, center: Int) -> Int {
   if @view == @picture { 0 } else { @slid_inside(center) - @frame / 2 }

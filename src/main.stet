@@ -138,8 +138,13 @@ fn run_trial(trial: Trial, options: Options) -> Outcome {
 
   weather = Weather { mist: options.mist, drying: options.drying, seed: options.seed }
   var state = World(Surface(trial.design, options.seed), weather)
-  last_tick = options.seconds * ticks_per_second
-  timing = Timing { skip: options.skip, fps: options.fps, slow: options.slow }
+  timing = Timing {
+    seconds: options.seconds,
+    skip: options.skip,
+    fps: options.fps,
+    slow: options.slow,
+  }
+
   var filming: Film? = none
 
   // A film needs the folder to itself throughout, and --no-frames only at the end.
@@ -147,16 +152,16 @@ fn run_trial(trial: Trial, options: Options) -> Outcome {
   if not options.no_frames {
     turn = wait_for_turn(folder)
     remove_earlier_run(folder)
-    capacity = state.mist_after(last_tick)
+    capacity = state.mist_after(timing.last_tick())
     camera = Camera(state.surface, options.pixels, capacity, options.view, options.at)
-    filming = Film(timing, camera, state)
+    filming = Film(timing, camera, state, follows: options.follow)
   }
 
   var tallies = List<Tally>(), best_catch: Catch? = none
-  for tick in 1..=last_tick {
+  for tick in 1..=timing.last_tick() {
     state.tick()
     if tick % ticks_per_second == 0 { tallies.push(Tally.of(state)) }
-    if tick > timing.skipped_ticks() { best_catch = following.best_catch(best_catch, state) }
+    best_catch = following.best_catch(best_catch, state, timing.skipped_ticks())
     edit rolling = filming else continue
     rolling.watch(state)
     for frame in timing.frames_due(tick - 1) + 1..=timing.frames_due(tick) {

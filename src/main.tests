@@ -553,7 +553,7 @@ test "a mistake in a camera option is named, and changes nothing" with scenarios
 test "a slow film has more frames, and at a whole step each is the ordinary film's" with scenarios {
   with_tool(() => {
     (fps, slow) = each((60, 2), (20, 8), (7, 3), (1, 2))
-    options = each("--skip 1", "--skip 1 --view 3x2 --at 2,4.5")
+    options = each("--skip 1", "--skip 1 --view 3x2 --at 2,4.5", "--skip 1 --view 3x2 --follow")
     steps = film_with("{options} --fps 60")
     slowed = film_with("{options} --fps {fps} --slow {slow}")
     expect slowed.size == fps * slow
@@ -652,5 +652,24 @@ test "a drop that misses the gutter isn't followed, and there may be none to fol
     _ = run_command("level.txt narrow.txt --out still {options}")
     expect frames_of("out/level") == frames_of("still/level")
     expect yield_table("out/narrow") == yield_table("still/narrow")
+  })
+}
+
+test "the film follows the drop that's printed, to where it reaches the gutter" with scenarios {
+  with_tool(() => {
+    design = "size 12 12\ngutter 0 4\n"
+    write_file("narrow.txt", design)
+    options = "--seconds 7 --skip 5 --mist 300 --fps 60 --pixels 32 --view 2x2"
+    expect run_command("narrow.txt --out o {options} --follow").stdout
+      .ends_with("narrow: drop of 23,459 nl collected at 5.97 s\n")
+
+    // That's tick 358, which is frame 58.
+    var shot = stage.Take.of(Surface(design_file.parse(design)), mist: 300, drying: 6)
+    shot.run(358)
+    [departure] = shot.state.departures else panic("one drop left")
+    expect departure.is_collected and departure.to.water == 23_459
+    _ = run_command("narrow.txt --out still {options} --at {F64(departure.to.x) / 1000.0},12")
+    (moving, still) = (frames_of("o/narrow"), frames_of("still/narrow"))
+    expect moving[58 + 15..] == still[58 + 15..] and moving[40] != still[40]
   })
 }

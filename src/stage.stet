@@ -7,9 +7,9 @@ import ./stroke { Circle, Stroke }
 import ./world { World }
 
 pub type Stage {
-  strokes: List<Stroke> = [],         // The newest is last.
-  runners: Map<Int, Circle> = Map(),  // Where each running drop is, by its id.
-  leavers: List<Leaver> = [],         // The latest to leave is first.
+  strokes: List<Stroke> = [],               // The newest is last.
+  runners: Map<Int, Circle> = Map(),        // Where each running drop is, by its id.
+  pub readonly leavers: List<Leaver> = [],  // The latest to leave is first.
 
   // Mist that lands beneath a leaver isn't shown until it has passed. These are the ids of such
   // drops.
