@@ -31,9 +31,9 @@ data Options {
   no_frames: Bool,        // write only the yield tables
 }
   where skip < seconds, "--skip has to be less than --seconds",
+    not follow or at is none, "--at can't be used with --follow",
     at is none or view is not none, "--at needs --view",
     not follow or view is not none, "--follow needs --view",
-    not follow or at is none, "--at can't be used with --follow",
     (seconds - skip) * fps * (slow else 1) <= most_frames, "--slow would take over 999,999 frames"
 
 Options is cli.Cli {
