@@ -109,6 +109,16 @@ fn Region.is_empty(self) -> Bool { @left == @right or @top == @bottom }
 
 fn Region.meets_rows(self, top: Int, bottom: Int) -> Bool { @top < bottom and top < @bottom }
 
+fn Region.quarters(self) -> [Region; 4] {
+  (across, down) = ((@left + @right) / 2, (@top + @bottom) / 2)
+  [
+    Region { ..self, right: across, bottom: down },
+    Region { ..self, left: across, bottom: down },
+    Region { ..self, right: across, top: down },
+    Region { ..self, left: across, top: down },
+  ]
+}
+
 // Returns the pixels that a box may touch.
 fn Camera.pixels_around(self, box: (Vec2, Vec2)) -> Region {
   (low, high) = ((box.0 - @corner) / @framing.pixel, (box.1 - @corner) / @framing.pixel)
@@ -137,6 +147,7 @@ fn Camera.draw_drop(
   for row in max(region.top, first_row)..min(region.bottom, end_row) {
     for column in region.left..region.right {
       point = @point_at(F32(column) + 0.5, F32(row) + 0.5)
+      if parts.is_empty() and figure.lens.is_clear_of(point, @framing.pixel) { continue }
       var hit = Hit.of(figure.lens, point)
       for (around, part) in parts {
         if around.left <= column < around.right { hit = hit.joined(part, point) }
@@ -173,49 +184,65 @@ inline fn Camera.drop_color(self, surface: Surface, hit: Hit, point: Vec2) -> (R
 }
 
 fn Camera.without_drops(self, surface: Surface, scene: Scene) -> Image {
-  (columns, rows) = (@framing.columns, @framing.rows)
+  columns = @framing.columns
   var strokes = scene.strokes.map(each => (@pixels_around(each.bounds()), each))
   strokes.retain(((around, _)) => not around.is_empty())
-  var pixels = List.filled(columns * rows, shading.black)
+  var pixels = List.filled(columns * @framing.rows, shading.black)
   pixels.parallel_chunks(tile_side * columns, (first, edit band) => {
     (top, bottom) = (first / columns, (first + band.size) / columns)
-    in_band = strokes.filter(((around, _)) => around.meets_rows(top, bottom))
-    for left in 0..columns by tile_side {
-      tile = Region { left, top, right: min(left + tile_side, columns), bottom }
-      var near = List<Stroke>()
-      for (around, each) in in_band {
-        if around.left < tile.right and left < around.right { near.push(each) }
+    wetness = @wetness_of_band(strokes, top, bottom)
+    for row in top..bottom {
+      (y, start) = (@point_at(0.0, F32(row) + 0.5).y, (row - top) * columns)
+      for at in start..start + columns {
+        band[at] = if y < F32(surface.height()) {
+          damp = dampness(surface, scene.haze, wetness[at])
+          @clear.pixels[first + at].mix(@damp.pixels[first + at], damp)
+        } else {
+          @gutter_color(surface, scene.collected, @point_at(F32(at - start) + 0.5, 0.0).x, y)
+        }
       }
-
-      @draw_tile(surface, scene, near, tile, edit band)
     }
   })
 
-  Image { width: columns, height: rows, pixels }
+  Image { width: columns, height: @framing.rows, pixels }
 }
 
-fn Camera.draw_tile(
-  self,
-  surface: Surface,
-  scene: Scene,
-  strokes: [Stroke],
-  tile: Region,
-  edit band: [Rgb],
-) {
-  (columns, half) = (@framing.columns, F32(tile_side) / 2.0)
-  center = @point_at(F32(tile.left) + half, F32(tile.top) + half)
-  showing = stroke.showing_in(strokes, Circle { center, radius: 1.5 * half * @framing.pixel })
+// Returns how fresh the trail is at each pixel in a band of rows.
+fn Camera.wetness_of_band(self, strokes: [(Region, Stroke)], top: Int, bottom: Int) -> List<F32> {
+  var tiles = List.filled(@framing.columns.ceil_div(tile_side), List<Stroke>())
+  for (around, each) in strokes {
+    if not around.meets_rows(top, bottom) { continue }
+    for at in around.left / tile_side..around.right.ceil_div(tile_side) { tiles[at].push(each) }
+  }
+
+  var band = List.filled((bottom - top) * @framing.columns, F32(0.0))
+  for at, near in tiles {
+    left = at * tile_side
+    tile = Region { left, top, right: min(left + tile_side, @framing.columns), bottom }
+    @wet_tile(near, tile, edit band)
+  }
+
+  band
+}
+
+// A trail is hundreds of strokes, but only a few can show in a tile that's small enough.
+fn Camera.wet_tile(self, strokes: [Stroke], tile: Region, edit band: [F32]) {
+  low = @point_at(F32(tile.left), F32(tile.top))
+  high = @point_at(F32(tile.right), F32(tile.bottom))
+  area = Circle { center: low.mix(high, 0.5), radius: (high - low).length() / 2.0 + @framing.pixel }
+  showing = stroke.showing_in(strokes, area)
+  if showing.is_empty() { return }
+  if showing.size > 2 and tile.right - tile.left > 4 {
+    for quarter in tile.quarters() { @wet_tile(showing, quarter, edit band) }
+    return
+  }
+
   softness = min(2.0 * @framing.pixel, F32(cell_size))
   for row in tile.top..tile.bottom {
     for column in tile.left..tile.right {
       point = @point_at(F32(column) + 0.5, F32(row) + 0.5)
-      band[(row - tile.top) * columns + column] = if point.y < F32(surface.height()) {
-        wetness = stroke.wetness_at(showing, point, softness)
-        at = row * columns + column
-        @clear.pixels[at].mix(@damp.pixels[at], dampness(surface, scene.haze, wetness))
-      } else {
-        @gutter_color(surface, scene.collected, point.x, point.y)
-      }
+      band[row % tile_side * @framing.columns + column] =
+        stroke.wetness_at(showing, point, softness)
     }
   }
 }

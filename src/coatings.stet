@@ -1,33 +1,35 @@
 // Which coating is pictured at each point. It goes by the shapes that were drawn, and not by the
 // surface's cells, so that edges are smooth however close the camera is.
 import parallel
-import ./surface { Design, Material, cell_size }
+import ./surface { Design, Material, Patch, cell_size }
 
 const block_side = 10  // In cells.
 
 // What has to be looked at in one square of the surface.
 type Block {
-  edges: List<Int>,  // The patches whose edges may come into it, from the top one down.
+  edges: List<Patch>,  // Those whose edges may come into it, from the top one down.
   beneath: Material,
 }
 
-pub type Coatings { columns: Int, rows: Int, blocks: List<Block> }
+pub type Coatings { columns: Int, blocks: List<Block> }
 
 pub fn Coatings.new(design: Design) -> Coatings {
   (columns, rows) = (design.width.ceil_div(block_side), design.height.ceil_div(block_side))
   blocks = parallel.filled_by(columns * rows, at => block_at(design, at % columns, at / columns))
-  Coatings { columns, rows, blocks }
+  Coatings { columns, blocks }
 }
 
 fn block_at(design: Design, column: Int, row: Int) -> Block {
   // This reaches a pixel's samples, when its center is in a corner of the block.
   reach = 0.71 * F64(block_side + 1)
-  (x, y) = ((F64(column) + 0.5) * F64(block_side), (F64(row) + 0.5) * F64(block_side))
-  var edges = List<Int>()
-  for at, patch in reverse design.patches {
-    distance = patch.shape.distance(x, y)
+  (x, y) = (column * block_side + block_side / 2, row * block_side + block_side / 2)
+  var edges = List<Patch>()
+  for patch in reverse design.patches {
+    distance = patch.shape.distance(F64(x), F64(y))
     if distance < -reach { return Block { edges, beneath: patch.coating } }
-    if distance <= reach { edges.push(at) }
+    if distance <= reach {
+      edges.push(Patch { ..patch, shape: patch.shape.around(x, y, block_side) })
+    }
   }
 
   Block { edges, beneath: :plain }
@@ -43,14 +45,15 @@ fn Cover.add(edit self, coating: Material, share: F32) {
 
 // These lengths are in micrometers. The surface's edges go on forever.
 pub fn Coatings.at(self, design: Design, x: F32, y: F32, pixel: F32) -> Cover {
-  side = min(F64(pixel) / F64(cell_size), 1.0)
-  across = (F64(x) / F64(cell_size)).clamp(side / 2.0, F64(design.width) - side / 2.0)
-  down = (F64(y) / F64(cell_size)).clamp(side / 2.0, F64(design.height) - side / 2.0)
-  column = (across / F64(block_side)).to_int_clamped(0, @columns - 1)
-  row = (down / F64(block_side)).to_int_clamped(0, @rows - 1)
+  in_cells = 1.0 / F64(cell_size)
+  side = min(F64(pixel) * in_cells, 1.0)
+  across = (F64(x) * in_cells).clamp(side / 2.0, F64(design.width) - side / 2.0)
+  down = (F64(y) * in_cells).clamp(side / 2.0, F64(design.height) - side / 2.0)
+  column = across.to_int_clamped(0, design.width - 1) / block_side
+  row = down.to_int_clamped(0, design.height - 1) / block_side
   block = @blocks[row * @columns + column]
   var cover = Cover {}
-  if block.coating_around(design, across, down, 0.71 * side) is some(coating) {
+  if block.coating_around(across, down, 0.71 * side) is some(coating) {
     cover.add(coating, 1.0)
     return cover
   }
@@ -58,7 +61,7 @@ pub fn Coatings.at(self, design: Design, x: F32, y: F32, pixel: F32) -> Cover {
   // Blending each patch by its distance would leave a seam where two of them meet.
   for sample in 0..8 {
     (right, lower) = ((F64(sample) - 3.5) / 8.0, (F64(sample * 3 % 8) - 3.5) / 8.0)
-    coating = block.coating_around(design, across + right * side, down + lower * side, 0.0)
+    coating = block.coating_around(across + right * side, down + lower * side, 0.0)
     cover.add(coating else panic("no edge is nearer than 0"), 1.0 / 8.0)
   }
 
@@ -66,10 +69,10 @@ pub fn Coatings.at(self, design: Design, x: F32, y: F32, pixel: F32) -> Cover {
 }
 
 // Returns the coating of a circle, or none if an edge may cross it.
-fn Block.coating_around(self, design: Design, x: F64, y: F64, radius: F64) -> Material? {
-  for at in @edges {
-    distance = design.patches[at].shape.distance(x, y)
-    if distance <= -radius { return design.patches[at].coating }
+fn Block.coating_around(self, x: F64, y: F64, radius: F64) -> Material? {
+  for patch in @edges {
+    distance = patch.shape.distance(x, y)
+    if distance <= -radius { return patch.coating }
     if distance < radius { return none }
   }
 

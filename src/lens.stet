@@ -53,13 +53,23 @@ pub fn Lens.bounds(self) -> (Vec2, Vec2) {
   (@center - vec2(side, 1.2 + @tail) * @radius, @center + vec2(side, 1.1) * @radius)
 }
 
+// Maps a point on the surface so that the drop's outline, but for its wobble, is the unit circle.
+inline fn Lens.unstretch(self, point: Vec2) -> Vec2 {
+  at = (point - @center) * (1.0 / @radius)
+  if at.y >= 0.0 { return at }
+  rise = -at.y * (1.0 / (1.0 + @tail))
+  vec2((at.x - @lean * at.y * rise) * (1.0 + 0.8 * @tail * rise * rise), -rise)
+}
+
+// Whether a point is surely more than `margin` outside the outline. This is quicker than `locate`.
+pub inline fn Lens.is_clear_of(self, point: Vec2, margin: F32) -> Bool {
+  reach = 1.07 * (1.0 + margin / @radius)
+  @unstretch(point).length_squared() > reach * reach
+}
+
 // Maps a point on the surface so that the drop's outline is the unit circle.
-pub fn Lens.locate(self, point: Vec2) -> Vec2 {
-  var at = (point - @center) / @radius
-  if at.y < 0.0 {
-    rise = -at.y / (1.0 + @tail)
-    at = vec2((at.x - @lean * at.y * rise) * (1.0 + 0.8 * @tail * rise * rise), -rise)
-  }
+pub inline fn Lens.locate(self, point: Vec2) -> Vec2 {
+  at = @unstretch(point)
 
   // A large drop's rim snags on flaws. They're fixed to the surface, so it wobbles as it runs.
   if @radius < 400.0 { return at }

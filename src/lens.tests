@@ -37,3 +37,13 @@ test "the skyline stays sharp in a drop that fills the frame" {
   )
   expect List.filled_by(reds.size - 1, row => reds[row + 1] - reds[row]).any(rise => rise > 0.15)
 }
+
+test "a point that's said to be clear of a drop is" (water: u16, speed: u8, x: i8, y: i8) {
+  var drop = Drop(5000, 5000, Int(water) + 1)
+  drop.speed = 4 * Int(speed)
+  lens = Lens.of(drop, 1000)
+  point = lens.center + vec2(F32(x), F32(y)) * (lens.radius / 90.0)
+  if lens.is_clear_of(point, 20.0) {
+    expect (lens.locate(point).length() - 1.0) * lens.radius > 20.0
+  }
+}

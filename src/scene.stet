@@ -37,7 +37,7 @@ pub fn Figure.bounds(self) -> (Vec2, Vec2) {
 // How a point lies in a figure. The lens is a blend of those that are near it.
 pub data Hit { lens: Lens, at: Vec2, depth: F32 }  // The depth is below 0 outside the outline.
 
-pub fn Hit.of(lens: Lens, point: Vec2) -> Hit {
+pub inline fn Hit.of(lens: Lens, point: Vec2) -> Hit {
   at = lens.locate(point)
   Hit { lens, at, depth: (1.0 - at.length()) * lens.radius }
 }

@@ -117,6 +117,29 @@ pub fn Shape.distance(self, x: F64, y: F64) -> F64 {
   }
 }
 
+// Returns a shape that's the same within `reach` of a point each way, and may be quicker to
+// measure.
+pub fn Shape.around(self, x: Int, y: Int, reach: Int) -> Shape {
+  :polygon(corners) = self else return self
+  var kept = List<Point>()
+  for next in corners {
+    // Cutting off a corner changes only its own triangle, so it can go if that's all to one side.
+    while kept.size >= 3 {
+      three = [kept[kept.size - 2], kept[kept.size - 1], next]
+      is_aside = three.all(each => each.x < x - reach)
+        or three.all(each => each.x > x + reach)
+        or three.all(each => each.y < y - reach)
+        or three.all(each => each.y > y + reach)
+      if not is_aside { break }
+      _ = kept.pop()
+    }
+
+    kept.push(next)
+  }
+
+  :polygon(kept)
+}
+
 fn length(across: F64, down: F64) -> F64 { (across * across + down * down).sqrt() }
 
 fn distance_to_dot(x: F64, y: F64, dot_row: Int, pitch: F64) -> F64 {

@@ -78,3 +78,13 @@ test "a slanting line covers just its own area" (width: Width, place: Place) {
   // Over this many rows, the pattern of cells repeats.
   expect cells_covered(:line(from, to, width), 250, rise) == width * length
 }
+
+type Near = Int where -40 <= it <= 40
+
+test "a polygon that's simplified around a point covers the same cells there" (
+  places: List<(Near, Near)>,
+) {
+  polygon = Shape.polygon([at(-9, 30), at(25, 3), at(1, -20)] + places.map(((x, y)) => at(x, y)))
+  simpler = polygon.around(4, 4, 4)
+  expect sketch(simpler) == sketch(polygon)
+}
