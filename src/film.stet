@@ -21,11 +21,23 @@ pub fn Timing.skipped_ticks(self) -> Int { @skip * ticks_per_second }
 
 // Returns how many frames should have been taken after this many ticks.
 pub fn Timing.frames_due(self, ticks: Int) -> Int {
+  // Frame k is due once k / (fps * slow) seconds have passed since the skip.
+  claim every k: Int {
+    if k >= 1 {
+      (k <= result) == (60 * k <= (ticks - 60 * @skip) * (@fps * (@slow else 1)))
+    }
+  }
+
   max(ticks - @skipped_ticks(), 0) * @rate() / ticks_per_second
 }
 
 // Returns how much of a tick has passed at one of its frames, as so many parts of `rate()`.
 fn Timing.parts_passed(self, tick: Int, frame: Int) -> Int {
+  // The frame shows just its own moment, which is in the tick when it fell due.
+  spec rate = @fps * (@slow else 1)
+  claim (tick - 1 - 60 * @skip) * rate + result == 60 * frame
+  claim if @frames_due(tick - 1) < frame <= @frames_due(tick) { 0 < result <= rate }
+
   frame * ticks_per_second - (tick - 1 - @skipped_ticks()) * @rate()
 }
 

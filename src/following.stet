@@ -10,9 +10,30 @@ fn Catch.beats(self, other: Catch) -> Bool {
   (-@drop.water, @tick, @drop.x) < (-other.drop.water, other.tick, other.drop.x)
 }
 
+spec fn is_no_worse(chosen: Catch?, rival: Drop, tick: Int) -> Bool {
+  best = chosen else return false
+  if best.drop.water != rival.water { return best.drop.water > rival.water }
+  if best.tick != tick { best.tick < tick } else { best.drop.x <= rival.x }
+}
+
 // Returns the best of `so_far` and the drops that were collected in the latest tick, unless that
 // tick is one of those that are skipped.
 pub fn best_catch(so_far: Catch?, state: World, skipped_ticks: Int) -> Catch? {
+  claim if state.ticks <= skipped_ticks { result == so_far }
+
+  // It's one of them, and none of them should have been chosen over it.
+  claim result == so_far
+    or (result is some(best)
+      and best.tick == state.ticks
+      and any each in state.departures { each.is_collected and each.to == best.drop })
+
+  claim if so_far is some(earlier) { is_no_worse(result, earlier.drop, earlier.tick) }
+  claim every each in state.departures {
+    if each.is_collected and state.ticks > skipped_ticks {
+      is_no_worse(result, each.to, state.ticks)
+    }
+  }
+
   if state.ticks <= skipped_ticks { return so_far }
   var best = so_far
   for each in state.departures {

@@ -66,12 +66,23 @@ pub data Extent { picture: Size, view: Size, frame: Size } where view <= picture
 
 // Returns the nearest center that keeps the view inside the picture.
 pub fn Extent.slid_inside(self, center: Int) -> Int {
+  claim 0 <= result - @view / 2 and result - @view / 2 + @view <= @picture
+
+  // It only slides if it has to, and then stops just at the edge.
+  claim result == center
+    or (result > center and result - @view / 2 == 0)
+    or (result < center and result - @view / 2 + @view == @picture)
+
   center.clamp(@view / 2, @picture - @view + @view / 2)
 }
 
 // Returns the nearest center that has `subject` in the middle half of the frame, as far as the
 // picture's edges allow.
 pub fn Extent.keeping_in_middle(self, center: Int, subject: Int) -> Int {
+  claim 0 <= result - @view / 2 and result - @view / 2 + @view <= @picture
+  claim 4 * (result - subject) <= @frame or result - @view / 2 == 0
+  claim 4 * (subject - result) <= @frame or result - @view / 2 + @view == @picture
+
   @slid_inside(center.clamp(subject - @frame / 4, subject + @frame / 4))
 }
 

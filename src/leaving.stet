@@ -1,6 +1,6 @@
 // How a drop carries on in the pictures, once it has run over an edge and been counted. Lengths are
 // in micrometers.
-import ./drop { Drop }
+import ./drop { Drop, are_apart }
 import ./lens { Lens }
 import ./surface { Surface, cell_size }
 import ./world { Departure }
@@ -64,6 +64,9 @@ fn Leaver.lane(self, surface: Surface) -> Int {
 // A drop that has left can't merge, so it mustn't be seen to touch another. It turns toward the way
 // straight out, as little as it can, and hurries on if that isn't enough.
 fn give_way(from: Drop, wanted: Drop, course: Course, others: [Drop]) -> Drop {
+  claim every other in others { are_apart(other, result) }
+  claim result.id == wanted.id and result.radius == wanted.radius
+
   stride = ((wanted.x - from.x).pow(2) + (wanted.y - from.y).pow(2)).isqrt()
   (out_x, out_y) = (from.x + course.right * stride, from.y + course.down * stride)
   var moved = wanted, eighths = 0

@@ -118,6 +118,9 @@ pub fn World.tick(edit self) {
   claim @collected == old @collected + water_collected(@surface, old @trails, misted)
   claim @lost == old @lost + water_spilled(@surface, old @trails, misted)
 
+  // The drops that are recorded as collected hold just what the gutter gained.
+  claim @collected == old @collected + water_delivered(@departures)
+
   @catch_mist()
   @evaporate()
   @move_drops()
@@ -343,6 +346,10 @@ spec fn water_spilled(surface: Surface, trails: Trails, drops: [Drop]) -> Int {
   drops.sum(each => if running.is_spilled(surface, trails, each) { each.water } else { 0 })
 }
 
+spec fn water_delivered(departures: [Departure]) -> Int {
+  departures.sum(each => if each.is_collected { each.to.water } else { 0 })
+}
+
 // Every drop is judged against the trails as they were at the start of the tick.
 fn World.move_drops(edit self) {
   // Each drop that doesn't outweigh its grip is left where it was, with all of its water.
@@ -363,12 +370,14 @@ fn World.move_drops(edit self) {
   // Each total grows by the water of just the drops that went that way.
   claim @collected == old @collected + water_collected(@surface, @trails, old @drops)
   claim @lost == old @lost + water_spilled(@surface, @trails, old @drops)
+  claim @collected == old @collected + water_delivered(@departures)
   claim @caught == old @caught and @evaporated == old @evaporated
   claim if @surface.design.slope == 0 { @collected == old @collected }
 
   var remaining = List<Drop>(), departures = List<Departure>(), collected = 0, lost = 0
   for at, each in @drops {
     invariant collected == water_collected(@surface, @trails, @drops[..at])
+    invariant collected == water_delivered(departures)
     invariant lost == water_spilled(@surface, @trails, @drops[..at])
     invariant water_in(remaining) + collected + lost == water_in(@drops[..at])
 
