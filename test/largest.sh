@@ -19,3 +19,19 @@ printf 'size 1 3\nmesh 0.2 0.1\n' > fine.txt
 adds_up level
 adds_up fine
 tail -n 1 out/level/yield.csv | grep -q ',0,0,0,1$'
+
+# The smallest view of the largest surface, in slow motion and the largest frame.
+cp out/large/yield.csv whole.csv
+"$PROGRAM" large.txt --out out --seconds 1 --mist 10 --fps 1 --slow 2 --pixels 4096 \
+  --view 1x1 --at 500,499
+cmp whole.csv out/large/yield.csv
+[ "$(wc -c < out/large/frame-000002.ppm)" -eq $((17 + 4096 * 4096 * 3)) ]
+
+# The slowest film, at the end of the longest run, where the followed drop leaves in the last tick.
+cp out/fine/yield.csv whole.csv
+"$PROGRAM" level.txt fine.txt --out out --seconds 3600 --mist 1000 --drying 0 --skip 3597 --fps 10 \
+  --slow 32 --view 1x1 --follow --pixels 32 > printed
+cmp whole.csv out/fine/yield.csv
+[ "$(ls out/fine/frame-*.ppm | wc -l)" -eq 960 ]
+grep -q '^fine: drop of 3,633 nl collected at 3600.00 s$' printed
+[ "$(tail -n 1 printed)" = 'level: no drop collected' ]
