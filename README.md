@@ -44,6 +44,10 @@ from two machines, it can't tell, so give each run its own `--out` there.
 | `--fps` | 30 | 1 to 60 | Frames a second. Motion is smoothest if it divides 60 |
 | `--pixels` | 800 | 16 to 4096 | The longer side of a frame |
 | `--skip` | 0 | | Seconds to wait before filming |
+| `--view` | the whole picture | 1x1 and up | A close-up's millimeters, wide by high, to one decimal place |
+| `--at` | the surface's center | | The view's center, such as `24,10.5`, from the top left corner |
+| `--follow` | | | Move the view with the largest drop that's collected |
+| `--slow` | | 2 to 32 | Take this many times as many frames, up to 999,999 in all |
 | `--no-frames` | | | Write only the tables |
 
 `--mist` is what blows toward each square millimeter of the surface, at any slope. A real surface
@@ -61,6 +65,39 @@ defaults, and one that's 500 mm square takes about 30 seconds for each second of
 patches or polygon corners adds 5 to 8 seconds at the start, on a surface that's 200 mm square.
 
 It exits with 2 for a mistake in an option or a design, and with 3 if it can't write its output.
+
+## Film a close-up
+The picture is the surface, and below it the gutter's strip, which is an eighth as tall. `--view`
+films a part of it, in a frame of the same shape. This one is 1920 by 1080, where the veins meet:
+
+    tmp/main surfaces/leaf.txt --out out --seconds 9 --skip 8 --view 16x9 --at 24,10.5 --pixels 1920
+
+A view that would cross the picture's edge slides back just inside. It has to fit in every design's
+picture, and `--at` has to be in each too.
+
+`--follow`, in place of `--at`, moves the view with the largest drop that's collected after the
+skipped seconds. A tie goes to the earliest, and then the leftmost. To choose `--skip`, first find
+out when that drop comes:
+
+    tmp/main surfaces/leaf.txt --out out --seconds 9 --view 16x9 --follow --no-frames
+
+After the table, there's a line for each surface, with the time from the start of the run:
+
+    leaf: drop of 122,923 nl collected at 8.75 s
+
+Now film its last second, eight times slower. That's 240 frames and 1.5 GB, in about 20 seconds:
+
+    tmp/main surfaces/leaf.txt --out out --seconds 9 --skip 8 --view 16x9 --follow --slow 8 --pixels 1920
+
+The camera waits where the drop will first appear, stays with the larger part at each merger, and
+comes to rest where the drop reaches the gutter. It keeps the drop's center in the middle half of the
+frame, as far as the picture's edges allow, so a wider view leaves it more room to glide. If no drop
+is collected, it stays on the surface's center. To look ahead, it works out the water after the skip
+up to three times.
+
+`--slow` works with or without a view, and `--seconds` and `--skip` still count the mist's time. The
+water moves in steps of a sixtieth of a second, and the frames between steps glide from one to the
+next. None of these options changes a yield table.
 
 ## Draw a surface
 A design is a text file. Lengths are in millimeters, to one decimal place, from the top left corner.
@@ -132,8 +169,20 @@ touch merge.
 - **Footage.** With `--no-frames`, a run never asks for a file to be removed. That it writes no
   frames and warns of old ones, and that an unfinished film has no table, are only tested, with
   kills, power cuts, disk faults and two runs at once.
+- **The followed drop.** The drops that a step records as collected hold just what the gutter gained
+  in it. Of those and the best so far, the one that's chosen is the largest, then the earliest, then
+  the leftmost, and none is chosen in a skipped step. A merged drop has the identity of its larger
+  part. That no two drops share an identity, that the camera follows the drop that's printed, and
+  the printed line itself are only tested.
+- **Framing.** A view slides only if it would cross the picture's edge, and then just inside. The
+  rule that aims the camera puts a given point in the middle half of the frame, unless the view is
+  against that edge. That the point is the drop's center, and that the camera glides, are only
+  tested.
+- **Slow motion.** Frame k is given the moment k / (fps × N) seconds after the skip, in the step
+  that holds it. What's drawn for that moment is only tested.
 
 The rest is only tested: reading designs and options, the shapes of patches, beads and trails, the
 flaws that a seed gives, that a yield doesn't depend on the other surfaces or on filming, that a
-mesh with no holes yields just what its pane does, the pictures and the files. The proofs are about
-steps that finish, and don't show that one will. Overflow and indexes are checked at run time.
+mesh with no holes yields just what its pane does, the pictures, with their close-ups and the drops
+that are leaving, and the files. The proofs are about steps that finish, and don't show that one
+will. Overflow and indexes are checked at run time.
