@@ -66,7 +66,7 @@ pub proof fn solid_ground_holds(surface: Surface, drop: Drop) {
   (column, row) = (drop.x / 100, drop.y / 100)
   (across, down) = (100 * column + 50 - drop.x, 100 * row + 50 - drop.y)
   prove across * across <= 2500 and down * down <= 2500
-  prove is_in_circle(column, row, drop.x, drop.y, drop.radius)
+  prove is_in_circle(column, row, drop.x, drop.y, drop.radius)  // So it covers that center.
   if rests_on(surface, drop, column, row) { is_counted(surface, drop, column, row) }
 }
 

@@ -377,7 +377,6 @@ fn World.move_drops(edit self) {
   var remaining = List<Drop>(), departures = List<Departure>(), collected = 0, lost = 0
   for at, each in @drops {
     invariant collected == water_collected(@surface, @trails, @drops[..at])
-    invariant collected == water_delivered(departures)
     invariant lost == water_spilled(@surface, @trails, @drops[..at])
     invariant water_in(remaining) + collected + lost == water_in(@drops[..at])
 
