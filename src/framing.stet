@@ -101,6 +101,8 @@ pub data Framing {
 
 // Without a view, a frame shows the whole picture.
 pub fn Framing.new(design: Design, longer_side: Pixels, view: View?) -> Framing {
+  require if view is some(close) { close.fits(design) }
+
   (picture_width, picture_height) = picture_size(design)
   (width, height) = if view is some(close) {
     (close.width * nanometers_in_a_cell, close.height * nanometers_in_a_cell)
