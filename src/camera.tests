@@ -228,22 +228,19 @@ test "every gutter has a wall at each end, and is open for at least its middle h
   expect (color.r > 0.3) == is_steel
 }
 
-type Column = Int where 0 <= it <= 120
-type Row = Int where 0 <= it <= 150
-
-test "a close-up is just its part of the whole picture, with the drops that its edges cut" (
-  left: Column,
-  top: Row,
-  is_mesh: Bool,
-) {
-  weave = if is_mesh { "mesh 2 0.8" } else { "" }
-  shot = misted_for(100, "size 16 16\ngutter 3 11\nrepel disc 5 9 4\n{weave}")
+test "a close-up is just its part of the whole picture, with the drops that its edges cut" {
+  shot = misted_for(100, "size 16 16\ngutter 3 11\nrepel disc 5 9 4\n{each("", "mesh 2 0.8")}")
   whole = Camera(shot.state.surface, 180, 200_000).picture(shot)
-  at = Spot { x: (left + 20) * 100_000, y: (top + 15) * 100_000 }
-  close = Camera(shot.state.surface, 40, 200_000, View { width: 40, height: 30 }, at).picture(shot)
-  expect (close.width, close.height) == (40, 30)
-  for index, color in close.pixels {
-    expect color == whole.pixels[(top + index / 40) * 160 + left + index % 40]
+  var camera = Camera(shot.state.surface, 40, 200_000, View { width: 40, height: 30 })
+  for top in 0..=150 by 5 {
+    for left in 0..=120 by 3 {
+      camera.aim(shot.state.surface, Spot { x: (left + 20) * 100_000, y: (top + 15) * 100_000 })
+      close = camera.picture(shot)
+      expect (close.width, close.height) == (40, 30)
+      for index, color in close.pixels {
+        expect color == whole.pixels[(top + index / 40) * 160 + left + index % 40]
+      }
+    }
   }
 }
 
