@@ -90,10 +90,10 @@ Now film its last second, eight times slower. That's 240 frames and 1.5 GB, in a
     tmp/main surfaces/leaf.txt --out out --seconds 9 --skip 8 --view 16x9 --follow --slow 8 --pixels 1920
 
 The camera waits where the drop will first appear, stays with the larger part at each merger, and
-comes to rest where the drop reaches the gutter. It keeps the drop's center in the middle half of the
-frame, as far as the picture's edges allow, so a wider view leaves it more room to glide. If no drop
-is collected, it stays on the surface's center. To look ahead, it works out the water after the skip
-up to three times.
+comes to rest where the drop reaches the gutter. It keeps the drop's center in the middle half of
+the frame, as far as the picture's edges allow, so a wider view leaves it more room to glide. If no
+drop is collected, it stays on the surface's center. To look ahead, it works out the water after the
+skip up to three times.
 
 `--slow` works with or without a view, and `--seconds` and `--skip` still count the mist's time. The
 water moves in steps of a sixtieth of a second, and the frames between steps glide from one to the
