@@ -1,10 +1,11 @@
 # Notes
 
 ## Open questions about the spec
-1. A drop that's leaving has been counted, so it can't merge, but it's still in the picture, where
-   rule 4 says that it mustn't touch another. So it swerves off its line to clear the drops that are
-   in its way, and mist that lands beneath it only shows once it has passed. Would you rather that
-   it kept to its line and overlapped them?
+1. Means that are each rounded to the nearest nanoliter don't always add up, and rule 1 says that a
+   row has to. `size 8 8` with `mesh 2 0.5`, at `--seconds 10 --mist 300 --seeds 2`, catches a mean
+   of 130,528 nl, but its parts, of 17,093.5, 1,568.5, 19,022 and 92,844, would round to 130,529. So
+   in just such rows, one or two parts are rounded the other way, and here 1,568.5 is printed as
+   1,568. Would you rather have every amount at its nearest, in a row that may be off by 1 or 2 nl?
 
 ## Rules that must always hold
 1. Every unit of water that was caught is on the surface, evaporated, collected or lost over an edge.
@@ -25,6 +26,8 @@
 13. A close-up shows the drops that the whole picture has at that place and moment, at their true
     size.
 14. The followed drop is the one that the printed line describes.
+15. Each run in a mean is exactly the run that its seed gives alone.
+16. A surface's row doesn't depend on the other surfaces, or on how it's filmed.
 
 ## Other rules
 - Water is counted from the moment that the surface, or a drop on it, catches it. Mist that blows
@@ -55,7 +58,13 @@
   the gutter. A drop with no thread beneath it falls through a mesh, and is lost too.
 - In the picture, a drop that has left speeds up as it goes. One that's collected sinks into the
   gutter's water, and one that misses falls clear of the gutter, or behind it where there's no room.
-- Surfaces are ranked by yield, and a tie keeps the order of the command line.
+- A drop that's leaving swerves off its line to clear the drops that are in its way, and mist that
+  lands beneath it only shows once it has passed.
+- A mesh's thread is brightest where it crosses over another and darkest where it goes under, and
+  is shaded smoothly between the two.
+- Surfaces are ranked by yield, before it's rounded, and a tie keeps the order of the command line.
+- In a row of means, what was caught is always rounded to the nearest. Of its four parts, those with
+  the largest fractions go up, as many as make the row add up. A tie goes to the leftmost column.
 - The gutter in the pictures would be full if it held all the mist of the whole run.
 - A frame's sides are rounded down to even numbers, for video encoders.
 - Patches are pictured as they were drawn, and trails as the paths that drops swept. The water feels
@@ -73,4 +82,4 @@
   can be read.
 - A frame is anything in a surface's folder that's named `frame-`, six digits and `.ppm`.
 - Surfaces are run one at a time. If a run stops, those that it hadn't reached keep their old
-  results.
+  results. A surface's files are saved, and its folder is free, before its later seeds are run.
