@@ -176,7 +176,7 @@ fn run_trial(trial: Trial, options: Options) -> Outcome {
 
   io.save("{folder}/yield.csv", yields.history(tallies))
   _ = take turn
-  Outcome { name: trial.name, tally: Tally.of(state), best_catch }
+  Outcome { name: trial.name, runs: [Tally.of(state)], best_catch }
 }
 
 fn run(options: Options) {

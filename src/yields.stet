@@ -49,15 +49,59 @@ pub fn history(tallies: [Tally]) -> Text {
   text
 }
 
-pub data Outcome { name: Text, tally: Tally, best_catch: Catch? = none }
+// A row of the comparison: the mean of a surface's runs, in whole nanoliters.
+data Mean { caught: Int, on_surface: Int, evaporated: Int, lost: Int, collected: Int }
+
+fn Mean.of(runs: [Tally]) -> Mean {
+  require runs.size > 0
+
+  [on_surface, evaporated, lost, collected] = divide_parts(
+    [
+      runs.sum(run => run.on_surface),
+      runs.sum(run => run.evaporated),
+      runs.sum(run => run.lost),
+      runs.sum(run => run.collected),
+    ],
+    runs.size,
+  )
+  Mean {
+    caught: on_surface + evaporated + lost + collected,
+    on_surface,
+    evaporated,
+    lost,
+    collected,
+  }
+}
+
+// Rounding each part by itself could make or lose water. So the whole is rounded to the nearest,
+// and the parts with the largest remainders go up, as many as it takes to match it.
+fn divide_parts(parts: [Int; 4], count: Int) -> [Int; 4] {
+  require count > 0
+
+  left_over = parts.sum(part => part.floor_mod(count))
+  spare = (2 * left_over + count) / (2 * count)
+  var shares = parts
+  for at, part in parts {
+    remainder = part.floor_mod(count)
+    ahead = parts[..at].count(other => other.floor_mod(count) >= remainder)
+      + parts[at + 1..].count(other => other.floor_mod(count) > remainder)
+    shares[at] = part.floor_div(count) + if ahead < spare { 1 } else { 0 }
+  }
+
+  shares
+}
+
+// `runs` has each seed's final totals, and `best_catch` is that of the first seed.
+pub data Outcome { name: Text, runs: List<Tally>, best_catch: Catch? = none } where runs.size > 0
 
 // Returns the share of the mist that reached the gutter, which doesn't favor a larger surface.
-fn Tally.yield_percent(self) -> F64? {
-  if @mist == 0 { none } else { 100.0 * F64(@collected) / F64(@mist) }
+fn Outcome.yield_percent(self) -> F64? {
+  (collected, mist) = (@runs.sum(run => run.collected), @runs.sum(run => run.mist))
+  if mist == 0 { none } else { 100.0 * F64(collected) / F64(mist) }
 }
 
 fn ranked(outcomes: [Outcome]) -> List<Outcome> {
-  outcomes.sorted_by(each => -(each.tally.yield_percent() else 0.0))
+  outcomes.sorted_by(each => -(each.yield_percent() else 0.0))
 }
 
 // Returns a line about each surface's followed drop, in the order of the comparison.
@@ -71,15 +115,15 @@ pub fn comparison(outcomes: [Outcome]) -> Text {
     ["surface", "caught", "on surface", "evaporated", "lost", "collected", "yield"],
   ]
   for outcome in ranked(outcomes) {
-    tally = outcome.tally
+    mean = Mean.of(outcome.runs)
     rows.push([
       outcome.name,
-      tally.caught.with_commas(),
-      tally.on_surface.with_commas(),
-      tally.evaporated.with_commas(),
-      tally.lost.with_commas(),
-      tally.collected.with_commas(),
-      if tally.yield_percent() is some(percent) { "{percent.to_fixed(1)}%" } else { "-" },
+      mean.caught.with_commas(),
+      mean.on_surface.with_commas(),
+      mean.evaporated.with_commas(),
+      mean.lost.with_commas(),
+      mean.collected.with_commas(),
+      if outcome.yield_percent() is some(percent) { "{percent.to_fixed(1)}%" } else { "-" },
     ])
   }
 
