@@ -1,6 +1,7 @@
 // The droplets command: reads designs, leaves each in the mist, and saves what became of its water.
 import cli
 import io
+import parallel
 import system
 import unicode
 import ./camera { Camera }
@@ -21,6 +22,7 @@ data Options {
   drying: Drying = 6,     // nanoliters a second, from each millimeter of a drop's radius
   slope: Slope?,          // degrees from level, in place of each design's own
   seed: Int = 1,          // another seed gives other mist, and other flaws
+  seeds: SeedCount = 1,   // compare the means of this many seeds, from --seed up
   fps: FrameRate = 30,    // frames for each second
   pixels: Pixels = 800,   // the longer side of a frame
   skip: Size = 0,         // seconds to wait before the first frame
@@ -31,6 +33,7 @@ data Options {
   no_frames: Bool,        // write only the yield tables
 }
   where skip < seconds, "--skip has to be less than --seconds",
+    seed <= Int.max_value() - (seeds - 1), "--seeds would run past the largest seed",
     not follow or at is none, "--at can't be used with --follow",
     at is none or view is not none, "--at needs --view",
     not follow or view is not none, "--follow needs --view",
@@ -42,6 +45,7 @@ Options is cli.Cli {
 
 type DesignFiles = List<cli.File> where it.size > 0
 type Seconds = Int where 1 <= it <= 3600
+type SeedCount = Int where 1 <= it <= 1000
 
 // A frame's name has six digits.
 const most_frames = 999_999
@@ -132,12 +136,16 @@ fn wait_for_turn(folder: Path) -> io.Lock? {
   io.lock("{folder}/") catch io.Error { reason: :unsupported, .. } { none }
 }
 
-fn run_trial(trial: Trial, options: Options) -> Outcome {
+fn dry_world(design: Design, options: Options, seed: Int) -> World {
+  World(Surface(design, seed), Weather { mist: options.mist, drying: options.drying, seed })
+}
+
+// Runs and films the first seed, saves its files, and returns its totals and its followed drop.
+fn run_first_seed(trial: Trial, options: Options) -> (Tally, Catch?) {
   folder: Path = "{options.out.path()}/{trial.name}"
   io.make_folders(folder)
 
-  weather = Weather { mist: options.mist, drying: options.drying, seed: options.seed }
-  var state = World(Surface(trial.design, options.seed), weather)
+  var state = dry_world(trial.design, options, options.seed)
   timing = Timing {
     seconds: options.seconds,
     skip: options.skip,
@@ -176,7 +184,22 @@ fn run_trial(trial: Trial, options: Options) -> Outcome {
 
   io.save("{folder}/yield.csv", yields.history(tallies))
   _ = take turn
-  Outcome { name: trial.name, runs: [Tally.of(state)], best_catch }
+  (Tally.of(state), best_catch)
+}
+
+fn run_unfilmed(design: Design, options: Options, seed: Int) -> Tally {
+  var state = dry_world(design, options, seed)
+  for _ in 0..options.seconds * ticks_per_second { state.tick() }
+  Tally.of(state)
+}
+
+fn run_trial(trial: Trial, options: Options) -> Outcome {
+  (first, best_catch) = run_first_seed(trial, options)
+  later = parallel.filled_by(
+    options.seeds - 1,
+    at => run_unfilmed(trial.design, options, options.seed + at + 1),
+  )
+  Outcome { name: trial.name, runs: [first] + later, best_catch }
 }
 
 fn run(options: Options) {
@@ -185,8 +208,9 @@ fn run(options: Options) {
 
   var outcomes = List<Outcome>()
   for trial in read_trials(options) { outcomes.push(run_trial(trial, options)) }
+  seeds_note = yields.seeds_note(options.seed, options.seeds)
   ending: Text = if options.follow { yields.followed_drops(outcomes) } else { "" }
-  io.write_stdout(yields.comparison(outcomes) + ending)
+  io.write_stdout(yields.comparison(outcomes) + seeds_note + ending)
 }
 
 fn main() -> u8 {

@@ -673,3 +673,160 @@ test "the film follows the drop that's printed, to where it reaches the gutter" 
     expect moving[58 + 15..] == still[58 + 15..] and moving[40] != still[40]
   })
 }
+
+fn averaged(first: Int, last: Int, rows: [Str], drop_lines: [Str] = []) -> CommandResult {
+  note = "Each row is the mean of seeds {first} to {last}. The saved files are of seed {first}."
+  followed(rows, [note[..]] + drop_lines)
+}
+
+const shower = "--out out --seconds 10 --mist 300"
+
+test "--seeds prints each surface's means, and says which seeds they're of" with scenarios {
+  with_tool(() => {
+    write_file("pane.txt", "size 8 8\n")
+    write_file("net.txt", "size 8 8\nmesh 2 0.5\n")
+    expect run_command("pane.txt net.txt {shower} --no-frames --seeds 5") == averaged(1, 5, [
+      "surface   caught  on surface  evaporated    lost  collected  yield",
+      "net      130,212      15,266       1,573  16,998     96,375  50.2%",
+      "pane     110,512      14,410       2,512       0     93,590  48.7%",
+    ])
+    expect run_command("pane.txt -o o --no-frames --seconds 2 --seed -3 --seeds 2")
+      == averaged(-3, -2, [
+        "surface  caught  on surface  evaporated  lost  collected  yield",
+        "pane      5,572       4,927         645     0          0   0.0%",
+      ])
+    expect_comparison("net.txt --seconds 10 --mist 300 --seeds 1", [
+      "surface   caught  on surface  evaporated   lost  collected  yield",
+      "net      130,159      17,419       1,630  4,738    106,372  55.4%",
+    ])
+  })
+}
+
+test "surfaces are ranked by all the seeds, and their --follow lines come in that order"
+    with scenarios {
+  with_tool(() => {
+    write_file("left.txt", "size 8 8\ngutter 0 4\n")
+    write_file("right.txt", "size 8 8\ngutter 4 8\n")
+    command = "left.txt right.txt {shower} --no-frames --seed 2"
+    rows = [
+      "surface   caught  on surface  evaporated    lost  collected  yield",
+      "left     110,685      15,880       2,492  43,463     48,850  25.4%",
+      "right    110,685      15,880       2,492  48,850     43,463  22.6%",
+    ]
+    expect run_command("{command} --seeds 3") == averaged(2, 4, rows)
+
+    alone = run_command("{command} --view 4x3 --follow").stdout
+    [.., better, worse] = alone.lines() else panic("each has a line")
+    expect better.starts_with("right: ") and worse.starts_with("left: ")
+    expect run_command("{command} --view 4x3 --follow --seeds 3")
+      == averaged(2, 4, rows, [worse, better])
+  })
+}
+
+test "the frames, yield.csv and the followed drop are those of the first seed" with scenarios {
+  with_tool(() => {
+    write_file("net.txt", "size 8 8\nmesh 2 0.5\n")
+    command = "net.txt --seconds 10 --mist 300 --skip 8 --fps 2 --pixels 64 --view 4x3 --follow"
+    rows = [
+      "surface   caught  on surface  evaporated    lost  collected  yield",
+      "net      130,398      17,180       1,563  19,029     92,626  48.2%",
+    ]
+    expect run_command("{command} --out out --seeds 3")
+      == averaged(1, 3, rows, ["net: drop of 9,603 nl collected at 8.63 s"])
+
+    _ = run_command("{command} --out alone")
+    expect frames_of("out/net").size == 4 and frames_of("out/net") == frames_of("alone/net")
+    expect yield_table("out/net") == yield_table("alone/net")
+  })
+}
+
+// The nearest to the mean of what evaporated, 1,568.5, would make the parts 1 nl too much.
+test "a row of means adds up, even where the nearest amounts wouldn't" with scenarios {
+  with_tool(() => {
+    write_file("net.txt", "size 8 8\nmesh 2 0.5\n")
+    expect run_command("net.txt {shower} --no-frames --seeds 2") == averaged(1, 2, [
+      "surface   caught  on surface  evaporated    lost  collected  yield",
+      "net      130,528      17,094       1,568  19,022     92,844  48.4%",
+    ])
+  })
+}
+
+fn row_of(name: Str, run: CommandResult) -> List<Text> {
+  line = run.stdout.lines().first_where(each => each.starts_with(name)) else panic("it's listed")
+  line.words().map(word => word.replace(",", ""))
+}
+
+test "a row is the mean of what each seed gives alone, whatever else is run or filmed"
+    with scenarios {
+  with_tool(() => {
+    (first, count) = each((-1, 4), (Int.max_value() - 2, 3), (Int.min_value(), 2))
+    weather = "--seconds 3 --mist 1000 --drying 40 --slope 70"
+    var runs = List<List<Int>>()
+    for at in 0..count {
+      _ = run_command("wax.txt -o alone {weather} --no-frames --seed {first + at}")
+      runs.push(numbers_in(yield_table("alone/wax").lines()[3]))
+    }
+
+    options = "{weather} --seed {first} --seeds {count}"
+    run = run_command("wax.txt -o o {options} --no-frames")
+    expect run.stdout.contains("seeds {first} to {first + (count - 1)}.")
+    row = row_of("wax", run)
+    for at, column in [2, 3, 4, 6, 5] {
+      amount = row[at + 1].to_int() else panic("it's a number")
+      expect (count * amount - runs.sum(totals => totals[column])).abs() < count
+    }
+
+    percent = F64(100 * runs.sum(totals => totals[5])) / F64(count * 75_000)
+    expect row[6] == "{percent.to_fixed(1)}%"
+
+    filming = "--skip 2 --fps 1 --slow 2 --pixels 16 --view 2x2 --follow"
+    expect row_of("wax", run_command("glass.txt wax.txt -o o {options} {filming}")) == row
+  })
+}
+
+test "there may be 1000 seeds, and without mist they have no yield" with scenarios {
+  with_tool(() => {
+    write_file("pane.txt", "size 1 1\n")
+    write_file("net.txt", "size 1 1\nmesh 1 0.5\n")
+    options = "--out out --no-frames --seconds 1 --mist 0 --seeds 1000"
+    expect run_command("pane.txt net.txt {options}") == averaged(1, 1000, [
+      "surface  caught  on surface  evaporated  lost  collected  yield",
+      "pane          0           0           0     0          0      -",
+      "net           0           0           0     0          0      -",
+    ])
+  })
+}
+
+test "with several seeds, each surface's old frames are warned of just once" with scenarios {
+  with_tool(() => {
+    _ = leave_earlier_results("o/wax")
+    _ = leave_earlier_results("o/glass")
+    run = run_command("wax.txt glass.txt -o o --seconds 1 --no-frames --seeds 3")
+    expect run.exit_code == 0 and run.stderr == warning("o/wax") + warning("o/glass")
+  })
+}
+
+test "a mistake in --seeds is named, and changes nothing" with scenarios {
+  with_tool(() => {
+    earlier = leave_earlier_results("o/wax")
+    mistakes = [
+      "--seeds 0",
+      "--seeds -1",
+      "--seeds 1001",
+      "--seeds 2.5",
+      "--seeds five",
+      "--seeds",
+      "--seeds 99999999999999999999",
+      "--seed 9223372036854775807 --seeds 2",
+      "--seed 9223372036854774809 --seeds 1000",
+    ]
+    for mistake in mistakes {
+      for filming in ["", "--no-frames"] {
+        run = run_command("wax.txt glass.txt -o o --seconds 1 {filming} {mistake}")
+        expect run.exit_code == 2 and run.stdout == "" and run.stderr.lines()[0].contains("--seeds")
+      }
+    }
+
+    expect results_in("o/wax") == earlier and results_in("o/glass").table_text is none
+  })
+}

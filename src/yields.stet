@@ -130,3 +130,10 @@ pub fn comparison(outcomes: [Outcome]) -> Text {
   columns = unicode.format_table(rows, [:left, :right, :right, :right, :right, :right, :right])
   "{columns}\nWater is in nanoliters. Yield is the share of the mist that reached the gutter.\n"
 }
+
+// Returns the line that says which seeds were averaged, or nothing if there was only one.
+pub fn seeds_note(first: Int, count: Int) -> Text {
+  if count == 1 { return "" }
+  last = first + (count - 1)
+  "Each row is the mean of seeds {first} to {last}. The saved files are of seed {first}.\n"
+}
