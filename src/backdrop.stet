@@ -23,8 +23,15 @@ pub fn through_surface(
   color = rgb(0.2, 0.22, 0.24).mix(tint, 0.7 * coated)
   (warp, weft) = (thread_near(mesh, x), thread_near(mesh, y))
   (under, over) = if (warp.index + weft.index) % 2 == 0 { (warp, weft) } else { (weft, warp) }
-  beneath = under.drawn_on(behind, color * 0.7, pixel, has_wet_threads)
-  over.drawn_on(beneath, color, pixel, has_wet_threads)
+  beneath = under.drawn_on(behind, color * (0.85 - weave_shade(mesh, over)), pixel, has_wet_threads)
+  over.drawn_on(beneath, color * (0.85 + weave_shade(mesh, under)), pixel, has_wet_threads)
+}
+
+// Returns how much brighter a thread is for rising over `crossed`, or darker for dipping under it.
+// That fades to nothing halfway to the next crossing, where over and under change places.
+fn weave_shade(mesh: Mesh, crossed: Thread) -> F32 {
+  toward_halfway = crossed.offset / F32(mesh.pitch * cell_size / 2)
+  0.15 * (1.0 - toward_halfway * toward_halfway)
 }
 
 // A thread, as seen from a point that's `offset` from its axis.

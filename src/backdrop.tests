@@ -1,5 +1,6 @@
 import shading { gray }
 import ./design_file
+import ./surface { Design }
 
 test "threads are drawn just where they catch water" {
   surface = Surface(design_file.parse("size 3 3\nmesh 1.1 {each("0.1", "0.4", "0.5")}"))
@@ -33,4 +34,29 @@ test "no plain line shows between a patch that attracts and one that repels" {
   reds =
     [990, 1000, 1010].map(x => through_surface(surface, coatings, gray(1.0), F32(x), 500.0, 10.0).r)
   expect reds[0] < reds[1] < reds[2]
+}
+
+// Returns how green a thread's axis is every 10 micrometers, from one crossing to the next.
+fn along_thread(mesh: Mesh, is_upright: Bool, index: Int, is_wet: Bool) -> List<F32> {
+  surface = Surface(Design { ..design_file.parse("size 8 8"), mesh })
+  coatings = Coatings(surface.design)
+  first_axis = mesh.thread % 2 * 50
+  List.filled_by(10 * mesh.pitch + 1, at => {
+    (across, along) = (F32(first_axis + 100 * index * mesh.pitch), F32(first_axis + 10 * at))
+    (x, y) = if is_upright { (across, along) } else { (along, across) }
+    through_surface(surface, coatings, gray(1.0), x, y, 5.0, is_wet).g
+  })
+}
+
+test "a thread is shaded smoothly from over to under, with no seam halfway between crossings" {
+  mesh = each(Mesh { pitch: 20, thread: 5 }, Mesh { pitch: 30, thread: 2 })
+  (is_upright, index) = (each(true, false), each(1, 2))
+  levels = along_thread(mesh, is_upright, index, is_wet: each(true, false))
+
+  // This is the stretch between two crossings, which no other thread covers.
+  clear = levels[5 * mesh.thread + 1..10 * mesh.pitch - 5 * mesh.thread]
+  starts_over = is_upright == (index == 1)
+  fading = if starts_over { copy clear } else { clear.reversed() }
+  for at in 1..fading.size { expect 0.0 < fading[at - 1] - fading[at] < 0.001 }
+  expect fading[0] - fading[fading.size - 1] > 0.05
 }
