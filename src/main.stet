@@ -140,8 +140,32 @@ fn dry_world(design: Design, options: Options, seed: Int) -> World {
   World(Surface(design, seed), Weather { mist: options.mist, drying: options.drying, seed })
 }
 
+// Whether these are the totals of a design that's left by itself in the mist, with no camera.
+spec fn is_run_alone(tally: Tally, design: Design, options: Options, seed: Int) -> Bool {
+  world_after(design, options.mist, options.drying, seed, 60 * options.seconds) is some(state)
+    and state.is_fair()
+    and tally == Tally.of(state)
+}
+
+spec fn world_after(design: Design, mist: Mist, drying: Drying, seed: Int, ticks: Int) -> World? {
+  if ticks <= 0 { return before_any_tick(design, mist, drying, seed) }
+  after_another_tick(try world_after(design, mist, drying, seed, ticks - 1))
+}
+
+// Only claims call these two. To a proof, they give none if the call doesn't return.
+fn before_any_tick(design: Design, mist: Mist, drying: Drying, seed: Int) -> World? {
+  World(Surface(design, seed), Weather { mist, drying, seed })
+}
+
+fn after_another_tick(take state: World) -> World? {
+  state.tick()
+  state
+}
+
 // Runs and films the first seed, saves its files, and returns its totals and its followed drop.
 fn run_first_seed(trial: Trial, options: Options) -> (Tally, Catch?) {
+  claim if succeeds { is_run_alone(result.0, trial.design, options, options.seed) }
+
   folder: Path = "{options.out.path()}/{trial.name}"
   io.make_folders(folder)
 
@@ -166,7 +190,11 @@ fn run_first_seed(trial: Trial, options: Options) -> (Tally, Catch?) {
   }
 
   var tallies = List<Tally>(), best_catch: Catch? = none
-  for tick in 1..=timing.last_tick() {
+  for tick in 1..timing.last_tick() + 1 {
+    invariant world_after(trial.design, options.mist, options.drying, options.seed, tick - 1)
+        is some(alone)
+      and identical(alone, state)
+
     state.tick()
     if tick % ticks_per_second == 0 { tallies.push(Tally.of(state)) }
     best_catch = following.best_catch(best_catch, state, timing.skipped_ticks())
@@ -188,12 +216,27 @@ fn run_first_seed(trial: Trial, options: Options) -> (Tally, Catch?) {
 }
 
 fn run_unfilmed(design: Design, options: Options, seed: Int) -> Tally {
+  claim is_run_alone(result, design, options, seed)
+
   var state = dry_world(design, options, seed)
-  for _ in 0..options.seconds * ticks_per_second { state.tick() }
+  for ticks in 0..options.seconds * ticks_per_second {
+    invariant world_after(design, options.mist, options.drying, seed, ticks) is some(alone)
+      and identical(alone, state)
+
+    state.tick()
+  }
+
   Tally.of(state)
 }
 
 fn run_trial(trial: Trial, options: Options) -> Outcome {
+  // Each seed is run once, and gives just what it does alone.
+  claim if succeeds {
+    result.runs.size == options.seeds and every at, tally in result.runs {
+      is_run_alone(tally, trial.design, options, options.seed + at)
+    }
+  }
+
   (first, best_catch) = run_first_seed(trial, options)
   later = parallel.filled_by(
     options.seeds - 1,

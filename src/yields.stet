@@ -1,6 +1,7 @@
 // The tables that say where each surface's water went.
 import unicode
 import ./following { Catch }
+import ./rounding { divide_parts, nearest }
 import ./world { World }
 
 // A surface's totals so far, in nanoliters.
@@ -54,16 +55,37 @@ data Mean { caught: Int, on_surface: Int, evaporated: Int, lost: Int, collected:
 
 fn Mean.of(runs: [Tally]) -> Mean {
   require runs.size > 0
+  claim result.caught == result.on_surface + result.evaporated + result.lost + result.collected
+  claim result.caught == nearest(runs.sum(run => run.caught), runs.size)
 
-  [on_surface, evaporated, lost, collected] = divide_parts(
-    [
-      runs.sum(run => run.on_surface),
-      runs.sum(run => run.evaporated),
-      runs.sum(run => run.lost),
-      runs.sum(run => run.collected),
-    ],
-    runs.size,
+  // No part is out by a whole nanoliter, so water that no run had is never shown.
+  claim (result.on_surface * runs.size - runs.sum(run => run.on_surface)).abs() < runs.size
+  claim (result.evaporated * runs.size - runs.sum(run => run.evaporated)).abs() < runs.size
+  claim (result.lost * runs.size - runs.sum(run => run.lost)).abs() < runs.size
+  claim (result.collected * runs.size - runs.sum(run => run.collected)).abs() < runs.size
+
+  // Each part is the nearest to its mean, unless that wouldn't add up.
+  spec best = (
+    nearest(runs.sum(run => run.on_surface), runs.size),
+    nearest(runs.sum(run => run.evaporated), runs.size),
+    nearest(runs.sum(run => run.lost), runs.size),
+    nearest(runs.sum(run => run.collected), runs.size),
   )
+  claim if best.0 + best.1 + best.2 + best.3 == result.caught {
+    (result.on_surface, result.evaporated, result.lost, result.collected) == best
+  }
+
+  totals = [
+    runs.sum(run => run.on_surface),
+    runs.sum(run => run.evaporated),
+    runs.sum(run => run.lost),
+    runs.sum(run => run.collected),
+  ]
+  prove runs.sum(run => run.caught) == totals[0] + totals[1] + totals[2] + totals[3]
+  prove totals.sum() == totals[0] + totals[1] + totals[2] + totals[3]
+  shares = divide_parts(totals, runs.size)
+  prove shares.sum() == shares[0] + shares[1] + shares[2] + shares[3]
+  [on_surface, evaporated, lost, collected] = shares
   Mean {
     caught: on_surface + evaporated + lost + collected,
     on_surface,
@@ -71,24 +93,6 @@ fn Mean.of(runs: [Tally]) -> Mean {
     lost,
     collected,
   }
-}
-
-// Rounding each part by itself could make or lose water. So the whole is rounded to the nearest,
-// and the parts with the largest remainders go up, as many as it takes to match it.
-fn divide_parts(parts: [Int; 4], count: Int) -> [Int; 4] {
-  require count > 0
-
-  left_over = parts.sum(part => part.floor_mod(count))
-  spare = (2 * left_over + count) / (2 * count)
-  var shares = parts
-  for at, part in parts {
-    remainder = part.floor_mod(count)
-    ahead = parts[..at].count(other => other.floor_mod(count) >= remainder)
-      + parts[at + 1..].count(other => other.floor_mod(count) > remainder)
-    shares[at] = part.floor_div(count) + if ahead < spare { 1 } else { 0 }
-  }
-
-  shares
 }
 
 // `runs` has each seed's final totals, and `best_catch` is that of the first seed.
