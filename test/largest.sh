@@ -35,3 +35,18 @@ cmp whole.csv out/fine/yield.csv
 [ "$(ls out/fine/frame-*.ppm | wc -l)" -eq 960 ]
 grep -q '^fine: drop of 3,633 nl collected at 3600.00 s$' printed
 [ "$(tail -n 1 printed)" = 'level: no drop collected' ]
+
+# The most seeds, ending on the largest. The files are the first seed's, and the row adds up.
+printf 'size 4 4\ngutter 0 3\n' > small.txt
+storm='small.txt --seconds 2 --mist 1000 --no-frames --seed 9223372036854774808'
+"$PROGRAM" $storm --out alone
+"$PROGRAM" $storm --out out --seeds 1000 > printed
+cmp alone/small/yield.csv out/small/yield.csv
+grep -q '^Each row is the mean of seeds 9223372036854774808 to 9223372036854775807\.' printed
+tr -d , < printed | awk 'NR == 2 { ok = $2 == $3 + $4 + $5 + $6 && $6 > 0 } END { exit !ok }'
+
+# A count that's refused doesn't even make the folder.
+status=0
+"$PROGRAM" small.txt --out refused --seeds 1001 || status=$?
+[ "$status" -eq 2 ]
+[ ! -e refused ]
