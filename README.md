@@ -41,6 +41,7 @@ from two machines, it can't tell, so give each run its own `--out` there.
 | `--drying` | 6 | 0 to 1000 | Nanoliters a second, from each millimeter of a drop's radius |
 | `--slope` | the design's | 0 to 90 | Degrees from level, for every surface |
 | `--seed` | 1 | | Chooses the mist, and the small flaws that make drops meander |
+| `--seeds` | 1 | 1 to 1000 | Compare the means of this many seeds, from `--seed` up |
 | `--fps` | 30 | 1 to 60 | Frames a second. Motion is smoothest if it divides 60 |
 | `--pixels` | 800 | 16 to 4096 | The longer side of a frame |
 | `--skip` | 0 | | Seconds to wait before filming |
@@ -54,17 +55,43 @@ from two machines, it can't tell, so give each run its own `--out` there.
 that's laid back in a level wind would meet less.
 
 Water runs off in waves, so compare surfaces over a minute or more. Even then, two or three points
-of yield can come from the seed, so **a close comparison needs several seeds**: average each
-surface's yield over them. With one seed, all surfaces have the same flaw at the same place, which
-may happen to suit one design better. Two mirror images that differ by 1.8 points at seed 1 are
-within 0.2 over seeds 1 to 200, which `slow/mirror.sh` repeats. The numbers come from a simple model
-that's tuned to look right, and don't predict what a real collector would yield.
+of yield can come from the seed, so **a close comparison needs several seeds**, as shown below. The
+numbers come from a simple model that's tuned to look right, and don't predict what a real collector
+would yield.
 
 A run's time grows with area × mist × seconds: a sample surface takes about 10 seconds to film at the
 defaults, and one that's 500 mm square takes about 30 seconds for each second of mist. Each thousand
 patches or polygon corners adds 5 to 8 seconds at the start, on a surface that's 200 mm square.
 
 It exits with 2 for a mistake in an option or a design, and with 3 if it can't write its output.
+
+## Settle a close comparison
+With one seed, all surfaces have the same flaw at the same place, which may happen to suit one
+design better. At the defaults, glass beats the beetle at seed 1, by 36.9% to 36.6%. `--seeds` runs
+every surface at several seeds in a row, starting with `--seed`:
+
+    tmp/main surfaces/glass.txt surfaces/beetle.txt --out out --no-frames --seeds 12
+
+Over twelve, the beetle wins:
+
+    surface     caught  on surface  evaporated     lost  collected  yield
+    beetle   1,355,941     201,326     108,492  125,830    920,293  37.4%
+    glass    1,405,850     379,675     117,999   40,667    867,509  35.3%
+
+    Water is in nanoliters. Yield is the share of the mist that reached the gutter.
+    Each row is the mean of seeds 1 to 12. The saved files are of seed 1.
+
+Each amount is the mean of that surface's runs, to the nearest nanoliter, with a half going up.
+Where the parts then wouldn't add up to what was caught, one or two are rounded the other way. The
+yield is all the runs' collected water as a share of all their mist.
+
+Only the first seed is filmed. The frames, `yield.csv` and the followed drops are just what the same
+command gives without `--seeds`. The later seeds are run side by side, one on each core, and each
+needs its own memory, which is about 300 MB for a surface that's 500 mm square, in thin mist. The
+example takes about 15 seconds on four cores.
+
+Two mirror images that differ by 1.8 points at seed 1 are within 0.2 over seeds 1 to 200, which
+`slow/mirror.sh` repeats.
 
 ## Film a close-up
 The picture is the surface, and below it the gutter's strip, which is an eighth as tall. `--view`
@@ -166,6 +193,12 @@ touch merge.
 - **Mist that blows around.** The holes are just where the weave has them. The percentage that blows
   around follows the rule above, and of two surfaces of one size, it's never lower for the one with
   less hole. Turning that share of the mist away is only tested.
+- **Several seeds.** A surface gets one run for each seed. Filmed or not, each run ends with the
+  totals that its design, the weather and that seed give alone. A row of means adds up, what it
+  caught is the nearest nanoliter to the mean, and each part is less than a nanoliter from its own.
+  If the nearest parts would add up, the row has just those. Which parts give way otherwise, the
+  yield, the ranking, the printed text and that the saved files are the first seed's are only
+  tested.
 - **Footage.** With `--no-frames`, a run never asks for a file to be removed. That it writes no
   frames and warns of old ones, and that an unfinished film has no table, are only tested, with
   kills, power cuts, disk faults and two runs at once.
@@ -182,7 +215,7 @@ touch merge.
   that holds it. What's drawn for that moment is only tested.
 
 The rest is only tested: reading designs and options, the shapes of patches, beads and trails, the
-flaws that a seed gives, that a yield doesn't depend on the other surfaces or on filming, that a
-mesh with no holes yields just what its pane does, the pictures, with their close-ups and the drops
-that are leaving, and the files. The proofs are about steps that finish, and don't show that one
-will. Overflow and indexes are checked at run time.
+flaws that a seed gives, that each surface is given its own design and its own row, that a mesh with
+no holes yields just what its pane does, the pictures, with their close-ups and the drops that are
+leaving, and the files. The proofs are about steps that finish, and don't show that one will.
+Overflow and indexes are checked at run time.
