@@ -1,5 +1,4 @@
 // Divides the parts of a total into whole numbers that still add up.
-import arrays
 
 // The whole number that's nearest to `total / count`, with a half going up.
 pub spec fn nearest(total: Int, count: Int) -> Int { (2 * total + count).floor_div(2 * count) }
@@ -18,8 +17,8 @@ pub fn divide_parts(parts: [Int; 4], count: Int) -> [Int; 4] {
     every at in 0..4 { result[at] == nearest(parts[at], count) }
   }
 
-  wholes = arrays.map(parts, part => part.floor_div(count))
-  remainders = arrays.map(parts, part => part.floor_mod(count))
+  wholes = four_of(at => parts[at].floor_div(count))
+  remainders = four_of(at => parts[at].floor_mod(count))
   spare = (2 * remainders.sum() + count) / (2 * count)
   extra = one_each_to_largest(remainders, spare)
   proof {
@@ -39,7 +38,7 @@ pub fn divide_parts(parts: [Int; 4], count: Int) -> [Int; 4] {
     }
   }
 
-  arrays.filled_by(at => wholes[at] + extra[at])
+  four_of(at => wholes[at] + extra[at])
 }
 
 // The nearest is one more for each halfway point that the remainder reaches.
@@ -61,9 +60,11 @@ fn one_each_to_largest(numbers: [Int; 4], count: Int) -> [Int; 4] {
     }
   }
 
-  arrays.filled_by(at => {
+  four_of(at => {
     ahead = numbers[..at].count(other => other >= numbers[at])
       + numbers[at..].count(other => other > numbers[at])
     if ahead < count { 1 } else { 0 }
   })
 }
+
+inline fn four_of(item: fn(Int) -> Int) -> [Int; 4] { [item(0), item(1), item(2), item(3)] }
