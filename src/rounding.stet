@@ -29,12 +29,10 @@ pub fn divide_parts(parts: [Int; 4], count: Int) -> [Int; 4] {
     nearest_by_remainder(parts.sum(), wholes.sum(), remainders.sum(), count)
     nearest_by_remainder(remainders.sum(), 0, remainders.sum(), count)
     prove spare == nearest(remainders.sum(), count)
-    prove every at in 0..4 { extra[at] == 0 or remainders[at] > 0 } by { cases at }
+    prove every at in 0..4 { extra[at] == 0 or remainders[at] > 0 }
     prove every at in 0..4 {
       (wholes[at] + extra[at]) * count - parts[at]
         == if extra[at] == 1 { count - remainders[at] } else { -remainders[at] }
-    } by {
-      cases at
     }
   }
 
