@@ -176,11 +176,13 @@ touch merge.
   step, taking each as a circle.
 - **Merging.** It changes the drops only by making one drop of two that touch. The new drop holds
   exactly the sum of its parts, and is centered on their water to within a micrometer.
-- **Holding.** A drop that doesn't outweigh its grip, once that step's mist and drying have reached
-  it, ends the whole step in the same place, unless it touched another drop and merged. Mist and
-  drying don't move a drop. One that does outweigh its grip runs downhill or leaves the surface.
-- **Weight and grip.** They follow the rules in NOTES.md, which `src/holding.stet` states apart from
-  the code. Which coating and how fresh a trail is at each spot is only tested.
+- **Holding.** Mist and drying don't move a drop. After them, one that doesn't outweigh its grip
+  ends the step in the same place, unless it touched another drop and merged. One that does outweigh
+  it runs downhill or leaves the surface. One with no thread beneath it falls through a mesh, even a
+  level one.
+- **Weight and grip.** A drop's weight is its water times the sine of the slope. Its grip is its
+  width times the mean grip of the solid surface beneath it, and a fresh trail grips 45% less. Which
+  coating is at each spot, and how fresh a trail is there, are only tested.
 - **Collected and lost.** In each step, the collected total grows by the water of just the drops
   that broke loose and crossed the bottom edge above the gutter. The lost total grows by that of the
   drops that crossed an edge anywhere else, or had no thread beneath them. A level surface
@@ -194,28 +196,30 @@ touch merge.
   around follows the rule above, and of two surfaces of one size, it's never lower for the one with
   less hole. Turning that share of the mist away is only tested.
 - **Several seeds.** A surface gets one run for each seed. Filmed or not, each run ends with the
-  totals that its design, the weather and that seed give alone. A row of means adds up, what it
-  caught is the nearest nanoliter to the mean, and each part is less than a nanoliter from its own.
-  If the nearest parts would add up, the row has just those. Which parts give way otherwise, the
-  yield, the ranking, the printed text and that the saved files are the first seed's are only
-  tested.
-- **Footage.** With `--no-frames`, a run never asks for a file to be removed. That it writes no
+  totals that its design, the weather and that seed give alone. That the saved files are the first
+  seed's is only tested.
+- **Means.** A row of means adds up. What was caught is rounded to the nearest nanoliter. So are the
+  other four amounts, if the row then adds up, and they're always less than a nanoliter from the
+  true mean. Which of them are rounded the other way, the yield, the ranking and the printed text
+  are only tested.
+- **Footage.** `--no-frames` removes no file, though it replaces `yield.csv`. That it writes no
   frames and warns of old ones, and that an unfinished film has no table, are only tested, with
   kills, power cuts, disk faults and two runs at once.
-- **The followed drop.** The drops that a step records as collected hold just what the gutter gained
-  in it. Of those and the best so far, the one that's chosen is the largest, then the earliest, then
-  the leftmost, and none is chosen in a skipped step. A merged drop has the identity of its larger
-  part. That no two drops share an identity, that the camera follows the drop that's printed, and
-  the printed line itself are only tested.
-- **Framing.** A view slides only if it would cross the picture's edge, and then just inside. The
-  rule that aims the camera puts a given point in the middle half of the frame, unless the view is
-  against that edge. That the point is the drop's center, and that the camera glides, are only
-  tested.
-- **Slow motion.** Frame k is given the moment k / (fps × N) seconds after the skip, in the step
-  that holds it. What's drawn for that moment is only tested.
+
+Three of the camera's rules are proved by themselves. That a film uses them with your options, and
+that its frames show what they say, is only tested.
+
+- **The followed drop.** Each step lists the drops that it collected, and their water adds up to
+  what the gutter gained. The rule picks the largest of those listed, then the earliest, then the
+  leftmost, and none from the skipped seconds. That the camera stays with that drop through its
+  mergers, and the printed line, are only tested.
+- **Framing.** A view slides only if it would cross the picture's edge, and then just inside. A
+  point that's followed is kept in the middle half of the frame, unless the view is against that
+  edge. That the point is the drop's center, and that the camera glides, are only tested.
+- **Slow motion.** With `--slow N`, frame k is of the moment k / (fps × N) seconds after the skip.
 
 The rest is only tested: reading designs and options, the shapes of patches, beads and trails, the
 flaws that a seed gives, that each surface is given its own design and its own row, that a mesh with
 no holes yields just what its pane does, the pictures, with their close-ups and the drops that are
-leaving, and the files. The proofs are about steps that finish, and don't show that one will.
-Overflow and indexes are checked at run time.
+leaving, and the files. The proofs don't show that a run will finish. Overflow and indexes are
+checked at run time.
