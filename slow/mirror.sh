@@ -1,22 +1,14 @@
 #!/bin/sh
-# Checks that mirror images average within 1.5 points of each other over seeds 1 to 200.
+# Checks that mirror images have about the same mean yield, over many seeds.
 # It takes minutes, so the gate doesn't run it: PROGRAM=$PWD/tmp/main slow/mirror.sh
 set -eu
+. "$(dirname "$0")/../test/mirror_helpers.sh"
 
 work=$(mktemp -d)
 trap 'rm -rf "$work"' EXIT
 cd "$work"
 
-printf 'size 24 24\nmesh 2 0.4\ngutter 0 12\n' > left.txt
-printf 'size 24 24\nmesh 2 0.4\ngutter 12 24\n' > right.txt
-seq 1 200 | xargs -P 4 -I SEED \
-  "$PROGRAM" left.txt right.txt --out SEED --no-frames --seconds 60 --seed SEED > /dev/null
-
-mean_yield() {
-  awk -F, '$1 == 60 { total += 100 * $6 / $2; runs++ } END { print total / runs }' ./*/"$1"/yield.csv
-}
-
-left=$(mean_yield left)
-right=$(mean_yield right)
-echo "left $left%, right $right%"
-awk -v left="$left" -v right="$right" 'BEGIN { exit !(left - right <= 1.5 && right - left <= 1.5) }'
+gentle='size 8 8\nslope 5'
+expect_within 3.5 "$gentle" 'gutter 0 4' 'gutter 4 8' --seconds 10 --mist 1000 --seeds 1000
+expect_within 3.5 "$gentle" 'gutter 0 4' 'gutter 4 8' --seconds 120 --seeds 1000
+expect_within 1.5 'size 24 24\nmesh 2 0.4' 'gutter 0 12' 'gutter 12 24' --seconds 60 --seeds 200

@@ -830,3 +830,15 @@ test "a mistake in --seeds is named, and changes nothing" with scenarios {
     expect results_in("o/wax") == earlier and results_in("o/glass").table_text is none
   })
 }
+
+test "seed 1 keeps its numbers, even where they favor the left" with scenarios {
+  with_tool(() => {
+    write_file("left.txt", "size 8 8\nslope 5\ngutter 0 4\n")
+    write_file("right.txt", "size 8 8\nslope 5\ngutter 4 8\n")
+    expect_comparison("left.txt right.txt --seconds 30 --mist 1000", [
+      "surface     caught  on surface  evaporated     lost  collected  yield",
+      "left     1,129,230       5,475       4,633  220,658    898,464  46.8%",
+      "right    1,129,230       5,475       4,633  898,464    220,658  11.5%",
+    ])
+  })
+}
