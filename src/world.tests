@@ -382,3 +382,65 @@ test "in any weather, a tick's record says what became of each drop" (
       == world.departures.filter(each => each.is_collected).sum(each => each.to.water)
   }
 }
+
+type Width = Int where 10 <= it <= 90
+type Thousandths = Int where 0 <= it < 1000
+type Droplet = Int where 1 <= it <= 600
+
+// Returns the drops that these make on a level pane, in order from the top left.
+fn merged_on(width: Width, drops: [Drop], seed: Int) -> List<(Int, Int, Int)> {
+  surface = Surface(Design { ..pane_of(width, 30), slope: 0 }, seed)
+  var world = World(surface, Weather { mist: 0, drying: 0, seed })
+  for each in drops { world.add(each) }
+  world.tick()
+  world.drops.map(each => (each.y, each.x, Int(each.water))).sorted()
+}
+
+test "over a few seeds, the mirror image of any drops merges into the mirror image of theirs" (
+  width: Width,
+  spots: [(Thousandths, Thousandths, Droplet); 12],
+) {
+  last = 100 * width - 1
+  drops = spots.map(((x, y, water)) => Drop(x * width / 10, 3 * y, water))
+  mirrored = drops.map(each => Drop(last - each.x, each.y, each.water))
+  direct = [1, 2, 3, 4].map(seed => merged_on(width, drops, seed))
+  reflected = [1, 2, 3, 4].map(
+    seed => merged_on(width, mirrored, seed).map(((y, x, water)) => (y, last - x, water)).sorted()
+  )
+  expect direct.sorted() == reflected.sorted()
+}
+
+// Whether these add up to within four standard errors of 0, and aren't all 0.
+fn is_chance(amounts: [Int]) -> Bool {
+  amounts.sum().pow(2) < 16 * amounts.sum(each => each * each)
+}
+
+test "over many seeds, mist gathers no further to one side than to the other" {
+  set_time_limit(120s)
+  design = each("size 3 1", "size 2.1 2", "size 4.4 1\nattract all", "size 3 1\nmesh 1 0.6")
+  moments = List.filled_by(600, at => {
+    var world = world_of("{design}\nslope 0", mist: 1000, drying: 6, seed: at + 1)
+    world.run(90)
+    world.drops.sum(each => each.water * (2 * each.x + 1 - world.surface.width()))
+  })
+
+  expect is_chance(moments)
+}
+
+test "over many seeds, a drop goes around what's straight ahead as often one way as the other" {
+  set_time_limit(120s)
+  (water, obstacle) = each(
+    (9000, "size 6 6\nrepel rect 2.5 3 1 3"),
+    (60_000, "size 6 8\nrepel rect 2 4 2 4"),
+    (60_000, "size 6 8\nattract all\nplain rect 2 4 2 4"),
+    (400_000, "size 6 4\nrepel rect 1 0 4 4"),
+  )
+  turns = List.filled_by(2000, at => {
+    var world = world_of(obstacle, seed: at + 1)
+    world.add(Drop(3000, 1500, water))
+    world.tick()
+    world.drops.first_where(each => each.speed > 0)?.heading.sign() else panic("it's running")
+  })
+
+  expect is_chance(turns)
+}
