@@ -1,11 +1,7 @@
 # Notes
 
 ## Open questions about the spec
-1. Means that are each rounded to the nearest nanoliter don't always add up, and rule 1 says that a
-   row has to. `size 8 8` with `mesh 2 0.5`, at `--seconds 10 --mist 300 --seeds 2`, catches a mean
-   of 130,528 nl, but its parts, of 17,093.5, 1,568.5, 19,022 and 92,844, would round to 130,529. So
-   in just such rows, one or two parts are rounded the other way, and here 1,568.5 is printed as
-   1,568. Would you rather have every amount at its nearest, in a row that may be off by 1 or 2 nl?
+None.
 
 ## Rules that must always hold
 1. Every unit of water that was caught is on the surface, evaporated, collected or lost over an edge.
@@ -20,7 +16,7 @@
 8. Of two surfaces of one size, the one with less hole never has less mist blow around it.
 9. No surface catches more than the mist that blew toward it.
 10. A finished run never leaves a table beside another run's frames without saying so.
-11. With seed 1, the flaws stay where they've always been, since the owner's yield tables rest on
+11. With seed 1, every yield table stays as it has always been, since the owner's results rest on
     them.
 12. No camera option changes the water.
 13. A close-up shows the drops that the whole picture has at that place and moment, at their true
@@ -28,6 +24,7 @@
 14. The followed drop is the one that the printed line describes.
 15. Each run in a mean is exactly the run that its seed gives alone.
 16. A surface's row doesn't depend on the other surfaces, or on how it's filmed.
+17. Over many seeds, neither left nor right is favored.
 
 ## Other rules
 - Water is counted from the moment that the surface, or a drop on it, catches it. Mist that blows
@@ -54,6 +51,9 @@
 - Surfaces of the same size meet the same specks of mist.
 - Each square millimeter has a flaw, which draws running drops a little more or less. It depends
   only on the seed and on how far it is from the top left corner. Every seed's are equally strong.
+- Each seed has a hand, left or right, and the two make mirror-image choices: which of two drops
+  gets a speck that touches both, which drops merge first, and which way a drop turns on a tie.
+  Seeds 1 and 2 have one hand each, as do 3 and 4, and so on. Seed 1's is the left.
 - A drop leaves when its center crosses an edge. It's lost if that's a side, or the bottom beside
   the gutter. A drop with no thread beneath it falls through a mesh, and is lost too.
 - In the picture, a drop that has left speeds up as it goes. One that's collected sinks into the

@@ -1,5 +1,6 @@
 // Finds the drops that touch, and merges them.
 import ./drop { Drop, are_apart, water_in }
+import ./hand { Hand }
 import ./merging { History, Merger, are_sound, gained }
 
 const bucket_side = 1024  // In micrometers. Most drops are much smaller than this.
@@ -7,8 +8,10 @@ const bucket_side = 1024  // In micrometers. Most drops are much smaller than th
 type Count = Int where it >= 1
 
 // Drops, indexed by a grid of square buckets. The outermost buckets also stand for all that's
-// beyond them.
+// beyond them. Columns start from the hand's edge, so that's the side where a search looks first.
 pub type Crowd {
+  hand: Hand,
+  width: Size,
   columns: Count,
   rows: Count,
   slots: List<Drop?>,  // A slot is emptied when its drop merges, and is skipped from then on.
@@ -23,25 +26,34 @@ pub type Crowd {
       every row in first_bucket(each.y, each.radius, @rows)..end_bucket(
         each.y, each.radius, @rows,
       ) {
-        every column in first_bucket(each.x, each.radius, @columns)..end_bucket(
-          each.x, each.radius, @columns,
-        ) {
+        every column in first_bucket(
+          @hand.from_edge(each.x, @width),
+          each.radius,
+          @columns,
+        )..end_bucket(@hand.from_edge(each.x, @width), each.radius, @columns) {
           @buckets[row][column].has(slot)
         }
       }
     }
   }
 
-fn Crowd.empty(width: Size, height: Size) -> Crowd {
+fn Crowd.empty(width: Size, height: Size, hand: Hand) -> Crowd {
   columns = width / bucket_side + 1
   rows = height / bucket_side + 1
-  Crowd { columns, rows, slots: [], buckets: List.filled(rows, List.filled(columns, List<Int>())) }
+  Crowd {
+    hand,
+    width,
+    columns,
+    rows,
+    slots: [],
+    buckets: List.filled(rows, List.filled(columns, List<Int>())),
+  }
 }
 
 // Indexes the drops as they are, so that each one's slot is its position in `drops`. The width and
-// height are those of the area where most of them are, and only affect the speed.
-pub fn Crowd.of(drops: [Drop], width: Size, height: Size) -> Crowd {
-  var crowd = Crowd.empty(width, height)
+// height are those of the area where most of them are. Others are still found.
+pub fn Crowd.of(drops: [Drop], width: Size, height: Size, hand: Hand) -> Crowd {
+  var crowd = Crowd.empty(width, height, hand)
   for each in drops { crowd.place(each) }
   crowd
 }
@@ -59,8 +71,8 @@ fn Crowd.place(edit self, new: Drop) {
   claim @slots == old @slots + [some(new)] and @mergers == old @mergers
 
   (top, bottom) = (first_bucket(new.y, new.radius, @rows), end_bucket(new.y, new.radius, @rows))
-  (left, right) =
-    (first_bucket(new.x, new.radius, @columns), end_bucket(new.x, new.radius, @columns))
+  x = @hand.from_edge(new.x, @width)
+  (left, right) = (first_bucket(x, new.radius, @columns), end_bucket(x, new.radius, @columns))
   for row in top..bottom {
     invariant @buckets.size == @rows
 
@@ -129,8 +141,8 @@ pub fn Crowd.find_touching(self, new: Drop) -> Int? {
   }
 
   (top, bottom) = (first_bucket(new.y, new.radius, @rows), end_bucket(new.y, new.radius, @rows))
-  (left, right) =
-    (first_bucket(new.x, new.radius, @columns), end_bucket(new.x, new.radius, @columns))
+  x = @hand.from_edge(new.x, @width)
+  (left, right) = (first_bucket(x, new.radius, @columns), end_bucket(x, new.radius, @columns))
   for row in top..bottom {
     invariant every r in top..row {
       every c in left..right { @is_bucket_clear(r, c, new) }
@@ -148,7 +160,8 @@ pub fn Crowd.find_touching(self, new: Drop) -> Int? {
     if @slots[slot] is some(other) and not are_apart(other, new) {
       near_when_touching(other, new)
       spec row = max(top, first_bucket(other.y, other.radius, @rows))
-      spec column = max(left, first_bucket(other.x, other.radius, @columns))
+      spec column =
+        max(left, first_bucket(@hand.from_edge(other.x, @width), other.radius, @columns))
       prove @buckets[row][column].has(slot)
     }
   }
@@ -220,7 +233,7 @@ fn Crowd.merge_in(edit self, new: Drop) {
 pub data Merged { drops: List<Drop>, mergers: List<Merger> }
 
 // Merges drops until none touches another.
-pub fn merge_touching(drops: [Drop], width: Size, height: Size) -> Merged {
+pub fn merge_touching(drops: [Drop], width: Size, height: Size, hand: Hand) -> Merged {
   claim water_in(result.drops) == water_in(drops)
   claim drop.none_touch(result.drops)
   claim merging.can_become(drops, result.drops)
@@ -229,7 +242,7 @@ pub fn merge_touching(drops: [Drop], width: Size, height: Size) -> Merged {
     every each in result.drops { each.is_within(width, height) }
   }
 
-  var crowd = Crowd.empty(width, height)
+  var crowd = Crowd.empty(width, height, hand)
   for at, each in drops {
     invariant water_in_slots(crowd.slots) == water_in(drops[..at])
     invariant all_apart(crowd.slots) and are_sound(crowd.mergers)

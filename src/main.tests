@@ -126,17 +126,22 @@ test "the default seed keeps the flaws that it has always had" with scenarios {
   })
 }
 
-test "other seeds keep their mist, so flaws change nothing until a drop runs" with scenarios {
+// A level pane that attracts all over, and doesn't dry, holds just the mist that reaches it.
+fn write_level(name: Str, side: Int) {
+  write_file("{name}.txt", "size {side} {side}\nslope 0\nattract all\n")
+}
+
+test "other seeds keep their mist" with scenarios {
   with_tool(() => {
-    write_file("level.txt", "size 6 6\nslope 0\nrepel all\nattract dots 3 0.8\n")
-    expect_comparison("level.txt --seconds 6 --mist 500 --seed 7", [
+    write_level("level", 6)
+    expect_comparison("level.txt --seconds 6 --mist 500 --drying 0 --seed 7", [
       "surface  caught  on surface  evaporated  lost  collected  yield",
-      "level    62,980      62,416         564     0          0   0.0%",
+      "level    65,063      65,063           0     0          0   0.0%",
     ])
-    write_file("pane.txt", "size 8 8\n")
-    expect_comparison("pane.txt --seconds 2 --seed -7", [
+    write_level("level", 8)
+    expect_comparison("level.txt --seconds 2 --drying 0 --seed -7", [
       "surface  caught  on surface  evaporated  lost  collected  yield",
-      "pane      5,570       4,890         680     0          0   0.0%",
+      "level     6,126       6,126           0     0          0   0.0%",
     ])
   })
 }
@@ -687,18 +692,49 @@ test "--seeds prints each surface's means, and says which seeds they're of" with
     write_file("net.txt", "size 8 8\nmesh 2 0.5\n")
     expect run_command("pane.txt net.txt {shower} --no-frames --seeds 5") == averaged(1, 5, [
       "surface   caught  on surface  evaporated    lost  collected  yield",
-      "net      130,212      15,266       1,573  16,998     96,375  50.2%",
-      "pane     110,512      14,410       2,512       0     93,590  48.7%",
+      "net      129,831      13,842       1,602  11,489    102,898  53.6%",
+      "pane     110,437      14,608       2,538       0     93,291  48.6%",
     ])
     expect run_command("pane.txt -o o --no-frames --seconds 2 --seed -3 --seeds 2")
       == averaged(-3, -2, [
         "surface  caught  on surface  evaporated  lost  collected  yield",
-        "pane      5,572       4,927         645     0          0   0.0%",
+        "pane      5,576       4,933         643     0          0   0.0%",
       ])
     expect_comparison("net.txt --seconds 10 --mist 300 --seeds 1", [
       "surface   caught  on surface  evaporated   lost  collected  yield",
       "net      130,159      17,419       1,630  4,738    106,372  55.4%",
     ])
+  })
+}
+
+test "where the mist alone decides a run, the means are of each seed's mist" with scenarios {
+  with_tool(() => {
+    write_level("small", 6)
+    write_level("large", 8)
+    write_level("level", 8)
+    options = "{shower} --drying 0"
+    expect run_command("small.txt large.txt {options} --no-frames --seeds 5") == averaged(1, 5, [
+      "surface   caught  on surface  evaporated  lost  collected  yield",
+      "small     64,806      64,806           0     0          0   0.0%",
+      "large    115,210     115,210           0     0          0   0.0%",
+    ])
+    expect run_command("level.txt {options} --no-frames --seed 2 --seeds 3") == averaged(2, 4, [
+      "surface   caught  on surface  evaporated  lost  collected  yield",
+      "level    115,350     115,350           0     0          0   0.0%",
+    ])
+    expect run_command("level.txt -o out --no-frames --seconds 2 --drying 0 --seed -3 --seeds 2")
+      == averaged(-3, -2, [
+        "surface  caught  on surface  evaporated  lost  collected  yield",
+        "level     6,093       6,093           0     0          0   0.0%",
+      ])
+
+    rows = [
+      "surface   caught  on surface  evaporated  lost  collected  yield",
+      "level    115,277     115,277           0     0          0   0.0%",
+    ]
+    filming = "--skip 8 --fps 2 --pixels 64 --view 4x3 --follow"
+    expect run_command("level.txt {options} {filming} --seeds 3")
+      == averaged(1, 3, rows, ["level: no drop collected"])
   })
 }
 
@@ -710,8 +746,8 @@ test "surfaces are ranked by all the seeds, and their --follow lines come in tha
     command = "left.txt right.txt {shower} --no-frames --seed 2"
     rows = [
       "surface   caught  on surface  evaporated    lost  collected  yield",
-      "left     110,685      15,880       2,492  43,463     48,850  25.4%",
-      "right    110,685      15,880       2,492  48,850     43,463  22.6%",
+      "left     110,559      16,210       2,535  37,549     54,265  28.3%",
+      "right    110,559      16,210       2,535  54,265     37,549  19.6%",
     ]
     expect run_command("{command} --seeds 3") == averaged(2, 4, rows)
 
@@ -728,8 +764,8 @@ test "the frames, yield.csv and the followed drop are those of the first seed" w
     write_file("net.txt", "size 8 8\nmesh 2 0.5\n")
     command = "net.txt --seconds 10 --mist 300 --skip 8 --fps 2 --pixels 64 --view 4x3 --follow"
     rows = [
-      "surface   caught  on surface  evaporated    lost  collected  yield",
-      "net      130,398      17,180       1,563  19,029     92,626  48.2%",
+      "surface   caught  on surface  evaporated   lost  collected  yield",
+      "net      129,764      14,807       1,612  9,848    103,497  53.9%",
     ]
     expect run_command("{command} --out out --seeds 3")
       == averaged(1, 3, rows, ["net: drop of 9,603 nl collected at 8.63 s"])
@@ -740,13 +776,13 @@ test "the frames, yield.csv and the followed drop are those of the first seed" w
   })
 }
 
-// The nearest to the mean of what evaporated, 1,568.5, would make the parts 1 nl too much.
+// The nearest to the mean of what was collected, 91,386.5, would make the parts 1 nl too much.
 test "a row of means adds up, even where the nearest amounts wouldn't" with scenarios {
   with_tool(() => {
-    write_file("net.txt", "size 8 8\nmesh 2 0.5\n")
-    expect run_command("net.txt {shower} --no-frames --seeds 2") == averaged(1, 2, [
-      "surface   caught  on surface  evaporated    lost  collected  yield",
-      "net      130,528      17,094       1,568  19,022     92,844  48.4%",
+    write_file("pane.txt", "size 8 8\n")
+    expect run_command("pane.txt {shower} --no-frames --seeds 2") == averaged(1, 2, [
+      "surface   caught  on surface  evaporated  lost  collected  yield",
+      "pane     110,482      16,548       2,548     0     91,386  47.6%",
     ])
   })
 }

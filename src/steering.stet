@@ -6,7 +6,7 @@ import ./surface { Surface, cell_size }
 import ./trails { Trails }
 
 // A way to go, with its sine and cosine in thousandths, and what it costs in appeal to leave the
-// straight way down.
+// straight way down. A tie goes to the earlier, and for the right hand they're all mirrored.
 table Way    | sine: Int | cosine: Int | heading: Heading | cost: Int {
   down       | 0         | 1000        | 0                | 0
   left       | -423      | 906         | -466             | 5
@@ -19,14 +19,15 @@ table Way    | sine: Int | cosine: Int | heading: Heading | cost: Int {
 pub fn next_heading(surface: Surface, trails: Trails, drop: Drop) -> Heading {
   best = Way.all.max_by(way => appeal_ahead(surface, trails, drop, way) - way.cost)
     else panic("there are ways to go")
-  (3 * drop.heading + best.heading) / 4
+  (3 * drop.heading + surface.hand.sign * best.heading) / 4
 }
 
 // Returns the mean appeal of a small circle just past the drop's rim. What's beyond the surface's
 // edges counts as the cell at that edge.
 fn appeal_ahead(surface: Surface, trails: Trails, drop: Drop, way: Way) -> Int {
   reach = max(drop.radius * 2 / 5, cell_size)
-  x = (drop.x + (drop.radius + reach) * way.sine / 1000).clamp(0, surface.width() - 1)
+  sine = surface.hand.sign * way.sine
+  x = (drop.x + (drop.radius + reach) * sine / 1000).clamp(0, surface.width() - 1)
   y = (drop.y + (drop.radius + reach) * way.cosine / 1000).clamp(0, surface.height() - 1)
   var total = 0, cells = 0
   surface.each_cell_in(x, y, reach, (column, row) => {

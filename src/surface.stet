@@ -1,4 +1,5 @@
 // The surface that a designer draws, as a grid of square cells. Lengths here are in cells.
+import ./hand { Hand }
 import ./shape { Shape }
 
 pub const cell_size = 100  // In micrometers.
@@ -37,6 +38,7 @@ pub data Design {
 pub type Surface {
   pub readonly design: Design,
   pub readonly seed: Int,  // It chooses the flaws that make drops meander.
+  pub readonly hand: Hand,
   cells: List<Material>,
   pub readonly holes: Size,  // How many cells are open. It's kept to save a count in every tick.
 }
@@ -80,7 +82,7 @@ pub fn Surface.new(take design: Design, seed: Int = 1) -> Surface {
     at => design.material_at(at % design.width, at / design.width),
   )
   holes = cells.count(cell => cell == :hole)
-  Surface { design, seed, cells, holes }
+  Surface { design, seed, hand: Hand.of(seed), cells, holes }
 }
 
 pub fn Surface.material(self, column: Int, row: Int) -> Material {

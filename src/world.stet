@@ -126,7 +126,7 @@ pub fn World.tick(edit self) {
   @move_drops()
   @sort_drops()
   spec sorted = @drops
-  merged = crowd.merge_touching(@drops, @surface.width(), @surface.height())
+  merged = crowd.merge_touching(@drops, @surface.width(), @surface.height(), @surface.hand)
   @drops = merged.drops
   @mergers = merged.mergers
   prove every each in sorted {
@@ -162,12 +162,14 @@ fn drops_before_merging(take world: World) -> List<Drop>? {
   world.drops
 }
 
-// This keeps neighbors close in memory, which makes a large surface much faster.
+// This keeps neighbors close in memory, which makes a large surface much faster. They merge in
+// this order too, so each row starts from the hand's edge.
 fn World.sort_drops(edit self) {
   claim is_permutation(@drops, old @drops)
   claim if drop.none_touch(old @drops) { drop.none_touch(@drops) }
 
-  @drops.sort_by_int(each => each.y / 2048 * 256 + each.x / 2048)
+  (hand, width) = (@surface.hand, @surface.width())
+  @drops.sort_by_int(each => each.y / 2048 * 256 + hand.from_edge(each.x, width) / 2048)
 }
 
 // The mist is given for each second and square millimeter, which are 60 ticks and 100 cells.
@@ -244,7 +246,7 @@ fn World.catch_mist(edit self) {
   claim 0 <= @caught - old @caught <= @mist_blown(@ticks + 1) - @mist_blown(@ticks)
   claim @evaporated == old @evaporated and @collected == old @collected and @lost == old @lost
 
-  index = Crowd.of(@drops, @surface.width(), @surface.height())
+  index = Crowd.of(@drops, @surface.width(), @surface.height(), @surface.hand)
   reach = 100 - percent_blown_around(@surface)
   for number in @mist_after(@ticks)..@mist_after(@ticks + 1) {
     invariant if (old self).has_met(@mist_blown(@ticks)) { @has_met(number) }

@@ -1,0 +1,22 @@
+// Where the model has to choose between left and right, the seed's hand chooses. Each hand's
+// choices are the mirror image of the other's, so that neither side gains over many seeds.
+import splitmix
+
+// `sign` mirrors a distance across the surface, for the right hand.
+pub table Hand | sign: Int {
+  left         | 1
+  right        | -1
+}
+
+// Seeds 1 and 2 have one hand each, as do 3 and 4, and so on, so any run of seeds is balanced.
+// Which has which is scrambled, or the odd seeds would all be alike. Seed 1's is the left, and the
+// yields that the owner already has depend on that.
+pub fn Hand.of(seed: Int) -> Hand {
+  index = u64.wrap(seed) -% 1
+  if splitmix.mix(index / 2) % 2 == index % 2 { :left } else { :right }
+}
+
+// Returns a position across `width` whole units, as it's counted from this hand's edge.
+pub fn Hand.from_edge(self, position: Int, width: Size) -> Int {
+  if self == :left { position } else { width - 1 - position }
+}
