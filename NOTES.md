@@ -47,7 +47,9 @@ None.
 - A bare spot catches 40% of the mist that meets it if it repels, 70% if it's plain, and all if it
   attracts. A drop catches all. A patch that attracts draws mist from about 2 mm around.
 - A surface is made of cells of 0.1 mm. A line, a stripe or a thread that can't be centered on whole
-  cells keeps its width, and is shifted by half a cell.
+  cells keeps its width, and is shifted by half a cell. The seed's hand chooses the side, as it does
+  for a polygon's edge that splits cells. A mesh whose pitch doesn't divide the width has no mirror
+  image, and is the same for every seed.
 - Surfaces of the same size meet the same specks of mist.
 - Each square millimeter has a flaw, which draws running drops a little more or less. It depends
   only on the seed and on how far it is from the top left corner. Every seed's are equally strong.

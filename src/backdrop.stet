@@ -2,6 +2,7 @@
 // Lengths are in micrometers.
 import shading { Rgb, gray, rgb, smoothstep }
 import ./coatings { Coatings }
+import ./hand { Hand }
 import ./surface { Mesh, Surface, cell_size }
 
 // Returns `behind`, as it looks through the surface at a point. `pixel` is a pixel's width.
@@ -21,7 +22,8 @@ pub fn through_surface(
 
   // Of the two threads that cross here, the one on top alternates, as in a weave.
   color = rgb(0.2, 0.22, 0.24).mix(tint, 0.7 * coated)
-  (warp, weft) = (thread_near(mesh, x), thread_near(mesh, y))
+  hand = surface.hand.for_pattern(mesh.pitch, surface.design.width)
+  (warp, weft) = (thread_near(mesh, x, hand), thread_near(mesh, y, :left))
   (under, over) = if (warp.index + weft.index) % 2 == 0 { (warp, weft) } else { (weft, warp) }
   beneath = under.drawn_on(behind, color * (0.85 - weave_shade(mesh, over)), pixel, has_wet_threads)
   over.drawn_on(beneath, color * (0.85 + weave_shade(mesh, under)), pixel, has_wet_threads)
@@ -37,9 +39,9 @@ fn weave_shade(mesh: Mesh, crossed: Thread) -> F32 {
 // A thread, as seen from a point that's `offset` from its axis.
 type Thread { index: Int, offset: F32, radius: F32 }
 
-fn thread_near(mesh: Mesh, position: F32) -> Thread {
+fn thread_near(mesh: Mesh, position: F32, hand: Hand) -> Thread {
   // A thread that's an odd number of cells wide is centered on a cell, and not between two.
-  from_first = position - F32(mesh.thread % 2 * cell_size / 2)
+  from_first = position - F32(hand.sign * (mesh.thread % 2) * cell_size / 2)
   pitch = F32(mesh.pitch * cell_size)
   index = (from_first / pitch).round()
   Thread {

@@ -3,8 +3,9 @@ import ./design_file
 import ./surface { Design }
 
 test "threads are drawn just where they catch water" {
-  surface = Surface(design_file.parse("size 3 3\nmesh 1.1 {each("0.1", "0.4", "0.5")}"))
-  coatings = Coatings(surface.design)
+  weave = "mesh {each("1", "1.1")} {each("0.1", "0.4", "0.5")}"
+  surface = Surface(design_file.parse("size 3 3\n{weave}"), seed: each(1, 2))
+  coatings = Coatings(surface.design, surface.hand)
   for row in 0..30 {
     for column in 0..30 {
       color = through_surface(
@@ -22,7 +23,7 @@ test "threads are drawn just where they catch water" {
 
 test "a patch that attracts is blue, and one that repels is brown" {
   surface = Surface(design_file.parse("size 3 1\nattract rect 0 0 1 1\nrepel rect 2 0 1 1"))
-  coatings = Coatings(surface.design)
+  coatings = Coatings(surface.design, surface.hand)
   colors =
     [500, 1500, 2500].map(x => through_surface(surface, coatings, gray(0.5), F32(x), 500.0, 10.0))
   expect colors[0].b > colors[0].r and colors[1] == gray(0.5) and colors[2].r > colors[2].b
@@ -30,7 +31,7 @@ test "a patch that attracts is blue, and one that repels is brown" {
 
 test "no plain line shows between a patch that attracts and one that repels" {
   surface = Surface(design_file.parse("size 2 1\nrepel all\nattract rect 0 0 1 1"))
-  coatings = Coatings(surface.design)
+  coatings = Coatings(surface.design, surface.hand)
   reds =
     [990, 1000, 1010].map(x => through_surface(surface, coatings, gray(1.0), F32(x), 500.0, 10.0).r)
   expect reds[0] < reds[1] < reds[2]
@@ -39,7 +40,7 @@ test "no plain line shows between a patch that attracts and one that repels" {
 // Returns how green a thread's axis is every 10 micrometers, from one crossing to the next.
 fn along_thread(mesh: Mesh, is_upright: Bool, index: Int, is_wet: Bool) -> List<F32> {
   surface = Surface(Design { ..design_file.parse("size 8 8"), mesh })
-  coatings = Coatings(surface.design)
+  coatings = Coatings(surface.design, surface.hand)
   first_axis = mesh.thread % 2 * 50
   List.filled_by(10 * mesh.pitch + 1, at => {
     (across, along) = (F32(first_axis + 100 * index * mesh.pitch), F32(first_axis + 10 * at))

@@ -39,7 +39,7 @@ pub fn Camera.new(
   var camera = Camera {
     framing: Framing(surface.design, longer_side, view),
     scenery: Scenery(),
-    coatings: Coatings(surface.design),
+    coatings: Coatings(surface.design, surface.hand),
     gutter_capacity,
   }
 

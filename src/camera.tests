@@ -206,7 +206,7 @@ fn bare_camera() -> Camera {
   Camera {
     framing: Framing(design, 1126, none),
     scenery: Scenery { sharp: blank, soft: blank, misted: blank },
-    coatings: Coatings(design),
+    coatings: Coatings(design, :left),
     gutter_capacity: 1,
   }
 }

@@ -1,6 +1,7 @@
 // Which coating is pictured at each point. It goes by the shapes that were drawn, and not by the
 // surface's cells, so that edges are smooth however close the camera is.
 import parallel
+import ./hand { Hand }
 import ./surface { Design, Material, Patch, cell_size }
 
 const block_side = 10  // In cells.
@@ -11,21 +12,22 @@ type Block {
   beneath: Material,
 }
 
-pub type Coatings { columns: Int, blocks: List<Block> }
+pub type Coatings { hand: Hand, columns: Int, blocks: List<Block> }
 
-pub fn Coatings.new(design: Design) -> Coatings {
+pub fn Coatings.new(design: Design, hand: Hand) -> Coatings {
   (columns, rows) = (design.width.ceil_div(block_side), design.height.ceil_div(block_side))
-  blocks = parallel.filled_by(columns * rows, at => block_at(design, at % columns, at / columns))
-  Coatings { columns, blocks }
+  blocks =
+    parallel.filled_by(columns * rows, at => block_at(design, hand, at % columns, at / columns))
+  Coatings { hand, columns, blocks }
 }
 
-fn block_at(design: Design, column: Int, row: Int) -> Block {
+fn block_at(design: Design, hand: Hand, column: Int, row: Int) -> Block {
   // This reaches a pixel's samples, when its center is in a corner of the block.
   reach = 0.71 * F64(block_side + 1)
   (x, y) = (column * block_side + block_side / 2, row * block_side + block_side / 2)
   var edges = List<Patch>()
   for patch in reverse design.patches {
-    distance = patch.shape.distance(F64(x), F64(y))
+    distance = patch.shape.distance(F64(x), F64(y), hand)
     if distance < -reach { return Block { edges, beneath: patch.coating } }
     if distance <= reach {
       edges.push(Patch { ..patch, shape: patch.shape.around(x, y, block_side) })
@@ -53,7 +55,7 @@ pub fn Coatings.at(self, design: Design, x: F32, y: F32, pixel: F32) -> Cover {
   row = down.to_int_clamped(0, design.height - 1) / block_side
   block = @blocks[row * @columns + column]
   var cover = Cover {}
-  if block.coating_around(across, down, 0.71 * side) is some(coating) {
+  if block.coating_around(across, down, 0.71 * side, @hand) is some(coating) {
     cover.add(coating, 1.0)
     return cover
   }
@@ -61,7 +63,7 @@ pub fn Coatings.at(self, design: Design, x: F32, y: F32, pixel: F32) -> Cover {
   // Blending each patch by its distance would leave a seam where two of them meet.
   for sample in 0..8 {
     (right, lower) = ((F64(sample) - 3.5) / 8.0, (F64(sample * 3 % 8) - 3.5) / 8.0)
-    coating = block.coating_around(across + right * side, down + lower * side, 0.0)
+    coating = block.coating_around(across + right * side, down + lower * side, 0.0, @hand)
     cover.add(coating else panic("no edge is nearer than 0"), 1.0 / 8.0)
   }
 
@@ -69,9 +71,9 @@ pub fn Coatings.at(self, design: Design, x: F32, y: F32, pixel: F32) -> Cover {
 }
 
 // Returns the coating of a circle, or none if an edge may cross it.
-fn Block.coating_around(self, x: F64, y: F64, radius: F64) -> Material? {
+fn Block.coating_around(self, x: F64, y: F64, radius: F64, hand: Hand) -> Material? {
   for patch in @edges {
-    distance = patch.shape.distance(x, y)
+    distance = patch.shape.distance(x, y, hand)
     if distance <= -radius { return patch.coating }
     if distance < radius { return none }
   }

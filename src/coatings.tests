@@ -27,14 +27,16 @@ test "the picture has each cell's own coating, unless an edge passes by its cent
   sketches: [Sketch; 3],
 ) {
   design = Design { ..design_file.parse("size 4.3 3.7"), patches: sketches.map(it => it.patch()) }
-  (surface, coatings) = (Surface(design), Coatings(design))
+  surface = Surface(design, seed: each(1, 2))
+  coatings = Coatings(design, surface.hand)
   for row in 0..37 {
     for column in 0..43 {
       (x, y) = (F64(column) + 0.5, F64(row) + 0.5)
 
       // The round ends of an upright or level line may be half a cell from its cells.
       is_near = sketches.any(it => {
-        it.patch().shape.distance(x, y).abs() < if it.kind == :line { 0.51 } else { 0.02 }
+        it.patch().shape.distance(x, y, surface.hand).abs()
+          < if it.kind == :line { 0.51 } else { 0.02 }
       })
 
       if is_near { continue }
@@ -50,7 +52,7 @@ test "the picture has each cell's own coating, unless an edge passes by its cent
 
 // Adds up one row of pixels that are 5 micrometers wide, to find how much of it attracts.
 fn attracting_width(design: Design, y: F32) -> F32 {
-  coatings = Coatings(design)
+  coatings = Coatings(design, :left)
   5.0 * List.filled_by(1200, at => coatings.at(design, 5.0 * F32(at) + 2.5, y, 5.0).attract).sum()
 }
 
@@ -65,7 +67,7 @@ test "slanting and curved edges are within 2 micrometers of where they were draw
 
 test "a pixel that an edge crosses is a blend, but patches that meet leave no seam" {
   design = design_file.parse("size 3 1\nattract rect 0 0 1 1\nattract rect 1 0 1 1")
-  coatings = Coatings(design)
+  coatings = Coatings(design, :left)
   expect coatings.at(design, each(-500.0, 0.0, 1000.0), 500.0, 10.0) == Cover { attract: 1.0 }
   expect coatings.at(design, 2000.0, 500.0, 10.0) == Cover { attract: 0.5 }
 }

@@ -20,3 +20,9 @@ pub fn Hand.of(seed: Int) -> Hand {
 pub fn Hand.from_edge(self, position: Int, width: Size) -> Int {
   if self == :left { position } else { width - 1 - position }
 }
+
+// Returns the hand that lays out a pattern, which repeats from the left edge. It can only start
+// from the right edge instead if it fits the width exactly, and otherwise it has no mirror image.
+pub fn Hand.for_pattern(self, pitch: Int, width: Size) -> Hand {
+  if width % pitch == 0 { self } else { :left }
+}

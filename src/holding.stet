@@ -58,7 +58,7 @@ pub spec fn grip_at(surface: Surface, trails: Trails, drop: Drop, column: Int, r
 // However small a drop is, it doesn't fall through a pane, or a thread that its center is on.
 pub proof fn solid_ground_holds(surface: Surface, drop: Drop) {
   require drop.is_within(surface.width(), surface.height())
-  claim if not surface.design.is_open(drop.x / 100, drop.y / 100) {
+  claim if not surface.design.is_open(drop.x / 100, drop.y / 100, surface.hand) {
     not falls_through(surface, drop)
   }
 

@@ -692,7 +692,7 @@ test "--seeds prints each surface's means, and says which seeds they're of" with
     write_file("net.txt", "size 8 8\nmesh 2 0.5\n")
     expect run_command("pane.txt net.txt {shower} --no-frames --seeds 5") == averaged(1, 5, [
       "surface   caught  on surface  evaporated    lost  collected  yield",
-      "net      129,831      13,842       1,602  11,489    102,898  53.6%",
+      "net      130,630      17,164       1,611  15,052     96,803  50.4%",
       "pane     110,437      14,608       2,538       0     93,291  48.6%",
     ])
     expect run_command("pane.txt -o o --no-frames --seconds 2 --seed -3 --seeds 2")
@@ -764,8 +764,8 @@ test "the frames, yield.csv and the followed drop are those of the first seed" w
     write_file("net.txt", "size 8 8\nmesh 2 0.5\n")
     command = "net.txt --seconds 10 --mist 300 --skip 8 --fps 2 --pixels 64 --view 4x3 --follow"
     rows = [
-      "surface   caught  on surface  evaporated   lost  collected  yield",
-      "net      129,764      14,807       1,612  9,848    103,497  53.9%",
+      "surface   caught  on surface  evaporated    lost  collected  yield",
+      "net      131,096      20,343       1,628  15,785     93,340  48.6%",
     ]
     expect run_command("{command} --out out --seeds 3")
       == averaged(1, 3, rows, ["net: drop of 9,603 nl collected at 8.63 s"])

@@ -1,4 +1,5 @@
 // The shapes that patches are drawn with. Lengths are in cells, from the surface's top left corner.
+import ./hand { Hand }
 
 pub type Coordinate = Int where -10_000 <= it <= 10_000
 pub type Length = Int where 1 <= it <= 10_000
@@ -14,28 +15,35 @@ pub type Shape =
   | dots(pitch: Length, radius: Length)    // Every other row is shifted by half of the pitch.
   | stripes(pitch: Length, width: Length)  // They run down the slope.
 
-// Both sides of a line can pass just through cells' centers. This shifts the line right and down by
-// a hair, so that only one side counts, and it's no wider than it was drawn.
+// Both sides of a line can pass just through cells' centers. This shifts the line by a hair, so
+// that only one side counts, and it's no wider than it was drawn. It settles a polygon's edges too.
 const nudge = 1e-9
 
-// A shape covers a cell if it covers the cell's center.
-pub fn Shape.covers(self, column: Int, row: Int) -> Bool {
+// A shape covers a cell if it covers the cell's center. The hand decides for a center that's just
+// on its edge. `columns` is the surface's width.
+pub fn Shape.covers(self, column: Int, row: Int, hand: Hand, columns: Size) -> Bool {
   x = F64(column) + 0.5
   y = F64(row) + 0.5
+  aside = F64(hand.sign) * nudge
   match self {
     :all => true
     :rect(corner, width, height) =>
       corner.x <= column < corner.x + width and corner.y <= row < corner.y + height
     :disc(center, radius) => is_within(x - F64(center.x), y - F64(center.y), F64(radius))
-    :line(from, to, width) => is_near_line(x - nudge, y - nudge, from, to, F64(width) / 2.0)
-    :polygon(corners) => is_in_polygon(x, y, corners)
+    :line(from, to, width) => is_near_line(x - aside, y - nudge, from, to, F64(width) / 2.0)
+    :polygon(corners) => is_in_polygon(x + aside, y, corners)
     :dots(pitch, radius) => {
       // A wide dot reaches into the rows above and below its own.
       own = row / pitch
-      [own - 1, own, own + 1].any(dot_row => is_on_dot(x, y, dot_row, F64(pitch), F64(radius)))
+      along = F64(hand.for_pattern(pitch, columns).from_edge(column, columns)) + 0.5
+      [own - 1, own, own + 1].any(dot_row => is_on_dot(along, y, dot_row, F64(pitch), F64(radius)))
     }
-    :stripes(pitch, width) => (column - (pitch - width) / 2).floor_mod(pitch) < width
+    :stripes(pitch, width) => (column - stripe_start(pitch, width, hand)).floor_mod(pitch) < width
   }
+}
+
+fn stripe_start(pitch: Length, width: Length, hand: Hand) -> Int {
+  if hand == :left { (pitch - width) / 2 } else { (pitch - width + 1) / 2 }
 }
 
 fn is_within(across: F64, down: F64, radius: F64) -> Bool {
@@ -80,7 +88,7 @@ fn is_in_polygon(x: F64, y: F64, corners: Corners) -> Bool {
 
 // Returns how far a point is outside the shape as it was drawn, or minus how far it's inside. Where
 // dots overlap, it may be further inside than this says.
-pub fn Shape.distance(self, x: F64, y: F64) -> F64 {
+pub fn Shape.distance(self, x: F64, y: F64, hand: Hand) -> F64 {
   match self {
     :all => -F64.infinity()
     :rect(corner, width, height) => {
@@ -92,7 +100,7 @@ pub fn Shape.distance(self, x: F64, y: F64) -> F64 {
     :line(from, to, width) => {
       // An upright or level line is where its cells are, which may be half a cell along.
       shift = F64(width % 2) / 2.0
-      right = if from.x == to.x and from.y != to.y { shift } else { 0.0 }
+      right = if from.x == to.x and from.y != to.y { F64(hand.sign) * shift } else { 0.0 }
       down = if from.y == to.y and from.x != to.x { shift } else { 0.0 }
       distance_to_line(x - right, y - down, from, to) - F64(width) / 2.0
     }
@@ -111,7 +119,7 @@ pub fn Shape.distance(self, x: F64, y: F64) -> F64 {
         - F64(radius)
     }
     :stripes(pitch, width) => {
-      along = (x - F64((pitch - width) / 2) - F64(width) / 2.0) / F64(pitch)
+      along = (x - F64(stripe_start(pitch, width, hand)) - F64(width) / 2.0) / F64(pitch)
       (along - along.round()).abs() * F64(pitch) - F64(width) / 2.0
     }
   }

@@ -3,7 +3,9 @@ fn sketch(shape: Shape) -> Text {
   var rows = List<Text>()
   for row in 0..4 {
     rows.push(
-      List.filled_by(8, column => if shape.covers(column, row) { "#" } else { "." }).join("")
+      List
+        .filled_by(8, column => if shape.covers(column, row, :left, 8) { "#" } else { "." })
+        .join("")
     )
   }
 
@@ -23,7 +25,7 @@ expect sketch(:dots(4, 1)) == "........ .##..##. .##..##. ........"
 expect sketch(:stripes(4, 2)) == ".##..##. .##..##. .##..##. .##..##."
 
 test "every other row of dots is shifted" {
-  expect Shape.dots(4, 1).covers(0, 5) and not Shape.dots(4, 1).covers(2, 5)
+  expect Shape.dots(4, 1).covers(0, 5, :left, 8) and not Shape.dots(4, 1).covers(2, 5, :left, 8)
 }
 
 // A stripe is centered in its pitch, and one that's wider than that leaves no gap.
@@ -32,6 +34,7 @@ expect sketch(:stripes(2, 5)) == "######## ######## ######## ########"
 
 test "dots cover what a disc on each one's center would, however wide they are" {
   (pitch, radius) = (each(4, 10), each(1, 2, 3, 5, 6, 7, 12))
+  hand = each(Hand.all)
   var discs = List<Shape>()
   for row in -3..10 {
     shift = if row % 2 == 0 { pitch / 2 } else { 0 }
@@ -42,15 +45,15 @@ test "dots cover what a disc on each one's center would, however wide they are" 
 
   for row in 0..24 {
     for column in 0..24 {
-      expect Shape.dots(pitch, radius).covers(column, row)
-        == discs.any(disc => disc.covers(column, row))
+      expect Shape.dots(pitch, radius).covers(column, row, hand, 24)
+        == discs.any(disc => disc.covers(column, row, hand, 24))
     }
   }
 }
 
-fn cells_covered(shape: Shape, columns: Int, rows: Int) -> Int {
+fn cells_covered(shape: Shape, columns: Int, rows: Int, hand: Hand) -> Int {
   List
-    .filled_by(columns * rows, cell => shape.covers(cell % columns, cell / columns))
+    .filled_by(columns * rows, cell => shape.covers(cell % columns, cell / columns, hand, columns))
     .count(is_covered => is_covered)
 }
 
@@ -58,6 +61,7 @@ type Width = Int where 1 <= it <= 30
 type Place = Int where 30 <= it <= 60
 
 test "every kind of band is just as wide as it's drawn" (width: Width, place: Place) {
+  hand = each(Hand.all)
   (near, far) = each((-50, 700), (700, -50))
   corners = [at(place, near), at(place + width, near), at(place + width, far), at(place, far)]
   upright: List<Shape> = [
@@ -66,8 +70,8 @@ test "every kind of band is just as wide as it's drawn" (width: Width, place: Pl
     :polygon(corners),
     :stripes(100, width),
   ]
-  for shape in upright { expect cells_covered(shape, 100, 1) == width }
-  expect cells_covered(:line(at(near, place), at(far, place), width), 1, 100) == width
+  for shape in upright { expect cells_covered(shape, 100, 1, hand) == width }
+  expect cells_covered(:line(at(near, place), at(far, place), width), 1, 100, hand) == width
 }
 
 // Cells' centers also fall just on the sides of a line whose length is a whole number.
@@ -76,7 +80,7 @@ test "a slanting line covers just its own area" (width: Width, place: Place) {
   (from, to) = (at(place + 70 - 40 * run, -40 * rise), at(place + 70 + 40 * run, 40 * rise))
 
   // Over this many rows, the pattern of cells repeats.
-  expect cells_covered(:line(from, to, width), 250, rise) == width * length
+  expect cells_covered(:line(from, to, width), 250, rise, each(Hand.all)) == width * length
 }
 
 type Near = Int where -40 <= it <= 40

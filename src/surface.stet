@@ -47,12 +47,17 @@ pub type Surface {
   // The holes are just where the weave has them, whatever patches are drawn.
   claim @cells.size == @design.width * @design.height
   claim every at, cell in @cells {
-    (cell == :hole) == @design.is_open(at % @design.width, at / @design.width)
+    (cell == :hole) == @design.is_open(at % @design.width, at / @design.width, @hand)
   }
 
 // A pane has no holes. A mesh's threads are centered on each multiple of its pitch, both ways.
-pub spec fn Design.is_open(self, column: Int, row: Int) -> Bool {
-  @mesh is some(mesh) and mesh.is_between_threads(column) and mesh.is_between_threads(row)
+// If a whole number of pitches fit across, the right hand counts them from the right edge.
+pub spec fn Design.is_open(self, column: Int, row: Int, hand: Hand) -> Bool {
+  @mesh is some(mesh)
+    and mesh.is_between_threads(row)
+    and mesh.is_between_threads(
+      if hand == :right and @width % mesh.pitch == 0 { @width - 1 - column } else { column }
+    )
 }
 
 spec fn Mesh.is_between_threads(self, position: Int) -> Bool {
@@ -66,23 +71,25 @@ pub fn Mesh.has_thread_at(self, position: Int) -> Bool {
   (position + @thread / 2) % @pitch < @thread
 }
 
-fn Design.material_at(self, column: Int, row: Int) -> Material {
-  if @mesh is some(mesh) and not mesh.has_thread_at(column) and not mesh.has_thread_at(row) {
-    return :hole
+fn Design.material_at(self, column: Int, row: Int, hand: Hand) -> Material {
+  if @mesh is some(mesh) {
+    across = hand.for_pattern(mesh.pitch, @width).from_edge(column, @width)
+    if not mesh.has_thread_at(across) and not mesh.has_thread_at(row) { return :hole }
   }
 
-  @patches.last_where(patch => patch.shape.covers(column, row))?.coating else :plain
+  @patches.last_where(patch => patch.shape.covers(column, row, hand, @width))?.coating else :plain
 }
 
 pub fn Surface.new(take design: Design, seed: Int = 1) -> Surface {
   claim result.design == design and result.seed == seed
 
+  hand = Hand.of(seed)
   cells = List.filled_by(
     design.width * design.height,
-    at => design.material_at(at % design.width, at / design.width),
+    at => design.material_at(at % design.width, at / design.width, hand),
   )
   holes = cells.count(cell => cell == :hole)
-  Surface { design, seed, hand: Hand.of(seed), cells, holes }
+  Surface { design, seed, hand, cells, holes }
 }
 
 pub fn Surface.material(self, column: Int, row: Int) -> Material {
@@ -98,7 +105,7 @@ pub spec fn Surface.cell(self, column: Int, row: Int) -> Material {
 
 pub proof fn holes_are_as_drawn(surface: Surface, column: Int, row: Int) {
   require 0 <= column < surface.design.width, 0 <= row < surface.design.height
-  claim (surface.cell(column, row) == :hole) == surface.design.is_open(column, row)
+  claim (surface.cell(column, row) == :hole) == surface.design.is_open(column, row, surface.hand)
 }
 
 // These four are in micrometers, as drops are.

@@ -72,3 +72,8 @@ test "over a few seeds, the mirror image of any design has the mirror image of i
 
   expect direct == reflected
 }
+
+test "every seed gives a mesh as many holes" (thread: Span, gap: Span) {
+  design = Design { ..blank, width: each(10, 24, 60), mesh: Mesh { pitch: thread + gap, thread } }
+  expect Surface(design, 2).holes == Surface(design, 1).holes
+}
