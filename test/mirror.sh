@@ -15,3 +15,7 @@ expect_within 1.5 'size 4 4\nrepel all' \
 for patch in 'stripes 4 0.3' 'polygon 0 2 4 2 2 4'; do
   expect_within 3.5 "size 4 4\nrepel all\nattract $patch" 'gutter 0 2' 'gutter 2 4' --seconds 2 $storm
 done
+
+# These widths end partway through a column of flaws.
+expect_within 3.5 'size 3.4 1' 'gutter 0 1.7' 'gutter 1.7 3.4' --seconds 5 $storm
+expect_within 3.5 'size 2.5 2' 'gutter 0 1.2' 'gutter 1.3 2.5' --seconds 5 $storm
