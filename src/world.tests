@@ -444,3 +444,15 @@ test "over many seeds, a drop goes around what's straight ahead as often one way
 
   expect is_chance(turns)
 }
+
+test "over many seeds, flaws turn drops to each side alike, on a surface of any width" {
+  set_time_limit(120s)
+  (width, from_middle) = (each(21..=30), each(0, 400))
+  size = "{F64(width) / 10.0} 4"
+  turns = List.filled_by(2000, at => {
+    (left, right) = (50 * width - 1 - from_middle, 50 * width + from_middle)
+    first_turn(size, left, 500, at + 1).sign() + first_turn(size, right, 500, at + 1).sign()
+  })
+
+  expect is_chance(turns)
+}
