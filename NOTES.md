@@ -1,7 +1,11 @@
 # Notes
 
 ## Open questions about the spec
-None.
+1. The ticket asks that each seed keep its flaws, and that mirror images agree at any size. Both can't
+   quite hold where the width isn't whole millimeters. With the flaws laid from the left, `size 2.5 2`
+   yields 16.3% with `gutter 0 1.2` and 5.8% with `gutter 1.3 2.5`, at
+   `--seconds 5 --mist 1000 --seeds 1000`. So on just such surfaces, half of the seeds have their
+   same flaws slid left by under a millimeter. Would you rather have them stay, and one side win?
 
 ## Rules that must always hold
 1. Every unit of water that was caught is on the surface, evaporated, collected or lost over an edge.
@@ -53,6 +57,7 @@ None.
 - Surfaces of the same size meet the same specks of mist.
 - Each square millimeter has a flaw, which draws running drops a little more or less. It depends
   only on the seed and on how far it is from the top left corner. Every seed's are equally strong.
+  A right-handed seed slides them left by under a millimeter, if the last column would be cut short.
 - Each seed has a hand, left or right, and the two make mirror-image choices: which of two drops
   gets a speck that touches both, which drops merge first, and which way a drop turns on a tie.
   Seeds 1 and 2 have one hand each, as do 3 and 4, and so on. Seed 1's is the left.

@@ -29,15 +29,22 @@ fn appeal_ahead(surface: Surface, trails: Trails, drop: Drop, way: Way) -> Int {
   sine = surface.hand.sign * way.sine
   x = (drop.x + (drop.radius + reach) * sine / 1000).clamp(0, surface.width() - 1)
   y = (drop.y + (drop.radius + reach) * way.cosine / 1000).clamp(0, surface.height() - 1)
+  cut_off = flaws_cut_off(surface)
   var total = 0, cells = 0
   surface.each_cell_in(x, y, reach, (column, row) => {
     material = surface.material(column, row)
-    total += material.appeal + flaw(surface.seed, column, row)
+    total += material.appeal + flaw(surface.seed, cut_off + column, row)
     if material != :hole { total += trails.wetness(column, row) }
     cells += 1
   })
 
   total / cells
+}
+
+// Returns how many cells of the first column of flaws are beyond the left edge. Unless the width is
+// whole millimeters, one column is cut short, and the right hand has that one on the left.
+fn flaws_cut_off(surface: Surface) -> Int {
+  if surface.hand == :left { 0 } else { (-surface.design.width).floor_mod(10) }
 }
 
 // No surface is perfectly even. Each square millimeter is a little more or less appealing, which

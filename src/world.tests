@@ -1,4 +1,5 @@
 import ./design_file
+import ./hand { Hand }
 import ./surface { Design, Gutter, Material, Mesh, Patch, Slope }
 import ./yields { Tally }
 
@@ -347,8 +348,8 @@ test "at any place, some seeds turn a drop, and as often to the left as to the r
   expect (left - right).abs() <= 5 * (left + right).isqrt()
 }
 
-fn turns_all_over(size: Str, seed: Int) -> List<Int> {
-  List.filled_by(81, at => first_turn(size, 3000 + at % 9 * 1500, 2000 + at / 9 * 1500, seed))
+fn turns_all_over(size: Str, seed: Int, left: Int = 3000) -> List<Int> {
+  List.filled_by(81, at => first_turn(size, left + at % 9 * 1500, 2000 + at / 9 * 1500, seed))
 }
 
 test "each seed has flaws of its own, which are the same on surfaces of any size" (
@@ -356,7 +357,11 @@ test "each seed has flaws of its own, which are the same on surfaces of any size
   other: Int,
 ) {
   turns = turns_all_over("18 18", seed)
-  expect turns_all_over("23.7 19", seed) == turns
+  expect turns_all_over("23 19.3", seed) == turns
+
+  // The right hand slides them left, until their last column ends at the edge.
+  slid = if Hand.of(seed) == :right { 300 } else { 0 }
+  expect turns_all_over("23.7 19", seed, left: 3000 - slid) == turns
   expect (turns_all_over("18 18", other) == turns) == (other == seed)
 }
 
