@@ -61,3 +61,87 @@ test "a thread is shaded smoothly from over to under, with no seam halfway betwe
   for at in 1..fading.size { expect 0.0 < fading[at - 1] - fading[at] < 0.001 }
   expect fading[0] - fading[fading.size - 1] > 0.05
 }
+
+type ThreadWidth = Int where 1 <= it <= 30
+type HoleWidth = Int where 1 <= it <= 60
+type PixelWidth = Int where 2 <= it <= 200  // In hundredths of a millimeter.
+type Offset = Int where 0 <= it < 1000      // In micrometers.
+
+table Pattern | line: Str {
+  bare        | ""
+  coated      | "attract all"
+  half        | "repel rect 0 0 10 20"
+  striped     | "attract stripes 0.7 0.3"
+}
+
+// Returns the mean color of a square, weighted toward its middle. Spots run from -1 to 1 each way.
+fn blurred(spots: [(F32, F32)], color: fn(F32, F32) -> Rgb) -> Rgb {
+  var total = shading.black, weights: F32 = 0.0
+  for (x, y) in spots {
+    weight = smoothstep(1.0, 0.0, x.abs()) * smoothstep(1.0, 0.0, y.abs())
+    total += color(x, y) * weight
+    weights += weight
+  }
+
+  total / weights
+}
+
+fn part_way(step: Int, steps: Int) -> F32 { F32(2 * (step % steps) + 1) / F32(steps) - 1.0 }
+
+// A false band, or a wrong level, is what's left of a difference when both pictures are blurred.
+test "at any scale, any part of any weave looks like its larger picture scaled down" (
+  thread: ThreadWidth,
+  hole: HoleWidth,
+  width: PixelWidth,
+  offset: (Offset, Offset),
+  pattern: Pattern,
+  is_wet: Bool,
+  is_second_seed: Bool,
+) {
+  set_time_limit(120s)
+  patched = design_file.parse("size 20 20\n{pattern.line}")
+  design = Design { ..patched, mesh: Mesh { pitch: thread + hole, thread } }
+  surface = Surface(design, seed: if is_second_seed { 2 } else { 1 })
+  (coatings, pixel) = (Coatings(design, surface.hand), F32(10 * width))
+
+  // The square is 8 pixels wide, against a bright sky. The larger picture's samples each have a
+  // column and a row to themselves, so that they can't fall in step with the threads.
+  (x, y, reach) = (F32(9500 + offset.0), F32(9500 + offset.1), 4.0 * pixel)
+  small = blurred(
+    List.filled_by(64, at => (part_way(at, 8), part_way(at / 8, 8))),
+    (right, down) => {
+      through_surface(
+        surface,
+        coatings,
+        gray(0.8),
+        x + reach * right,
+        y + reach * down,
+        pixel,
+        is_wet,
+      )
+    },
+  )
+  spots = List.filled_by(17_711, at => (part_way(at, 17_711), part_way(10_946 * at, 17_711)))
+  large = blurred(spots, (right, down) => {
+    through_surface(surface, coatings, gray(0.8), x + reach * right, y + reach * down, 1.0, is_wet)
+  })
+
+  // Over so few pixels, it matters where they fall on a wider thread's sheen. Stripes that are in
+  // step with the threads may coat more or less of them than their share. Wet threads are brighter.
+  is_fine = 100.0 * F32(thread) < 2.0 * pixel and pattern != :striped
+  gap = 255.0 * ((small.r + small.g + small.b) - (large.r + large.g + large.b)).abs() / 3.0
+  expect gap < (if is_fine { 5.0 } else { 8.0 }) * (if is_wet { 1.2 } else { 1.0 })
+}
+
+test "threads that are too fine to see dim the landscape evenly" (
+  thread: ThreadWidth,
+  hole: HoleWidth,
+  offset: (Offset, Offset),
+) {
+  mesh = Mesh { pitch: thread + hole, thread }
+  surface = Surface(Design { ..design_file.parse("size 20 20"), mesh })
+  (coatings, pixel) = (Coatings(surface.design, surface.hand), F32(mesh.pitch * each(50, 93, 400)))
+  (x, y) = (F32(10 * offset.0), F32(10 * offset.1))
+  expect through_surface(surface, coatings, gray(0.8), x, y, pixel)
+    == through_surface(surface, coatings, gray(0.8), 0.0, 0.0, pixel)
+}

@@ -292,3 +292,17 @@ test "a collected drop shows only above the gutter's water, and a lost one only 
   expect shows
     == if course == :into_gutter { [false, false, true, false] } else { [true, true, false, false] }
 }
+
+test "a mesh that's too fine to see still shows its patches and its trails" {
+  var shot =
+    Take.of(surface_of("size 48 32\nmesh 0.5 0.1\nattract rect 0 0 8 32\nrepel rect 40 0 8 32"))
+  camera = Camera(shot.state.surface, 96, 1)  // A pixel is as wide as the pitch.
+  dry = camera.glass(shot)
+  bare = Take.of(surface_of("size 48 32\nmesh 0.5 0.1"))
+  plain = Camera(bare.state.surface, 96, 1).glass(bare)
+  shot.sweep(24_000)
+  start = 96 * each(5, 32, 60)
+  expect blueness(dry.pixels[start + 8]) > blueness(plain.pixels[start + 8]) + 0.05
+  expect blueness(dry.pixels[start + 88]) < blueness(plain.pixels[start + 88]) - 0.05
+  expect level(camera.glass(shot).pixels[start + 48]) > level(dry.pixels[start + 48]) + 0.08
+}
