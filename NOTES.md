@@ -69,6 +69,8 @@
   lands beneath it only shows once it has passed.
 - A mesh's thread is brightest where it crosses over another and darkest where it goes under, and
   is shaded smoothly between the two.
+- A thread loses its round shading as it narrows from four pixels to two. A weave fades into an even
+  veil as its pitch narrows from three pixels to two.
 - Surfaces are ranked by yield, before it's rounded, and a tie keeps the order of the command line.
 - In a row of means, what was caught is always rounded to the nearest. Of its four parts, those with
   the largest fractions go up, as many as make the row add up. A tie goes to the leftmost column.

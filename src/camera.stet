@@ -176,7 +176,8 @@ inline fn Camera.drop_color(self, surface: Surface, hit: Hit, point: Vec2) -> (R
   // What's right under the drop is magnified, and faint beside the landscape.
   view = refract(@scenery, at, @straight_behind(drop.center), pixels)
   under = drop.center.mix(point, 0.6 + 0.25 * at.length_squared())
-  seen = view.mix(through_surface(surface, @coatings, view, under.x, under.y, 2.0 * pixel), 0.55)
+  beneath = through_surface(surface, @coatings, view, under.x, under.y, pixel, blur: 2.0)
+  seen = view.mix(beneath, 0.55)
 
   // The smallest drops fade into the haze.
   opacity = drop.opacity(at) * saturate(pixels / 3.5)

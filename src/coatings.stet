@@ -70,6 +70,24 @@ pub fn Coatings.at(self, design: Design, x: F32, y: F32, pixel: F32) -> Cover {
   cover
 }
 
+// `at` looks no further than one cell, and this looks all over a pixel that's wider. It takes a
+// sample in each of the pixel's columns and rows of cells, which Fibonacci numbers spread evenly.
+pub fn Coatings.mean_over(self, design: Design, x: F32, y: F32, pixel: F32) -> Cover {
+  var cover = Cover {}
+  if design.patches.is_empty() { return cover }
+  var stride = 1, count = 1
+  while F32(count * cell_size) < pixel { (stride, count) = (count, stride + count) }
+  (step, first) = (pixel / F32(count), (1.0 - F32(count)) / 2.0)
+  for at in 0..count {
+    (across, down) = (first + F32(at), first + F32(at * stride % count))
+    sample = @at(design, x + across * step, y + down * step, step)
+    cover.add(:attract, sample.attract / F32(count))
+    cover.add(:repel, sample.repel / F32(count))
+  }
+
+  cover
+}
+
 // Returns the coating of a circle, or none if an edge may cross it.
 fn Block.coating_around(self, x: F64, y: F64, radius: F64, hand: Hand) -> Material? {
   for patch in @edges {
