@@ -878,3 +878,44 @@ test "seed 1 keeps its numbers, even where they favor the left" with scenarios {
     ])
   })
 }
+
+test "designs whose names differ only after a dot keep their own films" with scenarios {
+  with_tool(() => {
+    write_file("mesh0.5", "size 8 8\nmesh 2 0.5\n")
+    write_file("mesh0.8", "size 8 8\nmesh 2 0.8\n")
+    _ = run_command("mesh0.5 --out out --seconds 1 --fps 3 --pixels 16")
+    _ = run_command("mesh0.8 --out out --seconds 1 --fps 2 --pixels 16")
+    expect frames_of("out/mesh0.5").size == 3 and frames_of("out/mesh0.8").size == 2
+
+    expect run_command("mesh0.5 mesh0.8 {shower} --no-frames").stdout
+      == comparison([
+        "surface   caught  on surface  evaporated   lost  collected  yield",
+        "mesh0.8  133,485      18,500       1,957      0    113,028  58.9%",
+        "mesh0.5  130,159      17,419       1,630  4,738    106,372  55.4%",
+      ]).stdout
+
+    printed = comparison([
+      "surface  caught  on surface  evaporated  lost  collected  yield",
+      "mesh0.5   2,952       2,210         742     0          0   0.0%",
+    ])
+    expect run_command("mesh0.5 --out out --no-frames --seconds 5 --mist 20")
+      == CommandResult { ..printed, stderr: warning("out/mesh0.5") }
+  })
+}
+
+test "a surface's name loses only a final .txt, in any case" with scenarios {
+  with_tool(() => {
+    write_file("glass.design", "size 8 8\n")
+    write_file("drafts/net.v2.TXT", "size 8 8\nmesh 2 0.5\n")
+    expect_comparison("glass.design drafts/net.v2.TXT --seconds 10 --mist 300", [
+      "surface        caught  on surface  evaporated   lost  collected  yield",
+      "net.v2        130,159      17,419       1,630  4,738    106,372  55.4%",
+      "glass.design  110,436      10,897       2,538      0     97,001  50.5%",
+    ])
+
+    write_file("mesh0.5", "size 8 8\nmesh 2 0.5\n")
+    write_file("Mesh0.5.txt", "size 8 8\nmesh 2 0.8\n")
+    expect run_command("mesh0.5 Mesh0.5.txt --out out --no-frames --seconds 1")
+      == refusal("two designs are both named Mesh0.5")
+  })
+}
