@@ -21,9 +21,15 @@ Or film one, in thicker mist and at a gentler slope:
 
     tmp/main surfaces/leaf.txt --out out --mist 120 --slope 60 --seconds 12
 
-Each surface gets a folder named after its file, such as `out/leaf/`. It holds `yield.csv`, with the
-running totals after each second, and `frame-000001.ppm` onward. A frame is about 1.4 MB, so this
-film takes 500 MB.
+Each surface gets a folder with its name, such as `out/leaf/`. It holds `yield.csv`, with the running
+totals after each second, and `frame-000001.ppm` onward. A frame is about 1.4 MB, so this film takes
+500 MB.
+
+A surface's name is its file's name, less only a final `.txt`, in any case. So `mesh0.5` and
+`glass.design` stay whole, and `net.v2.TXT` is `net.v2`. A name that would be left empty, or all
+dots, stays whole. **Designs of one name from different folders share their results' folder**, so
+filming `new/leaf.txt` replaces the film of `old/leaf.txt`, unless it has its own `--out`. One run
+refuses to take both.
 
 **Filming again replaces all of that folder's frames.** It removes the old table first and writes
 the new one last, so a film that's interrupted, or fails, has no table. `--no-frames` replaces only

@@ -55,12 +55,13 @@ type BadInput { message: Text }
 
 type Trial { name: Text, design: Design }
 
-// A surface is named after its file, without the folder or the extension.
+// A surface is named after its file, without the folder or a final .txt.
 fn surface_name(file: Str) -> Text {
   (whole, after_slash) = file.cut_last('/')
   name = after_slash else whole
-  (stem, _) = name.cut_last('.')
-  if stem.trim_chars(".").is_empty() { name } else { stem }
+  (stem, some(extension)) = name.cut_last('.') else return name
+  is_dropped = extension.equals_no_case_ascii("txt") and not stem.trim_chars(".").is_empty()
+  if is_dropped { stem } else { name }
 }
 
 fn read_design(file: cli.File) -> Design {

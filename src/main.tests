@@ -205,10 +205,10 @@ fn refusal(message: Str) -> CommandResult {
 
 test "bad input is refused before anything is written" with scenarios {
   with_tool(() => {
-    write_file("Glass.design", "size 1 1")
+    write_file("b/Glass.txt", "size 1 1")
     expect run_command("glass.txt bad.txt -o o") == refusal("bad.txt:2: expected disc X Y RADIUS")
     expect run_command("glass.txt x -o o") == refusal("x: no such file or folder")
-    expect run_command("glass.txt Glass.design -o o") == refusal("two designs are both named Glass")
+    expect run_command("glass.txt b/Glass.txt -o o") == refusal("two designs are both named Glass")
     write_file("empty.txt", "")
     expect run_command("empty.txt -o o")
       == refusal("empty.txt: there's no line that says size WIDTH HEIGHT")
