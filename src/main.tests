@@ -939,3 +939,26 @@ test "a surface's name loses only a final .txt, in any case" with scenarios {
       == refusal("two designs are both named Mesh0.5")
   })
 }
+
+test "a folder that can't be made is named before any surface is run" with scenarios {
+  with_tool(() => {
+    write_file("pane.txt", "size 8 8\n")
+    write_file("blocked.txt", "size 8 8\nmesh 2 0.5\n")
+    write_file("out/blocked", "not a folder\n")
+    for options in ["--seconds 1 --seeds 2", "--seconds 3600 --seeds 1000"] {
+      run = run_command("pane.txt blocked.txt --out out --no-frames {options}")
+      expect run.exit_code == 3 and run.stdout == "" and run.stderr.contains("out/blocked")
+      expect read_file("out/pane/yield.csv") is none
+    }
+  })
+}
+
+test "a mistake in a design is reported before a folder that can't be made" with scenarios {
+  with_tool(() => {
+    write_file("pane.txt", "size 8 8\n")
+    write_file("bad.txt", "size 0 8\n")
+    write_file("out/pane", "not a folder\n")
+    expect run_command("pane.txt bad.txt --out out --no-frames --seconds 1")
+      == refusal("bad.txt:1: expected size WIDTH HEIGHT, each from 1 to 500 mm")
+  })
+}
