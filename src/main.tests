@@ -962,3 +962,26 @@ test "a mistake in a design is reported before a folder that can't be made" with
       == refusal("bad.txt:1: expected size WIDTH HEIGHT, each from 1 to 500 mm")
   })
 }
+
+type Obstacle = plain_file | denied
+
+test "whichever folder can't be made, and for whatever reason, no surface's results change"
+    with scenarios {
+  with_tool(() => {
+    names = ["a", "b", "c"]
+    (blocked, obstacle) = (names[each(0..3)], each(Obstacle.all))
+    for name in names { write_file("{name}.txt", "size 2 2") }
+    others = names.filter(name => name != blocked)
+    earlier = others.map(name => leave_earlier_results("o/{name}"))
+    match obstacle {
+      :plain_file => write_file("o/{blocked}", "mine")
+      :denied => main_host().edit_disk(disk => { disk.denied = ["o/{blocked}"] })
+    }
+
+    filming = each("--fps 2 --pixels 16", "--no-frames", "--no-frames --seeds 3")
+    run = run_command("a.txt b.txt c.txt -o o --seconds 1 {filming}")
+    [message] = run.stderr.lines() else panic("there's just one message")
+    expect run.exit_code == 3 and run.stdout == "" and message.contains("o/{blocked}")
+    expect others.map(name => results_in("o/{name}")) == earlier
+  })
+}
