@@ -70,6 +70,9 @@ defaults, and one that's 500 mm square takes about 30 seconds for each second of
 patches or polygon corners adds 5 to 8 seconds at the start, on a surface that's 200 mm square.
 
 It exits with 2 for a mistake in an option or a design, and with 3 if it can't write its output.
+Mistakes are looked for first, and change nothing. Then every surface's folder is made, before any
+surface is run. If one can't be, it's named, and every frame and table stays as it was, though empty
+folders may be left.
 
 ## Settle a close comparison
 With one seed, all surfaces have the same flaw at the same place, which may happen to suit one

@@ -104,6 +104,8 @@ fn read_trials(options: Options) -> List<Trial> {
   trials
 }
 
+fn folder_of(trial: Trial, options: Options) -> Path { "{options.out.path()}/{trial.name}" }
+
 fn frame_name(number: Int) -> Text { "frame-{number.zero_pad(6)}.ppm" }
 
 fn is_frame_name(name: Str) -> Bool {
@@ -167,7 +169,8 @@ fn after_another_tick(take state: World) -> World? {
 fn run_first_seed(trial: Trial, options: Options) -> (Tally, Catch?) {
   claim if succeeds { is_run_alone(result.0, trial.design, options, options.seed) }
 
-  folder: Path = "{options.out.path()}/{trial.name}"
+  // The folder may have been removed while earlier surfaces ran.
+  folder = folder_of(trial, options)
   io.make_folders(folder)
 
   var state = dry_world(trial.design, options, options.seed)
@@ -250,8 +253,12 @@ fn run(options: Options) {
   claim if options.no_frames { io.remove never called }
   claim never uses files except [files.read, io.make_folders, io.lock, io.remove, io.save, io.sync]
 
+  // Every folder is made first, so that a bad one doesn't waste a long wait either.
+  trials = read_trials(options)
+  for trial in trials { io.make_folders(folder_of(trial, options)) }
+
   var outcomes = List<Outcome>()
-  for trial in read_trials(options) { outcomes.push(run_trial(trial, options)) }
+  for trial in trials { outcomes.push(run_trial(trial, options)) }
   seeds_note = yields.seeds_note(options.seed, options.seeds)
   ending: Text = if options.follow { yields.followed_drops(outcomes) } else { "" }
   io.write_stdout(yields.comparison(outcomes) + seeds_note + ending)
