@@ -1,9 +1,9 @@
 # Notes
 
 ## Open questions about the spec
-1. The ticket asks that each seed keep its flaws, and that mirror images agree at any size. Both can't
-   quite hold where the width isn't whole millimeters. With the flaws laid from the left, `size 2.5 2`
-   yields 16.3% with `gutter 0 1.2` and 5.8% with `gutter 1.3 2.5`, at
+1. Each seed should keep its flaws, and mirror images should agree at any size. Both can't quite
+   hold where the width isn't whole millimeters. With the flaws always laid from the left,
+   `size 2.5 2` would yield 16.3% with `gutter 0 1.2` and 5.8% with `gutter 1.3 2.5`, at
    `--seconds 5 --mist 1000 --seeds 1000`. So on just such surfaces, half of the seeds have their
    same flaws slid left by under a millimeter. Would you rather have them stay, and one side win?
 

@@ -21,9 +21,9 @@ Or film one, in thicker mist and at a gentler slope:
 
     tmp/main surfaces/leaf.txt --out out --mist 120 --slope 60 --seconds 12
 
-Each surface gets a folder with its name, such as `out/leaf/`. It holds `yield.csv`, with the running
-totals after each second, and `frame-000001.ppm` onward. A frame is about 1.4 MB, so this film takes
-500 MB.
+Each surface gets a folder with its name, such as `out/leaf/`. It holds `yield.csv`, with the
+running totals after each second, and `frame-000001.ppm` onward. A frame is about 1.4 MB, so this
+film takes 500 MB.
 
 A surface's name is its file's name, less only a final `.txt`, in any case. So `mesh0.5` and
 `glass.design` stay whole, and `net.v2.TXT` is `net.v2`. A name that would be left empty, or all
@@ -60,13 +60,32 @@ from two machines, it can't tell, so give each run its own `--out` there.
 `--mist` is what blows toward each square millimeter of the surface, at any slope. A real surface
 that's laid back in a level wind would meet less.
 
-Water runs off in waves, so compare surfaces over a minute or more. Even then, two or three points
-of yield can come from the seed, so **a close comparison needs several seeds**, as shown below. The
-numbers come from a simple model that's tuned to look right, and don't predict what a real collector
-would yield.
+Water runs off in waves, so compare surfaces over a minute or more. Even then, the seed counts for a
+lot, and most on a small surface. At `--seconds 60`, over seeds 1 to 12, each sample's yields spread
+over 3 to 6 points, and `size 12 16` with `gutter 0 6` ranges from 14.3% to 25.2%. So **a comparison
+needs several seeds**, as shown below, unless the gap is wider than that. The numbers come from a
+simple model that's tuned to look right, and don't predict what a real collector would yield.
 
-A run's time grows with area × mist × seconds: a sample surface takes about 10 seconds to film at the
-defaults, and one that's 500 mm square takes about 30 seconds for each second of mist. Each thousand
+**At gentle slopes, a drop that's wider than the gutter is collected whole**, since only its center
+counts. That flatters a narrow gutter. With `size 24 16`, `slope 2` and `gutter 8 16`, at
+`--seconds 60 --mist 300`, a drop 15 mm wide goes into the 8 mm gutter, and nothing is ever lost.
+
+A run's time grows with its area and its seconds. Thinner mist saves little, unless it's very thin,
+because small droplets then stay longer. These were measured with `--no-frames`, and a slower
+machine may take twice as long:
+
+| Surface | Seconds of mist | `--mist` | Takes |
+|-|-|-|-|
+| `glass.txt` | 60 | 1 | 1 s |
+| `glass.txt` | 60 | 8 | 6 s |
+| `glass.txt` | 60 | 80 | 7 s |
+| `glass.txt` | 60 | 1000 | 18 s |
+| A pane 100 mm square | 10 | 80 | 9 s |
+| A pane 200 mm square | 1 | 80 | 7 s |
+| A pane 500 mm square | 1 | 80 | 35 to 47 s, and 79 s on a slower machine |
+| A pane 500 mm square | 3 | 80 | 150 s |
+
+A sample surface takes about 15 seconds to film at the defaults, on four cores. Each thousand
 patches or polygon corners adds 5 to 8 seconds at the start, on a surface that's 200 mm square.
 
 It exits with 2 for a mistake in an option or a design, and with 3 if it can't write its output.
@@ -75,17 +94,17 @@ surface is run. If one can't be, it's named, and every frame and table stays as 
 folders may be left.
 
 ## Settle a close comparison
-With one seed, all surfaces have the same flaw at the same place, which may happen to suit one
-design better. At the defaults, glass beats the beetle at seed 1, by 36.9% to 36.6%. `--seeds` runs
-every surface at several seeds in a row, starting with `--seed`:
+With one seed, surfaces of one size have the same flaw at the same place, which may happen to suit
+one design better. At the defaults, glass beats the beetle at seed 1, by 36.9% to 36.6%. `--seeds`
+runs every surface at several seeds in a row, starting with `--seed`:
 
     tmp/main surfaces/glass.txt surfaces/beetle.txt --out out --no-frames --seeds 12
 
 Over twelve, the beetle wins:
 
     surface     caught  on surface  evaporated     lost  collected  yield
-    beetle   1,355,941     201,326     108,492  125,830    920,293  37.4%
-    glass    1,405,850     379,675     117,999   40,667    867,509  35.3%
+    beetle   1,355,944     200,541     108,562  137,561    909,280  37.0%
+    glass    1,405,936     370,075     117,876   42,314    875,671  35.6%
 
     Water is in nanoliters. Yield is the share of the mist that reached the gutter.
     Each row is the mean of seeds 1 to 12. The saved files are of seed 1.
@@ -96,11 +115,25 @@ yield is all the runs' collected water as a share of all their mist.
 
 Only the first seed is filmed. The frames, `yield.csv` and the followed drops are just what the same
 command gives without `--seeds`. The later seeds are run side by side, one on each core, and each
-needs its own memory, which is about 300 MB for a surface that's 500 mm square, in thin mist. The
-example takes about 15 seconds on four cores.
+needs its own memory, which is about 430 MB for a surface that's 500 mm square, in the default mist.
+The example takes about 30 seconds on four cores.
 
-Two mirror images that differ by 1.8 points at seed 1 are within 0.2 over seeds 1 to 200, which
-`slow/mirror.sh` repeats.
+### Left and right
+Over many seeds, mirror images differ only by chance. Where the model has to choose a side, half of
+the seeds choose the left and half the right. So any one seed leans, and **seed 1, the default,
+still favors the left** on small or narrow surfaces, and most at gentle slopes. Take `size 8 8` and
+`slope 5`, with a gutter under one half:
+
+| Options | `gutter 0 4` | `gutter 4 8` |
+|-|-|-|
+| `--seconds 30 --mist 1000`, at seed 1 | 46.8% | 11.5% |
+| `--seconds 10 --mist 1000 --seeds 1000` | 17.0% | 17.7% |
+| `--seconds 120 --seeds 1000` | 17.9% | 17.2% |
+
+A seed also leans where a thread, a line, a stripe or a polygon's edge splits the surface's 0.1 mm
+cells, as a thread of 0.5 mm does. It's moved half a cell aside, which may favor either side. To
+compare mirror images, use `--seeds`. A mesh, stripes and dots repeat from the left edge, so they're
+only their own mirror image if the pitch divides the width.
 
 ## Film a close-up
 The picture is the surface, and below it the gutter's strip, which is an eighth as tall. `--view`
@@ -157,6 +190,9 @@ repel look brown. They catch less, and let drops go while they're small.
 
 On a pane, a trail is a clear streak in the misted glass. On a mesh, it makes the threads shine in
 their own color, and never tints a hole. Either fades as the trail dries.
+
+Where a mesh's threads are too fine for the frame's pixels, they dim the landscape evenly, as in a
+larger picture that's scaled down. Patches and trails still show on them.
 
 ## How much mist blows around
 Wind that can't get through a surface goes around it, and takes some of the mist along. Take the
@@ -228,7 +264,8 @@ that its frames show what they say, is only tested.
 - **Slow motion.** With `--slow N`, frame k is of the moment k / (fps × N) seconds after the skip.
 
 The rest is only tested: reading designs and options, the shapes of patches, beads and trails, the
-flaws that a seed gives, that each surface is given its own design and its own row, that a mesh with
-no holes yields just what its pane does, the pictures, with their close-ups and the drops that are
-leaving, and the files. The proofs don't show that a run will finish. Overflow and indexes are
-checked at run time.
+flaws that a seed gives, that neither side is favored over many seeds, that seed 1 keeps its
+numbers, surfaces' names, that their folders are made first, that each surface is given its own
+design and its own row, that a mesh with no holes yields just what its pane does, the pictures, with
+their close-ups and the drops that are leaving, and the files. The proofs don't show that a run will
+finish. Overflow and indexes are checked at run time.

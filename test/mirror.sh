@@ -13,7 +13,8 @@ expect_within 1.5 'size 4 4\nrepel all' \
   'gutter 0 1.5\nattract line 1.5 0 1.5 4 0.3' 'gutter 2.5 4\nattract line 2.5 0 2.5 4 0.3' \
   --seconds 2 $storm
 for patch in 'stripes 4 0.3' 'polygon 0 2 4 2 2 4'; do
-  expect_within 3.5 "size 4 4\nrepel all\nattract $patch" 'gutter 0 2' 'gutter 2 4' --seconds 2 $storm
+  expect_within 3.5 "size 4 4\nrepel all\nattract $patch" 'gutter 0 2' 'gutter 2 4' \
+    --seconds 2 $storm
 done
 
 # These widths end partway through a column of flaws.
