@@ -5,8 +5,7 @@ import ./coatings { Coatings }
 import ./hand { Hand }
 import ./surface { Mesh, Surface, cell_size }
 
-// Returns `behind`, as it looks through the surface at a point. `pixel` is a pixel's width, and
-// edges are spread over `blur` of them.
+// Returns `behind`, as it looks through the surface at a point. `pixel` is a pixel's width.
 pub fn through_surface(
   surface: Surface,
   coatings: Coatings,
@@ -15,11 +14,13 @@ pub fn through_surface(
   y: F32,
   pixel: F32,
   has_wet_threads: Bool = false,
-  blur: F32 = 1.0,
+  is_under_drop: Bool = false,
 ) -> Rgb {
-  spread = blur * pixel
-  cover = if surface.design.mesh is not none and pixel > F32(cell_size) {
-    coatings.mean_over(surface.design, x, y, spread)
+  // What's under a drop is blurred. It's faint too, and there may be thousands of drops in a pixel,
+  // so its patches aren't worth averaging.
+  spread = if is_under_drop { 2.0 * pixel } else { pixel }
+  cover = if surface.design.mesh is not none and pixel > F32(cell_size) and not is_under_drop {
+    coatings.mean_over(surface.design, x, y, pixel)
   } else {
     coatings.at(surface.design, x, y, spread)
   }

@@ -176,7 +176,7 @@ inline fn Camera.drop_color(self, surface: Surface, hit: Hit, point: Vec2) -> (R
   // What's right under the drop is magnified, and faint beside the landscape.
   view = refract(@scenery, at, @straight_behind(drop.center), pixels)
   under = drop.center.mix(point, 0.6 + 0.25 * at.length_squared())
-  beneath = through_surface(surface, @coatings, view, under.x, under.y, pixel, blur: 2.0)
+  beneath = through_surface(surface, @coatings, view, under.x, under.y, pixel, is_under_drop: true)
   seen = view.mix(beneath, 0.55)
 
   // The smallest drops fade into the haze.
