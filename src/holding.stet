@@ -1,4 +1,4 @@
-// When the surface holds a drop, as NOTES.md words it. Only claims use this module. It looks at
+// When the surface holds a drop, as README.md words it. Only claims use this module. It looks at
 // every cell and has its own numbers, so that a slip in the code that runs can't change it too.
 import ./drop { Drop }
 import ./surface { Surface, is_in_circle, sines }
