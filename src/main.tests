@@ -985,3 +985,115 @@ test "whichever folder can't be made, and for whatever reason, no surface's resu
     expect others.map(name => results_in("o/{name}")) == earlier
   })
 }
+
+test "a design with every kind of patch, and CR LF at the ends of its lines, keeps its numbers"
+    with scenarios {
+  with_tool(() => {
+    design = """
+      # Every kind of patch.
+      gutter 2 10
+      size 12 10  # millimeters
+      slope 70
+
+      repel all
+      attract stripes 4 0.5
+      attract dots 3 0.6
+      plain rect 0 0 12 1.5
+      attract disc 6 5 1.2
+      attract line 1 1 6 8 0.7
+      plain polygon 4 8 8 8 6 10
+
+      """
+    write_file("every.txt", design.replace("\n", "\r\n"))
+    expect_comparison("every.txt --seconds 10 --mist 300", [
+      "surface   caught  on surface  evaporated    lost  collected  yield",
+      "every    206,935      21,324       4,251  40,478    140,882  39.1%",
+    ])
+  })
+}
+
+test "a right-handed seed keeps its numbers, where threads, lines and edges split cells"
+    with scenarios {
+  with_tool(() => {
+    pane = """
+      size 6.3 8
+      gutter 0 3.1
+      repel all
+      attract stripes 2.1 0.4
+      attract line 3 0 3 8 0.3
+      plain polygon 1 4 5 4 3 6
+      """
+    write_file("pane.txt", pane)
+    write_file("net.txt", "size 8 8\nmesh 2 0.5\ngutter 4 8\nattract dots 2 0.5\n")
+    options = "--seconds 8 --mist 500 --seed 2 --fps 1 --pixels 64"
+    expect run_command("pane.txt net.txt --out out {options}") == comparison([
+      "surface   caught  on surface  evaporated     lost  collected  yield",
+      "pane     114,153      15,787       1,406   40,353     56,607  28.1%",
+      "net      179,056      22,064       1,308  140,038     15,646   6.1%",
+    ])
+  })
+}
+
+test "with --seeds and --follow, the line about the seeds comes before the drops'" with scenarios {
+  with_tool(() => {
+    write_file("pane.txt", "size 8 8\n")
+    write_file("net.txt", "size 8 8\nmesh 2 0.5\n")
+    options = "--no-frames --seeds 2 --view 4x3 --follow"
+    expect run_command("pane.txt net.txt {shower} {options}") == averaged(
+      1,
+      2,
+      [
+        "surface   caught  on surface  evaporated   lost  collected  yield",
+        "net      131,151      18,483       1,628  8,391    102,649  53.5%",
+        "pane     110,482      16,548       2,548      0     91,386  47.6%",
+      ],
+      ["net: drop of 20,997 nl collected at 2.80 s", "pane: drop of 17,752 nl collected at 6.48 s"],
+    )
+  })
+}
+
+test "at a gentle slope, a drop that's wider than the gutter is collected whole" with scenarios {
+  set_time_limit(120s)
+  with_tool(() => {
+    write_file("gentle.txt", "size 24 16\nslope 2\ngutter 8 16\n")
+    expect_comparison("gentle.txt --seconds 60 --mist 300", [
+      "surface     caught  on surface  evaporated  lost  collected  yield",
+      "gentle   4,049,193     366,519      55,734     0  3,626,940  52.5%",
+    ])
+  })
+}
+
+test "a name that would be left empty, or all dots, stays whole" with scenarios {
+  with_tool(() => {
+    write_file(".txt", "size 8 8\n")
+    write_file("..txt", "size 8 8\nattract all\n")
+    expect run_command(".txt ..txt -o out --no-frames --seconds 5 --mist 300 --drying 1000")
+      == comparison([
+        "surface  caught  on surface  evaporated  lost  collected  yield",
+        ".txt     40,208           0      40,208     0          0   0.0%",
+        "..txt    57,399           0      57,399     0          0   0.0%",
+      ])
+  })
+}
+
+test "a gutter that's too wide is refused at its own line, though the size comes later"
+    with scenarios {
+  with_tool(() => {
+    write_file("wide.txt", "# The gutter comes before the size.\ngutter 0 8.1\nsize 8 8\n")
+    expect run_command("wide.txt --out out --no-frames --seconds 1") == refusal(
+      "wide.txt:2: expected gutter FROM TO, from left to right and within the surface's width"
+    )
+  })
+}
+
+test "a design that's missing, or an --at below the picture, stops a film before it starts"
+    with scenarios {
+  with_tool(() => {
+    write_file("pane.txt", "size 8 8\n")
+    expect run_command("pane.txt missing.txt --out out --seconds 1")
+      == refusal("missing.txt: no such file or folder")
+    expect run_command("pane.txt --out out --seconds 1 --view 4x3 --at 4,9.1")
+      == refusal("--at is outside the picture of pane.txt, which is 8 by 9 mm")
+    expect frames_of("out/pane").is_empty()
+  })
+}
