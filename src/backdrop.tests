@@ -1,10 +1,11 @@
 import shading { gray }
 import ./design_file
+import ./helpers { surface_of }
 import ./surface { Design }
 
 test "threads are drawn just where they catch water" {
   weave = "mesh {each("1", "1.1")} {each("0.1", "0.4", "0.5")}"
-  surface = Surface(design_file.parse("size 3 3\n{weave}"), seed: each(1, 2))
+  surface = surface_of("size 3 3\n{weave}", seed: each(1, 2))
   coatings = Coatings(surface.design, surface.hand)
   for row in 0..30 {
     for column in 0..30 {
@@ -22,7 +23,7 @@ test "threads are drawn just where they catch water" {
 }
 
 test "a patch that attracts is blue, and one that repels is brown" {
-  surface = Surface(design_file.parse("size 3 1\nattract rect 0 0 1 1\nrepel rect 2 0 1 1"))
+  surface = surface_of("size 3 1\nattract rect 0 0 1 1\nrepel rect 2 0 1 1")
   coatings = Coatings(surface.design, surface.hand)
   colors =
     [500, 1500, 2500].map(x => through_surface(surface, coatings, gray(0.5), F32(x), 500.0, 10.0))
@@ -30,7 +31,7 @@ test "a patch that attracts is blue, and one that repels is brown" {
 }
 
 test "no plain line shows between a patch that attracts and one that repels" {
-  surface = Surface(design_file.parse("size 2 1\nrepel all\nattract rect 0 0 1 1"))
+  surface = surface_of("size 2 1\nrepel all\nattract rect 0 0 1 1")
   coatings = Coatings(surface.design, surface.hand)
   reds =
     [990, 1000, 1010].map(x => through_surface(surface, coatings, gray(1.0), F32(x), 500.0, 10.0).r)

@@ -1,16 +1,14 @@
 import ./design_file
+import ./helpers { Take, misted_for, surface_of }
 import ./lens { Lens }
-import ./stage { Take, misted_for }
-import ./surface { Design, Gutter, Mesh, Side }
-
-fn surface_of(design: Str) -> Surface { Surface(design_file.parse(design)) }
+import ./surface { Design, Gutter, Side }
 
 fn Camera.picture(self, shot: Take) -> Image { @shoot(shot.state.surface, shot.scene()) }
 fn Camera.glass(self, shot: Take) -> Image { @without_drops(shot.state.surface, shot.scene()) }
 
 fn size_of(design: Str, longer_side: Pixels) -> (Int, Int) {
-  surface = surface_of(design)
-  picture = Camera(surface, longer_side, 0).picture(Take.of(surface))
+  shot = Take(design)
+  picture = Camera(shot.state.surface, longer_side, 0).picture(shot)
   (picture.width, picture.height)
 }
 
@@ -22,7 +20,7 @@ test "a picture has the shape of the surface and its gutter, with even sides" {
 }
 
 test "the gutter fills as it collects" {
-  var shot = Take.of(surface_of("size 8 8"), mist: 1000)
+  var shot = Take("size 8 8", mist: 1000)
   camera = Camera(shot.state.surface, 180, shot.state.mist_after(180))
   expect camera.picture(shot).sample(0.5, 0.98).b < 0.3
   shot.run(180)
@@ -30,7 +28,7 @@ test "the gutter fills as it collects" {
 }
 
 test "drops are drawn where they are, and nowhere else" {
-  var shot = Take.of(surface_of("size 16 16\nrepel all"), mist: 2)
+  var shot = Take("size 16 16\nrepel all", mist: 2)
   shot.run(6)
   camera = Camera(shot.state.surface, 360, 1)  // A pixel is 50 micrometers.
   (picture, empty) = (camera.picture(shot), camera.glass(shot))
@@ -118,7 +116,7 @@ test "the holes of a mesh don't mist over" {
 fn level(color: Rgb) -> F32 { (color.r + color.g + color.b) / 3.0 }
 
 test "threads that a drop has just run down are plainly brighter than when they were dry" {
-  var shot = Take.of(surface_of("size 24 16\nmesh 2 1.4"), mist: 80, drying: 6)
+  var shot = Take("size 24 16\nmesh 2 1.4", mist: 80, drying: 6)
   camera = Camera(shot.state.surface, 240, 1)
   dry = camera.glass(shot)
   shot.run(24 * 60)
@@ -148,9 +146,8 @@ test "on any weave, a trail brightens just its threads, in their own color, unti
   thread: ThreadWidth,
   hole: HoleWidth,
 ) {
-  patched = design_file.parse("size 8 8\nrepel rect 0 0 8 2\nattract rect 0 6 8 2")
-  design = Design { ..patched, mesh: Mesh { pitch: thread + hole, thread } }
-  var shot = Take.of(Surface(design))
+  weave = "mesh {F64(thread + hole) / 10.0} {F64(thread) / 10.0}"
+  var shot = Take("size 8 8\n{weave}\nrepel rect 0 0 8 2\nattract rect 0 6 8 2")
   camera = Camera(shot.state.surface, 180, 1)  // A cell is two pixels wide.
   dry = camera.glass(shot)
   shot.sweep(4000)
@@ -245,7 +242,7 @@ test "a close-up is just its part of the whole picture, with the drops that its 
 }
 
 test "however close the camera is, a drop has its true size and place" {
-  var shot = Take.of(surface_of("size 500 1"), mist: 1)
+  var shot = Take("size 500 1", mist: 1)
   shot.run(1)
   speck = shot.state.drops.filter(each => 100 < each.y < 900).max_by(each => each.x)
     else panic("some mist was caught")
@@ -294,11 +291,10 @@ test "a collected drop shows only above the gutter's water, and a lost one only 
 }
 
 test "a mesh that's too fine to see still shows its patches and its trails" {
-  var shot =
-    Take.of(surface_of("size 48 32\nmesh 0.5 0.1\nattract rect 0 0 8 32\nrepel rect 40 0 8 32"))
+  var shot = Take("size 48 32\nmesh 0.5 0.1\nattract rect 0 0 8 32\nrepel rect 40 0 8 32")
   camera = Camera(shot.state.surface, 96, 1)  // A pixel is as wide as the pitch.
   dry = camera.glass(shot)
-  bare = Take.of(surface_of("size 48 32\nmesh 0.5 0.1"))
+  bare = Take("size 48 32\nmesh 0.5 0.1")
   plain = Camera(bare.state.surface, 96, 1).glass(bare)
   shot.sweep(24_000)
   start = 96 * each(5, 32, 60)

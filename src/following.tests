@@ -1,4 +1,4 @@
-import ./stage { misted_for }
+import ./helpers { Take }
 
 expect describe(Catch { drop: Drop(0, 0, 122_923), tick: 525 })
   == "drop of 122,923 nl collected at 8.75 s"
@@ -12,7 +12,7 @@ test "the time is to the nearest hundredth" {
 
 // Each drop starts at its x and y, above a gutter from 0 to 30 mm. Returns the place of the best.
 fn best_of(drops: [(Int, Int, Int)], skipped_ticks: Int = 0) -> Int? {
-  var shot = misted_for(0, "size 40 10\ngutter 0 30", mist: 0), best: Catch? = none
+  var shot = Take("size 40 10\ngutter 0 30"), best: Catch? = none
   for (x, y, water) in drops { shot.put(Drop(x, y, water)) }
   for _ in 0..3 {
     shot.run(1)

@@ -4,7 +4,7 @@ import system { FakeDisk }
 import server/scenarios {
   CommandResult, main_host, read_file, read_file_bytes, run_command, write_file,
 }
-import ./stage
+import ./helpers { Take }
 
 fn with_tool(scene: fn()) {
   files: List<(Str, [u8])> = [
@@ -294,8 +294,7 @@ test "each frame is the picture of its own tick, at 30 a second unless --fps say
     (option, ticks) = cases[each(0, 1)]
     _ = run_command("wax.txt --out o --seconds 2 --skip 1 --mist 1000 --pixels 36 {option}")
 
-    design = design_file.parse("size 5 5\nrepel all\ngutter 0 3")
-    var shot = stage.Take.of(Surface(design), mist: 1000, drying: 6)
+    var shot = Take("size 5 5\nrepel all\ngutter 0 3", mist: 1000, drying: 6)
     camera = Camera(shot.state.surface, 36, gutter_capacity: 50_000)  // That's all the run's mist.
     for at, tick in ticks {
       shot.run(60 + tick - shot.state.ticks)
@@ -689,7 +688,7 @@ test "the film follows the drop that's printed, to where it reaches the gutter" 
       .ends_with("narrow: drop of 23,459 nl collected at 5.97 s\n")
 
     // That's tick 358, which is frame 58.
-    var shot = stage.Take.of(Surface(design_file.parse(design)), mist: 300, drying: 6)
+    var shot = Take(design, mist: 300, drying: 6)
     shot.run(358)
     [departure] = shot.state.departures else panic("one drop left")
     expect departure.is_collected and departure.to.water == 23_459

@@ -2,27 +2,21 @@ import shading { Vec2, vec2 }
 import ./camera { Camera }
 import ./drop { Drop }
 import ./framing { Spot, View }
+import ./helpers { Sample, Take, misted_for }
 import ./image { Image }
-import ./stage { Take, misted_for }
 import ./stroke
-import ./world { Mist, Sample }
-
-pub fn next_motion(edit shot: Take) -> Motion {
-  before = shot.scene()
-  shot.run(1)
-  Motion(before, shot.scene(), shot.state.mergers)
-}
+import ./world { Mist }
 
 fn lens_of(scene: Scene, id: Int) -> Lens {
   scene.figures.first_where(each => each.id == id)?.lens else panic("it's in the scene")
 }
 
 test "a running drop glides, with its trail behind it, and a resting one stays put" {
-  var shot = misted_for(0, "size 20 40\nrepel all", mist: 0)
+  var shot = Take("size 20 40\nrepel all")
   shot.put(Drop(5000, 4000, 9000))
   shot.put(Drop(15_000, 4000, 900))
   shot.run(20)
-  motion = next_motion(edit shot)
+  motion = shot.next_motion()
   (start, end) = (lens_of(motion.before, 1).center, lens_of(motion.after, 1).center)
   expect end.y > start.y + 300.0
 
@@ -44,7 +38,7 @@ test "in any weather, each drop shows once between two ticks, and one that only 
 ) {
   var shot = misted_for(40, sample.design, mist, seed)
   for _ in 0..40 {
-    motion = next_motion(edit shot)
+    motion = shot.next_motion()
     figures = motion.at(0.4).figures
     ids = figures.map(each => each.id)
     expect Set.of(ids).size == ids.size
@@ -84,7 +78,7 @@ test "the picture doesn't jump just after a tick, or just before the next" {
   camera =
     Camera(shot.state.surface, 66, 100_000, View { width: 60, height: 66 }, Spot { x: 0, y: 0 })
   for _ in 0..10 {
-    motion = next_motion(edit shot)
+    motion = shot.next_motion()
     for (whole, passed) in [(motion.before, F32(0.0001)), (motion.after, F32(0.9999))] {
       near = camera.shoot(shot.state.surface, motion.at(passed))
       for point in changes_between(camera.shoot(shot.state.surface, whole), near) {
@@ -96,10 +90,10 @@ test "the picture doesn't jump just after a tick, or just before the next" {
 }
 
 test "merging drops are joined by a neck, and become one" {
-  var shot = misted_for(0, "size 10 10\nslope 0", mist: 0)
+  var shot = Take("size 10 10\nslope 0")
   shot.put(Drop(4000, 5000, 2094))
   shot.put(Drop(6000, 5000, 2094))
-  motion = next_motion(edit shot)
+  motion = shot.next_motion()
   [figure] = motion.at(0.25).figures else panic("they're drawn as one")
 
   // This point is in the crook of their two circles.

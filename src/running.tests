@@ -1,11 +1,9 @@
-import ./design_file
 import ./drop { Heading }
-
-fn surface_of(design: Str) -> Surface { Surface(design_file.parse("size 10 10\n{design}")) }
+import ./helpers { surface_of }
 
 // Returns the least water that makes a drop in the middle of the surface move.
-fn release_size(design: Str) -> Int? {
-  surface = surface_of(design)
+fn release_size(lines: Str) -> Int? {
+  surface = surface_of("size 10 10\n{lines}")
   dry = Trails(surface)
   for water in 1..60_000 {
     resting = Drop(5000, 5000, water)
@@ -25,7 +23,7 @@ test "a drop breaks loose sooner where it's repelled, and where the surface is s
 }
 
 test "a drop whose weight equals its grip stays" {
-  surface = surface_of("")
+  surface = surface_of("size 10 10")
   drop = Drop(5000, 5000, 5528)
   expect grip_beneath(surface, Trails(surface), drop) == weight(surface, drop)
   expect advance(surface, Trails(surface), drop) == :stays(drop)
@@ -35,7 +33,7 @@ type Position = Int where 0 <= it < 10_000
 type Amount = Int where 1 <= it <= 30_000
 
 test "the grip agrees with a look at every cell" (x: Position, y: Position, water: Amount) {
-  surface = surface_of("mesh 2 0.4\nattract disc 3 3 3\nrepel rect 6 0 4 10")
+  surface = surface_of("size 10 10\nmesh 2 0.4\nattract disc 3 3 3\nrepel rect 6 0 4 10")
   drop = Drop(x, y, water)
   var grips = List<Int>()
   for row in 0..100 {
@@ -62,12 +60,12 @@ test "the grip agrees with a look at every cell" (x: Position, y: Position, wate
 }
 
 test "a drop with nothing beneath it falls through the mesh" {
-  surface = surface_of("mesh 5 1")
+  surface = surface_of("size 10 10\nmesh 5 1")
   expect advance(surface, Trails(surface), Drop(2500, 2500, 100)) == :fell_through
 }
 
 test "only the gutter collects" {
-  surface = surface_of("gutter 2 6")
+  surface = surface_of("size 10 10\ngutter 2 6")
   expect fate_at(surface, Drop(each(2000, 5999), 10_000, 1)) is :collected(_)
   expect fate_at(surface, Drop(each(1999, 6000), 10_000, 1)) is :spilled(_)
   expect fate_at(surface, Drop(each(-1, 10_000), 5000, 1)) is :spilled(_)
@@ -76,8 +74,8 @@ test "only the gutter collects" {
 
 // Returns what becomes of a drop that's just above the bottom edge, and running hard to one side.
 // It crosses the edge within 12 micrometers of `x`, and ends the tick over 100 from there.
-fn fate_of_slanting(design: Str, x: Int, side: Int) -> Fate {
-  surface = surface_of(design)
+fn fate_of_slanting(lines: Str, x: Int, side: Int) -> Fate {
+  surface = surface_of("size 10 10\n{lines}")
   var drop = Drop(x, 9990, 9000)
   drop.speed = 400
   drop.heading = 1000 * side
@@ -90,8 +88,8 @@ test "a drop that crosses the bottom beside the gutter is lost, though it's head
 }
 
 test "a drop that crosses the bottom above the gutter is collected, though it's heading away" {
-  (design, x, side) = each(("gutter 2 6", 2050, -1), ("gutter 2 6", 5950, 1), ("", 9950, 1))
-  expect fate_of_slanting(design, x, side) is :collected(_)
+  (lines, x, side) = each(("gutter 2 6", 2050, -1), ("gutter 2 6", 5950, 1), ("", 9950, 1))
+  expect fate_of_slanting(lines, x, side) is :collected(_)
 }
 
 type Offset = Int where -400 <= it <= 400
@@ -103,7 +101,7 @@ test "a drop goes where its center first leaves the surface, however far it runs
   heading: Heading,
 ) {
   (left, right) = each((2, 6), (0, 10))
-  surface = surface_of("gutter {left} {right}")
+  surface = surface_of("size 10 10\ngutter {left} {right}")
   var drop = Drop((1000 * each(left, right) + offset).clamp(0, 9999), 10_000 - above, 9000)
   drop.speed = 400
   drop.heading = heading
@@ -128,7 +126,7 @@ test "a drop goes where its center first leaves the surface, however far it runs
 }
 
 test "a wet trail grips less" {
-  surface = surface_of("")
+  surface = surface_of("size 10 10")
   var trails = Trails(surface), earlier = Drop(5000, 5000, 9000)
   earlier.speed = 1
   trails.wet_beneath(surface, [earlier])
@@ -137,8 +135,8 @@ test "a wet trail grips less" {
 }
 
 // Counts the beads that a drop sheds in 1,000 tries, each of which stands for half a millimeter.
-fn count_beads(design: Str) -> Int {
-  surface = surface_of(design)
+fn count_beads(lines: Str) -> Int {
+  surface = surface_of("size 10 10\n{lines}")
   var rng = random.new(1), count = 0
   for _ in 0..1000 {
     var drop = Drop(5000, 5000, 9000)

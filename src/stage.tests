@@ -1,40 +1,8 @@
 import shading { vec2 }
-import ./design_file
+import ./helpers { Sample, Take, misted_for }
 import ./leaving { Course }
 import ./stroke
-import ./surface { Surface }
-import ./world { Mist, Weather }
-
-// A world, and the stage that has watched it.
-pub data Take { state: World, stage: Stage }
-
-pub fn Take.of(take surface: Surface, mist: Mist = 0, drying: Int = 0) -> Take {
-  seed = surface.seed
-  Take { state: World(surface, Weather { mist, drying, seed }), stage: Stage() }
-}
-
-pub fn Take.run(edit self, ticks: Int) {
-  for _ in 0..ticks {
-    @state.tick()
-    @stage.watch(@state)
-  }
-}
-
-pub fn Take.scene(self) -> Scene { @stage.scene(@state) }
-
-// Leaves a fresh trail 4 mm wide, straight down the surface, and no water.
-pub fn Take.sweep(edit self, x: Int) {
-  world.sweep(edit @state, x)
-  from = Circle { center: vec2(F32(x), 0.0), radius: 2000.0 }
-  to = Circle { ..from, center: vec2(F32(x), F32(@state.surface.height())) }
-  @stage.strokes.push(Stroke { from, to })
-}
-
-pub fn misted_for(ticks: Int, design: Str, mist: Mist = 1000, seed: Int = 1) -> Take {
-  var shot = Take.of(Surface(design_file.parse(design), seed), mist)
-  shot.run(ticks)
-  shot
-}
+import ./world { Mist }
 
 test "every cell that the water feels as wet is at least that wet in the picture" (seed: Int) {
   set_time_limit(120s)
@@ -63,11 +31,9 @@ fn is_on_a_rim(strokes: [Stroke], column: Int, row: Int) -> Bool {
   strokes.any(each => ((center - each.to.center).length() - each.to.radius).abs() < 0.01)
 }
 
-pub fn Take.put(edit self, new: Drop) { world.put(edit @state, new) }
-
 // Runs a drop off a surface, and returns its figure in each tick from the one where it's counted.
 fn exit_of(design: Str, x: Int) -> List<Figure> {
-  var shot = misted_for(0, design, mist: 0), figures = List<Figure>()
+  var shot = Take(design), figures = List<Figure>()
   shot.put(Drop(x, 4000, 9000))
   for _ in 0..600 {
     shot.run(1)
@@ -101,11 +67,11 @@ test "a drop that leaves by a side carries on until it's out of sight" {
 }
 
 test "in any weather, no two drops in a scene touch, and none flickers or shows twice" (
-  sample: world.Sample,
+  sample: Sample,
   mist: Mist,
   seed: Int,
 ) {
-  var shot = misted_for(0, sample.design, mist, seed), shown = Set<Int>(), ever = Set<Int>()
+  var shot = Take(sample.design, mist, seed: seed), shown = Set<Int>(), ever = Set<Int>()
   for _ in 0..150 {
     shot.run(1)
     figures = shot.scene().figures

@@ -1,6 +1,5 @@
 import ./framing { View }
-import ./motion
-import ./stage { Take, misted_for }
+import ./helpers { Take }
 
 const roomy = Extent { picture: 100_000_000, view: 16_000_000, frame: 16_000_000 }
 
@@ -30,7 +29,7 @@ fn track_of(shot: Take, framing: Framing, last_tick: Int) -> Track? {
 }
 
 test "the camera follows the larger part of a merger, and not the one that was running" {
-  var shot = misted_for(0, "size 40 40\nrepel all\nattract disc 20 20 3", mist: 0)
+  var shot = Take("size 40 40\nrepel all\nattract disc 20 20 3")
   shot.put(Drop(19_000, 8000, 4000))
   shot.put(Drop(20_000, 20_000, 9000))
   framing = framing_of(shot, "8x8")
@@ -50,14 +49,14 @@ test "the camera waits for the drop, keeps it in the middle, and rests where it'
   seed: Int,
 ) {
   set_time_limit(120s)
-  var shot = misted_for(0, "size 10 12\nrepel all", mist: 600, seed: seed)
+  var shot = Take("size 10 12\nrepel all", mist: 600, seed: seed)
   framing = framing_of(shot, ["1x1", "4x3", "9x2.5", "3x11"][seed.floor_mod(4)])
   track = track_of(shot, framing, 120) else panic("some drop is collected")
   (id, gutter) = (track.caught.drop.id, place_of(track.caught.drop))
   var waiting = List<Spot>(), has_appeared = false
   for tick in 1..=120 + settling_ticks {
     collected = shot.state.collected
-    moving = motion.next_motion(edit shot)
+    moving = shot.next_motion()
     if tick == track.caught.tick {
       expect shot.state.collected - collected >= track.caught.drop.water
     }

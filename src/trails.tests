@@ -1,7 +1,7 @@
-import ./design_file
+import ./helpers { surface_of }
 
 test "a running drop leaves a trail that fades, and a resting one leaves none" {
-  surface = Surface(design_file.parse("size 10 5"))
+  surface = surface_of("size 10 5")
   var trails = Trails(surface), runner = Drop(2000, 2000, 2094)
   runner.speed = 10
   trails.wet_beneath(surface, [runner, Drop(7000, 2000, 2094)])

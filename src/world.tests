@@ -1,33 +1,13 @@
 import ./design_file
 import ./hand { Hand }
+import ./helpers { Sample, surface_of, world_of }
 import ./surface { Design, Gutter, Material, Mesh, Patch, Slope }
 import ./yields { Tally }
 
-fn world_of(design: Str, mist: Mist = 0, drying: Drying = 0, seed: Int = 1) -> World {
-  World(Surface(design_file.parse(design), seed), Weather { mist, drying, seed })
-}
-
-fn World.add(edit self, new: Drop) {
-  @drops.push(new)
-  @caught += new.water
-}
+fn World.add(edit self, new: Drop) { add_drop(edit self, new) }
 
 fn World.run(edit self, ticks: Int) {
   for _ in 0..ticks { @tick() }
-}
-
-pub fn put(edit world: World, new: Drop) {
-  world.last_id += 1
-  world.add(new.numbered(world.last_id))
-}
-
-// Leaves a fresh trail 4 mm wide, straight down the surface, and no water.
-pub fn sweep(edit world: World, x: Int) {
-  for y in 0..=world.surface.height() by 100 {
-    var runner = Drop(x, y, 16_755)
-    runner.speed = 1
-    world.trails.wet_beneath(world.surface, [runner])
-  }
 }
 
 fn World.on_surface(self) -> Int { @drops.sum(each => each.water) }
@@ -48,7 +28,7 @@ test "each material catches its share of the mist" {
   expect 3450 <= caught_in_a_tick("mesh 1 0.2\nattract all") <= 3750
 }
 
-fn around(design: Str) -> Int { percent_blown_around(Surface(design_file.parse(design))) }
+fn around(design: Str) -> Int { percent_blown_around(surface_of(design)) }
 
 test "the less hole a surface has, the more of the mist blows around it" {
   expect around("size 12 12\nmesh 2 0.5") == 0
@@ -218,14 +198,6 @@ test "a patch that attracts draws in mist from around it, but not from far off" 
   expect strips[0] > 2 * strips[1]
   expect 4 * strips[1] < 3 * strips[5]
   expect 9 * strips[5] < 10 * strips[2] and 9 * strips[2] < 10 * strips[5]
-}
-
-pub table Sample | design: Str {
-  glass          | "size 6 6"
-  gentle         | "size 6 6\nslope 30\nrepel all"
-  beetle         | "size 6 6\nrepel all\nattract dots 3 0.8\ngutter 1 3"
-  net            | "size 6 6\nmesh 2.5 0.3"
-  sliver         | "size 1 9\nrepel all"
 }
 
 test "in any weather, drops stay apart and on the surface, and the water adds up" (
