@@ -1,42 +1,27 @@
 import ./design_file
-import ./shape { Point, Shape }
+import ./helpers { Sketch }
 import ./surface { Patch, Surface }
-
-type Place = Int where -10 <= it <= 50
-type Span = Int where 1 <= it <= 25
-data Sketch { kind: Kind, attracts: Bool, x: [Place; 4], y: [Place; 4], a: Span, b: Span }
-type Kind = rect | disc | line | upright | level | polygon | dots | stripes
-
-fn Sketch.patch(self) -> Patch {
-  points = [0, 1, 2, 3].map(at => Point { x: @x[at], y: @y[at] })
-  shape: Shape = match @kind {
-    :rect => :rect(points[0], @a, @b)
-    :disc => :disc(points[0], @a)
-    :line => :line(points[0], points[1], @a)
-    :upright => :line(Point { x: @x[0], y: -50 }, Point { x: @x[0], y: 99 }, @a)
-    :level => :line(Point { x: -50, y: @y[0] }, Point { x: 99, y: @y[0] }, @a)
-    :polygon => :polygon(points)
-    :dots => :dots(@a, @b)
-    :stripes => :stripes(@a, @b)
-  }
-
-  Patch { coating: if @attracts { :attract } else { :repel }, shape }
-}
 
 test "the picture has each cell's own coating, unless an edge passes by its center" (
   sketches: [Sketch; 3],
+  attracts: [Bool; 3],
 ) {
-  design = Design { ..design_file.parse("size 4.3 3.7"), patches: sketches.map(it => it.patch()) }
+  patches = [0, 1, 2].map(at => Patch {
+    coating: if attracts[at] { :attract } else { :repel },
+    shape: sketches[at].shape(pitch: sketches[at].b),
+  })
+
+  design = Design { ..design_file.parse("size 6.3 5.7"), patches }
   surface = Surface(design, seed: each(1, 2))
   coatings = Coatings(design, surface.hand)
-  for row in 0..37 {
-    for column in 0..43 {
+  for row in 0..57 {
+    for column in 0..63 {
       (x, y) = (F64(column) + 0.5, F64(row) + 0.5)
 
       // The round ends of an upright or level line may be half a cell from its cells.
-      is_near = sketches.any(it => {
-        it.patch().shape.distance(x, y, surface.hand).abs()
-          < if it.kind == :line { 0.51 } else { 0.02 }
+      is_near = [0, 1, 2].any(at => {
+        patches[at].shape.distance(x, y, surface.hand).abs()
+          < if sketches[at].kind is :line | :upright_line { 0.51 } else { 0.02 }
       })
 
       if is_near { continue }

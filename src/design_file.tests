@@ -1,3 +1,4 @@
+import ./helpers { point }
 import ./surface { Surface }
 
 const full_design = """
@@ -16,8 +17,6 @@ const full_design = """
   repel stripes 1 0.4
   """
 
-fn at(x: Coordinate, y: Coordinate) -> Point { Point { x, y } }
-
 test "every kind of line is read, in tenths of a millimeter" {
   expect parse(full_design) == Design {
     width: 30,
@@ -27,10 +26,10 @@ test "every kind of line is read, in tenths of a millimeter" {
     mesh: Mesh { pitch: 10, thread: 2 },
     patches: [
       Patch { coating: :repel, shape: :all },
-      Patch { coating: :attract, shape: :rect(at(-10, 0), 20, 5) },
-      Patch { coating: :plain, shape: :disc(at(10, 10), 3) },
-      Patch { coating: :attract, shape: :line(at(0, 0), at(30, 20), 1) },
-      Patch { coating: :attract, shape: :polygon([at(0, 0), at(10, 0), at(0, 10)]) },
+      Patch { coating: :attract, shape: :rect(point(-10, 0), 20, 5) },
+      Patch { coating: :plain, shape: :disc(point(10, 10), 3) },
+      Patch { coating: :attract, shape: :line(point(0, 0), point(30, 20), 1) },
+      Patch { coating: :attract, shape: :polygon([point(0, 0), point(10, 0), point(0, 10)]) },
       Patch { coating: :plain, shape: :dots(10, 2) },
       Patch { coating: :repel, shape: :stripes(10, 4) },
     ],

@@ -1,10 +1,11 @@
-// Surfaces, worlds and takes, for the tests of any module. A design is always given whole, as the
-// text of its file.
+// Surfaces, shapes, worlds and takes, for the tests of any module. A design is always given whole,
+// as the text of its file.
 import shading { vec2 }
 import ./design_file
 import ./drop { Drop }
 import ./motion { Motion }
 import ./scene { Scene }
+import ./shape { Coordinate, Length, Point, Shape }
 import ./stage { Stage }
 import ./stroke { Circle, Stroke }
 import ./surface { Surface }
@@ -25,6 +26,47 @@ pub table Sample | design: Str {
   beetle         | "size 6 6\nrepel all\nattract dots 3 0.8\ngutter 1 3"
   net            | "size 6 6\nmesh 2.5 0.3"
   sliver         | "size 1 9\nrepel all"
+}
+
+pub fn point(x: Coordinate, y: Coordinate) -> Point { Point { x, y } }
+
+// A shape for a test to generate, on or just beyond a surface that's about 60 cells each way.
+pub data Sketch { kind: Kind, x: [Place; 4], y: [Place; 4], a: Span, b: Span }
+
+pub type Place = Int where -10 <= it <= 70
+pub type Span = Int where 1 <= it <= 25
+
+// A band is a line whose ends are beyond the surface.
+pub type Kind =
+  | rect
+  | disc
+  | line
+  | upright_line
+  | upright_band
+  | level_band
+  | triangle
+  | quadrilateral
+  | wedge
+  | dots
+  | stripes
+
+// Only dots and stripes use the pitch.
+pub fn Sketch.shape(self, pitch: Length) -> Shape {
+  points = [0, 1, 2, 3].map(at => point(@x[at], @y[at]))
+  (x, y) = (@x[0], @y[0])
+  match @kind {
+    :rect => :rect(points[0], @a, @b)
+    :disc => :disc(points[0], @a)
+    :line => :line(points[0], points[1], @a)
+    :upright_line => :line(points[0], point(x, @y[1]), @a)
+    :upright_band => :line(point(x, -50), point(x, 120), @a)
+    :level_band => :line(point(-50, y), point(120, y), @a)
+    :triangle => :polygon([points[0], points[1], points[2]])
+    :quadrilateral => :polygon(points)
+    :wedge => :polygon([point(x - @a, y), point(x + @a, y), point(x, y + @a)])
+    :dots => :dots(pitch, @a)
+    :stripes => :stripes(pitch, @a)
+  }
 }
 
 // A world, and the stage that has watched it.

@@ -1,3 +1,5 @@
+import ./helpers { point }
+
 // Draws the top left 8 by 4 cells.
 fn sketch(shape: Shape) -> Text {
   var rows = List<Text>()
@@ -12,15 +14,16 @@ fn sketch(shape: Shape) -> Text {
   rows.join(" ")
 }
 
-fn at(x: Coordinate, y: Coordinate) -> Point { Point { x, y } }
-
 expect sketch(:all) == "######## ######## ######## ########"
-expect sketch(:rect(at(-1, 1), 4, 2)) == "........ ###..... ###..... ........"
-expect sketch(:disc(at(4, 2), 2)) == "...##... ..####.. ..####.. ...##..."
-expect sketch(:line(at(0, 0), at(4, 4), 1)) == "#....... .#...... ..#..... ...#...."
-expect sketch(:line(at(2, 2), at(5, 2), 2)) == "........ .#####.. .#####.. ........"
-expect sketch(:line(at(2, 2), at(2, 2), 2)) == "........ .##..... .##..... ........"
-expect sketch(:polygon([at(0, 0), at(8, 0), at(0, 4)])) == "#######. #####... ###..... #......."
+expect sketch(:rect(point(-1, 1), 4, 2)) == "........ ###..... ###..... ........"
+expect sketch(:disc(point(4, 2), 2)) == "...##... ..####.. ..####.. ...##..."
+expect sketch(:line(point(0, 0), point(4, 4), 1)) == "#....... .#...... ..#..... ...#...."
+expect sketch(:line(point(2, 2), point(5, 2), 2)) == "........ .#####.. .#####.. ........"
+expect sketch(:line(point(2, 2), point(2, 2), 2)) == "........ .##..... .##..... ........"
+
+expect sketch(:polygon([point(0, 0), point(8, 0), point(0, 4)]))
+  == "#######. #####... ###..... #......."
+
 expect sketch(:dots(4, 1)) == "........ .##..##. .##..##. ........"
 expect sketch(:stripes(4, 2)) == ".##..##. .##..##. .##..##. .##..##."
 
@@ -39,7 +42,7 @@ test "dots cover what a disc on each one's center would, however wide they are" 
   for row in -3..10 {
     shift = if row % 2 == 0 { pitch / 2 } else { 0 }
     for column in -3..10 {
-      discs.push(:disc(at(column * pitch + shift, row * pitch + pitch / 2), radius))
+      discs.push(:disc(point(column * pitch + shift, row * pitch + pitch / 2), radius))
     }
   }
 
@@ -63,21 +66,26 @@ type Place = Int where 30 <= it <= 60
 test "every kind of band is just as wide as it's drawn" (width: Width, place: Place) {
   hand = each(Hand.all)
   (near, far) = each((-50, 700), (700, -50))
-  corners = [at(place, near), at(place + width, near), at(place + width, far), at(place, far)]
+  corners = [
+    point(place, near),
+    point(place + width, near),
+    point(place + width, far),
+    point(place, far),
+  ]
   upright: List<Shape> = [
-    :rect(at(place, 0), width, 1),
-    :line(at(place, near), at(place, far), width),
+    :rect(point(place, 0), width, 1),
+    :line(point(place, near), point(place, far), width),
     :polygon(corners),
     :stripes(100, width),
   ]
   for shape in upright { expect cells_covered(shape, 100, 1, hand) == width }
-  expect cells_covered(:line(at(near, place), at(far, place), width), 1, 100, hand) == width
+  expect cells_covered(:line(point(near, place), point(far, place), width), 1, 100, hand) == width
 }
 
 // Cells' centers also fall just on the sides of a line whose length is a whole number.
 test "a slanting line covers just its own area" (width: Width, place: Place) {
   (run, rise, length) = each((3, 4, 5), (-3, 4, 5), (4, 3, 5), (-12, 5, 13))
-  (from, to) = (at(place + 70 - 40 * run, -40 * rise), at(place + 70 + 40 * run, 40 * rise))
+  (from, to) = (point(place + 70 - 40 * run, -40 * rise), point(place + 70 + 40 * run, 40 * rise))
 
   // Over this many rows, the pattern of cells repeats.
   expect cells_covered(:line(from, to, width), 250, rise, each(Hand.all)) == width * length
@@ -88,7 +96,9 @@ type Near = Int where -40 <= it <= 40
 test "a polygon that's simplified around a point covers the same cells there" (
   places: List<(Near, Near)>,
 ) {
-  polygon = Shape.polygon([at(-9, 30), at(25, 3), at(1, -20)] + places.map(((x, y)) => at(x, y)))
+  polygon = Shape.polygon(
+    [point(-9, 30), point(25, 3), point(1, -20)] + places.map(((x, y)) => point(x, y))
+  )
   simpler = polygon.around(4, 4, 4)
   expect sketch(simpler) == sketch(polygon)
 }
