@@ -2,7 +2,7 @@
 # Checks that mirror images have about the same mean yield, over many seeds.
 # It takes minutes, so the gate doesn't run it: PROGRAM=$PWD/tmp/main slow/mirror.sh
 set -eu
-. "$(dirname "$0")/../test/mirror_helpers.sh"
+. "$(dirname "$0")/../test/helpers.sh"
 
 work=$(mktemp -d)
 trap 'rm -rf "$work"' EXIT
