@@ -2,7 +2,6 @@
 // Lengths are in micrometers.
 import shading { Rgb, gray, rgb, smoothstep }
 import ./coatings { Coatings }
-import ./hand { Hand }
 import ./surface { Mesh, Surface, cell_size }
 
 // Returns `behind`, as it looks through the surface at a point. `pixel` is a pixel's width.
@@ -39,8 +38,8 @@ pub fn through_surface(
   look = Look { pixel: spread, detail, is_wet: has_wet_threads }
 
   // Of the two threads that cross here, the one on top alternates, as in a weave.
-  hand = surface.hand.for_pattern(mesh.pitch, surface.design.width)
-  (warp, weft) = (thread_near(mesh, x, hand), thread_near(mesh, y, :left))
+  warp = thread_near(mesh, x, mesh.upright_shift(surface.hand, surface.design.width))
+  weft = thread_near(mesh, y, mesh.level_shift())
   (under, over) = if (warp.index + weft.index) % 2 == 0 { (warp, weft) } else { (weft, warp) }
   beneath = under.drawn_on(behind, color * (0.85 - weave_shade(mesh, over)), mesh, look)
   woven = over.drawn_on(beneath, color * (0.85 + weave_shade(mesh, under)), mesh, look)
@@ -68,9 +67,9 @@ fn weave_shade(mesh: Mesh, crossed: Thread) -> F32 {
 // A thread, as seen from a point that's `offset` from its axis.
 type Thread { index: Int, offset: F32, radius: F32 }
 
-fn thread_near(mesh: Mesh, position: F32, hand: Hand) -> Thread {
-  // A thread that's an odd number of cells wide is centered on a cell, and not between two.
-  from_first = position - F32(hand.sign * (mesh.thread % 2) * cell_size / 2)
+// `shift` is how many half cells the threads are moved along.
+fn thread_near(mesh: Mesh, position: F32, shift: Int) -> Thread {
+  from_first = position - F32(shift * cell_size / 2)
   pitch = F32(mesh.pitch * cell_size)
   index = (from_first / pitch).round()
   Thread {

@@ -2,7 +2,8 @@
 // choices are the mirror image of the other's, so that neither side gains over many seeds.
 import splitmix
 
-// `sign` mirrors a distance across the surface, for the right hand.
+// A hand counts from its own edge of the surface. `sign` turns a step away from that edge into a
+// step to the right.
 pub table Hand | sign: Int {
   left         | 1
   right        | -1
@@ -26,3 +27,18 @@ pub fn Hand.from_edge(self, position: Int, width: Size) -> Int {
 pub fn Hand.for_pattern(self, pitch: Int, width: Size) -> Hand {
   if width % pitch == 0 { self } else { :left }
 }
+
+// A band, such as a thread, a line or the gap between two stripes, is drawn with its middle between
+// two cells. If its width in cells is odd, its sides then split cells, so it's moved by half a cell
+// to keep its width. Returns how many half cells that is, to the right. The cells and the pictures
+// both go by this.
+pub fn Hand.band_shift(self, width: Int) -> Int { @sign * (width % 2) }
+
+// A level band is its own mirror image, so it's moved down for either hand.
+pub fn level_band_shift(width: Int) -> Int { width % 2 }
+
+// An edge that slants splits only a cell here and there, so it's moved by just a hair. That's
+// enough to decide for a cell whose center is on the edge, as a whole band's shift does.
+pub const hair = 1e-9
+
+pub fn Hand.hair_shift(self) -> F64 { F64(@sign) * hair }

@@ -1,5 +1,5 @@
 // The shapes that patches are drawn with. Lengths are in cells, from the surface's top left corner.
-import ./hand { Hand }
+import ./hand { Hand, hair, level_band_shift }
 
 pub type Coordinate = Int where -10_000 <= it <= 10_000
 pub type Length = Int where 1 <= it <= 10_000
@@ -15,35 +15,38 @@ pub type Shape =
   | dots(pitch: Length, radius: Length)    // Every other row is shifted by half of the pitch.
   | stripes(pitch: Length, width: Length)  // They run down the slope.
 
-// Both sides of a line can pass just through cells' centers. This shifts the line by a hair, so
-// that only one side counts, and it's no wider than it was drawn. It settles a polygon's edges too.
-const nudge = 1e-9
-
 // A shape covers a cell if it covers the cell's center. The hand decides for a center that's just
-// on its edge. `columns` is the surface's width.
+// on its edge. Lines are moved as bands are, but polygons and stripes the opposite way, which seed
+// 1's numbers rest on. `columns` is the surface's width.
 pub fn Shape.covers(self, column: Int, row: Int, hand: Hand, columns: Size) -> Bool {
   x = F64(column) + 0.5
   y = F64(row) + 0.5
-  aside = F64(hand.sign) * nudge
   match self {
     :all => true
     :rect(corner, width, height) =>
       corner.x <= column < corner.x + width and corner.y <= row < corner.y + height
     :disc(center, radius) => is_within(x - F64(center.x), y - F64(center.y), F64(radius))
-    :line(from, to, width) => is_near_line(x - aside, y - nudge, from, to, F64(width) / 2.0)
-    :polygon(corners) => is_in_polygon(x + aside, y, corners)
+    :line(from, to, width) =>
+      is_near_line(x - hand.hair_shift(), y - hair, from, to, F64(width) / 2.0)
+    :polygon(corners) => is_in_polygon(x + hand.hair_shift(), y, corners)
     :dots(pitch, radius) => {
+      // Dots are never moved. But at an odd pitch, a cell's center can be just on a dot's rim,
+      // where a float's rounding decides, and not alike on both sides. Counting from the hand's
+      // edge mirrors that rounding. It's far too small to see, so `distance` has no need to.
+      along = F64(hand.for_pattern(pitch, columns).from_edge(column, columns)) + 0.5
+
       // A wide dot reaches into the rows above and below its own.
       own = row / pitch
-      along = F64(hand.for_pattern(pitch, columns).from_edge(column, columns)) + 0.5
       [own - 1, own, own + 1].any(dot_row => is_on_dot(along, y, dot_row, F64(pitch), F64(radius)))
     }
     :stripes(pitch, width) => (column - stripe_start(pitch, width, hand)).floor_mod(pitch) < width
   }
 }
 
+// The gaps between stripes are bands, with one on each multiple of the pitch.
 fn stripe_start(pitch: Length, width: Length, hand: Hand) -> Int {
-  if hand == :left { (pitch - width) / 2 } else { (pitch - width + 1) / 2 }
+  gap = pitch - width
+  (gap - hand.band_shift(gap)) / 2
 }
 
 fn is_within(across: F64, down: F64, radius: F64) -> Bool {
@@ -98,11 +101,10 @@ pub fn Shape.distance(self, x: F64, y: F64, hand: Hand) -> F64 {
     }
     :disc(center, radius) => length(x - F64(center.x), y - F64(center.y)) - F64(radius)
     :line(from, to, width) => {
-      // An upright or level line is where its cells are, which may be half a cell along.
-      shift = F64(width % 2) / 2.0
-      right = if from.x == to.x and from.y != to.y { F64(hand.sign) * shift } else { 0.0 }
-      down = if from.y == to.y and from.x != to.x { shift } else { 0.0 }
-      distance_to_line(x - right, y - down, from, to) - F64(width) / 2.0
+      // An upright or level line is pictured where its cells are.
+      right = if from.x == to.x and from.y != to.y { hand.band_shift(width) } else { 0 }
+      down = if from.y == to.y and from.x != to.x { level_band_shift(width) } else { 0 }
+      distance_to_line(x - F64(right) / 2.0, y - F64(down) / 2.0, from, to) - F64(width) / 2.0
     }
     :polygon(corners) => {
       var nearest = F64.infinity()

@@ -54,6 +54,17 @@ test "dots cover what a disc on each one's center would, however wide they are" 
   }
 }
 
+// Without the hand, rounding would put some of the cells on their rims to one side only.
+test "dots with cells' centers on their rims are mirror images for the two hands" {
+  (pitch, radius) = (each(3, 5, 15), each(1, 2, 5))
+  dots = Shape.dots(pitch, radius)
+  for row in 0..30 {
+    for column in 0..60 {
+      expect dots.covers(column, row, :left, 60) == dots.covers(59 - column, row, :right, 60)
+    }
+  }
+}
+
 fn cells_covered(shape: Shape, columns: Int, rows: Int, hand: Hand) -> Int {
   List
     .filled_by(columns * rows, cell => shape.covers(cell % columns, cell / columns, hand, columns))

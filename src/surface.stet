@@ -1,5 +1,5 @@
 // The surface that a designer draws, as a grid of square cells. Lengths here are in cells.
-import ./hand { Hand }
+import ./hand { Hand, level_band_shift }
 import ./shape { Shape }
 
 pub const cell_size = 100  // In micrometers.
@@ -64,17 +64,33 @@ spec fn Mesh.is_between_threads(self, position: Int) -> Bool {
   (@thread + 1) / 2 <= position % @pitch < @pitch - @thread / 2
 }
 
-// Each hole is framed by half a thread on every side, so that the mesh has no loose ends.
-pub fn Mesh.has_thread_at(self, position: Int) -> Bool {
-  claim if position >= 0 { result == not @is_between_threads(position) }
+// Threads are bands. These return how many half cells the upright ones are moved to the right, and
+// the level ones down. `width` is the surface's.
+pub fn Mesh.upright_shift(self, hand: Hand, width: Side) -> Int {
+  hand.for_pattern(@pitch, width).band_shift(@thread)
+}
 
-  (position + @thread / 2) % @pitch < @thread
+pub fn Mesh.level_shift(self) -> Int { level_band_shift(@thread) }
+
+// Each hole is framed by half a thread on every side, so that the mesh has no loose ends.
+fn Mesh.has_thread_at(self, position: Int, shift: Int) -> Bool {
+  claim if position >= 0 and shift == @thread % 2 { result == not @is_between_threads(position) }
+
+  // Moving the threads the other way is the same as counting from the other side of a pitch.
+  claim if position >= 0 and shift == -(@thread % 2) {
+    result == not @is_between_threads(@pitch - 1 - position % @pitch)
+  }
+
+  (position + (@thread - shift) / 2) % @pitch < @thread
 }
 
 fn Design.material_at(self, column: Int, row: Int, hand: Hand) -> Material {
-  if @mesh is some(mesh) {
-    across = hand.for_pattern(mesh.pitch, @width).from_edge(column, @width)
-    if not mesh.has_thread_at(across) and not mesh.has_thread_at(row) { return :hole }
+  claim if 0 <= column < @width and row >= 0 { (result == :hole) == @is_open(column, row, hand) }
+
+  if @mesh is some(mesh)
+      and not mesh.has_thread_at(column, mesh.upright_shift(hand, @width))
+      and not mesh.has_thread_at(row, mesh.level_shift()) {
+    return :hole
   }
 
   @patches.last_where(patch => patch.shape.covers(column, row, hand, @width))?.coating else :plain
