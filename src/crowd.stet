@@ -67,37 +67,39 @@ fn end_bucket(center: Int, radius: Size, count: Count) -> Int {
   Int(((i128(center) + radius) / bucket_side).clamp(0, count - 1)) + 1
 }
 
+inline fn Crowd.rows_under(self, each: Drop) -> (Int, Int) {
+  (first_bucket(each.y, each.radius, @rows), end_bucket(each.y, each.radius, @rows))
+}
+
+inline fn Crowd.columns_under(self, each: Drop) -> (Int, Int) {
+  x = @hand.from_edge(each.x, @width)
+  (first_bucket(x, each.radius, @columns), end_bucket(x, each.radius, @columns))
+}
+
 fn Crowd.place(edit self, new: Drop) {
   claim @slots == old @slots + [some(new)] and @mergers == old @mergers
 
-  (top, bottom) = (first_bucket(new.y, new.radius, @rows), end_bucket(new.y, new.radius, @rows))
-  x = @hand.from_edge(new.x, @width)
-  (left, right) = (first_bucket(x, new.radius, @columns), end_bucket(x, new.radius, @columns))
+  (top, bottom) = @rows_under(new)
+  (first, end) = @columns_under(new)
   for row in top..bottom {
     invariant @buckets.size == @rows
 
-    add_slot(edit @buckets[row], left, right, @slots.size)
+    add_slot(edit @buckets[row], first, end, @slots.size)
   }
 
   @slots.push(new)
 }
 
-spec fn is_added(
-  before: [List<Int>],
-  after: [List<Int>],
-  left: Int,
-  right: Int,
-  slot: Int,
-) -> Bool {
+spec fn is_added(before: [List<Int>], after: [List<Int>], first: Int, end: Int, slot: Int) -> Bool {
   after.size == before.size and every column in 0..before.size {
-    after[column] == if left <= column < right { before[column] + [slot] } else { before[column] }
+    after[column] == if first <= column < end { before[column] + [slot] } else { before[column] }
   }
 }
 
-fn add_slot(edit row: [List<Int>], left: Int, right: Int, slot: Int) {
-  claim is_added(old row, row, left, right, slot)
+fn add_slot(edit row: [List<Int>], first: Int, end: Int, slot: Int) {
+  claim is_added(old row, row, first, end, slot)
 
-  for column in left..right { row[column].push(slot) }
+  for column in first..end { row[column].push(slot) }
 }
 
 spec fn is_clear_of(slot: Drop?, new: Drop) -> Bool {
@@ -140,16 +142,15 @@ pub fn Crowd.find_touching(self, new: Drop) -> Int? {
     every slot in 0..@slots.size { is_clear_of(@slots[slot], new) }
   }
 
-  (top, bottom) = (first_bucket(new.y, new.radius, @rows), end_bucket(new.y, new.radius, @rows))
-  x = @hand.from_edge(new.x, @width)
-  (left, right) = (first_bucket(x, new.radius, @columns), end_bucket(x, new.radius, @columns))
+  (top, bottom) = @rows_under(new)
+  (first, end) = @columns_under(new)
   for row in top..bottom {
     invariant every r in top..row {
-      every c in left..right { @is_bucket_clear(r, c, new) }
+      every c in first..end { @is_bucket_clear(r, c, new) }
     }
 
-    for column in left..right {
-      invariant every c in left..column { @is_bucket_clear(row, c, new) }
+    for column in first..end {
+      invariant every c in first..column { @is_bucket_clear(row, c, new) }
 
       if @find_in_bucket(@buckets[row][column], new) is some(slot) { return slot }
     }
@@ -159,9 +160,8 @@ pub fn Crowd.find_touching(self, new: Drop) -> Int? {
   prove every slot in 0..@slots.size { is_clear_of(@slots[slot], new) } by {
     if @slots[slot] is some(other) and not are_apart(other, new) {
       near_when_touching(other, new)
-      spec row = max(top, first_bucket(other.y, other.radius, @rows))
-      spec column =
-        max(left, first_bucket(@hand.from_edge(other.x, @width), other.radius, @columns))
+      spec row = max(top, @rows_under(other).0)
+      spec column = max(first, @columns_under(other).0)
       prove @buckets[row][column].has(slot)
     }
   }

@@ -6,13 +6,13 @@ import ./surface { Surface, cell_size }
 import ./trails { Trails }
 
 // A way to go, with its sine and cosine in thousandths, and what it costs in appeal to leave the
-// straight way down. A tie goes to the earlier, and for the right hand they're all mirrored.
-table Way    | sine: Int | cosine: Int | heading: Heading | cost: Int {
-  down       | 0         | 1000        | 0                | 0
-  left       | -423      | 906         | -466             | 5
-  right      | 423       | 906         | 466              | 5
-  hard_left  | -766      | 643         | -1192            | 18
-  hard_right | 766       | 643         | 1192             | 18
+// straight way down. Sines and headings count away from the hand's edge. A tie goes to the earlier.
+table Way             | sine: Int | cosine: Int | heading: Heading | cost: Int {
+  down                | 0         | 1000        | 0                | 0
+  toward_hand         | -423      | 906         | -466             | 5
+  away_from_hand      | 423       | 906         | 466              | 5
+  hard_toward_hand    | -766      | 643         | -1192            | 18
+  hard_away_from_hand | 766       | 643         | 1192             | 18
 }
 
 // Returns the drop's heading for this tick, which eases toward the most appealing way.

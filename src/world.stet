@@ -162,14 +162,21 @@ fn drops_before_merging(take world: World) -> List<Drop>? {
   world.drops
 }
 
+// Drops are sorted into square blocks. Their order decides which merge first, and which gets each
+// random number, so seed 1's numbers rest on both of these.
+const block_side = 2048      // In micrometers.
+const blocks_in_a_row = 256  // The widest surface needs 245.
+
 // This keeps neighbors close in memory, which makes a large surface much faster. They merge in
-// this order too, so each row starts from the hand's edge.
+// this order too, so each row of blocks starts from the hand's edge.
 fn World.sort_drops(edit self) {
   claim is_permutation(@drops, old @drops)
   claim if drop.none_touch(old @drops) { drop.none_touch(@drops) }
 
   (hand, width) = (@surface.hand, @surface.width())
-  @drops.sort_by_int(each => each.y / 2048 * 256 + hand.from_edge(each.x, width) / 2048)
+  @drops.sort_by_int(each => {
+    each.y / block_side * blocks_in_a_row + hand.from_edge(each.x, width) / block_side
+  })
 }
 
 // The mist is given for each second and square millimeter, which are 60 ticks and 100 cells.
