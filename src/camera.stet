@@ -4,6 +4,7 @@ import shading { Rgb, Vec2, rgb, saturate, smoothstep, vec2 }
 import ./backdrop { through_surface }
 import ./coatings { Coatings }
 import ./framing { Framing, Pixels, Spot, View }
+import ./gutter { Trough }
 import ./image { Image }
 import ./leaving { Course }
 import ./lens { add_reflections, refract }
@@ -19,7 +20,7 @@ pub type Camera {
   pub readonly framing: Framing,
   scenery: Scenery,
   coatings: Coatings,
-  gutter_capacity: Int,
+  trough: Trough,
 
   // These three change when the camera moves.
   corner: Vec2 = vec2(0.0, 0.0),
@@ -40,7 +41,7 @@ pub fn Camera.new(
     framing: Framing(surface.design, longer_side, view),
     scenery: Scenery(),
     coatings: Coatings(surface.design, surface.hand),
-    gutter_capacity,
+    trough: Trough(surface.design, gutter_capacity),
   }
 
   camera.aim(surface, at else Spot.center_of(surface.design))
@@ -157,15 +158,25 @@ fn Camera.draw_drop(
       (color, cover) = @drop_color(surface, hit, point)
       var opacity = cover
       if figure.course is some(course) {
-        // A drop may hang in front of the gutter until it leaves, so this takes hold gradually.
-        sunk = saturate(2.0 * (hit.lens.center.y - F32(surface.height())) / hit.lens.radius)
-        opacity *= 1.0 - sunk * @hidden_by_gutter(surface, scene.collected, course, point)
+        opacity *= 1.0 - @hidden_by_gutter(hit, course, point, scene.collected)
       }
 
       edit pixel = band[(row - first_row) * columns + column]
       pixel = pixel.mix(color, opacity)
     }
   }
+}
+
+// Returns 1 where a drop that has left can't be seen.
+fn Camera.hidden_by_gutter(self, hit: Hit, course: Course, point: Vec2, collected: F32) -> F32 {
+  hidden = if course == :into_gutter {
+    @trough.hides_collected(point, collected, @framing.pixel)
+  } else {
+    @trough.hides_lost(point)
+  }
+
+  // A drop may hang in front of the gutter until it leaves, so this takes hold gradually.
+  hidden * saturate(2.0 * (hit.lens.center.y - @trough.top) / hit.lens.radius)
 }
 
 // Returns the color of a drop at a point, and how much it hides what's behind.
@@ -195,11 +206,12 @@ fn Camera.without_drops(self, surface: Surface, scene: Scene) -> Image {
     for row in top..bottom {
       (y, start) = (@point_at(0.0, F32(row) + 0.5).y, (row - top) * columns)
       for at in start..start + columns {
-        band[at] = if y < F32(surface.height()) {
+        band[at] = if y < @trough.top {
           damp = dampness(surface, scene.haze, wetness[at])
           @clear.pixels[first + at].mix(@damp.pixels[first + at], damp)
         } else {
-          @gutter_color(surface, scene.collected, @point_at(F32(at - start) + 0.5, 0.0).x, y)
+          point = @point_at(F32(at - start) + 0.5, F32(row) + 0.5)
+          @trough.color_at(point, scene.collected, @framing.pixel)
         }
       }
     }
@@ -251,54 +263,4 @@ fn Camera.wet_tile(self, strokes: [Stroke], tile: Region, edit band: [F32]) {
 // A trail wipes a pane clear, and makes a mesh's threads shine. Either fades as the trail dries.
 fn dampness(surface: Surface, haze: F32, wetness: F32) -> F32 {
   if surface.design.mesh is none { haze * (1.0 - wetness * wetness) } else { wetness }
-}
-
-// The gutter is a steel trough with a glass front, which shows how much it has collected.
-fn Camera.gutter_color(self, surface: Surface, collected: F32, x: F32, y: F32) -> Rgb {
-  depth = F32(surface.height()) / 8.0
-  down = (y - F32(surface.height())) / depth
-  inside = inside_gutter(surface, x) / depth
-  if inside < 0.0 { return rgb(0.03, 0.06, 0.07) * (0.5 + down) }
-
-  wall = wall_width(surface) / depth
-  if inside < wall or down > 0.92 { return rgb(0.6, 0.64, 0.66) * (1.0 - 0.4 * down) }
-
-  empty = rgb(0.06, 0.1, 0.13) * (0.4 + 1.2 * down)
-  if collected == 0.0 { return empty }
-  below = (y - @waterline(surface, collected)) / depth
-  water = rgb(0.2, 0.62, 0.76).mix(rgb(0.05, 0.27, 0.45), saturate(2.0 * below))
-    + rgb(0.5, 0.3, 0.2) * smoothstep(0.05, 0.0, below)
-  empty.mix(water, saturate(below * depth / @framing.pixel + 0.5))
-}
-
-// Returns how far x is from the nearer end of the gutter, which is below 0 outside it.
-fn inside_gutter(surface: Surface, x: F32) -> F32 {
-  gutter = surface.design.gutter
-  min(x - F32(gutter.from * cell_size), F32(gutter.to * cell_size) - x)
-}
-
-// A narrow gutter has thinner walls, which leave room to see the water.
-fn wall_width(surface: Surface) -> F32 {
-  gutter = surface.design.gutter
-  min(0.08 * F32(surface.height()) / 8.0, F32((gutter.to - gutter.from) * cell_size) / 4.0)
-}
-
-fn Camera.waterline(self, surface: Surface, collected: F32) -> F32 {
-  F32(surface.height()) * (1.0 + 0.92 / 8.0 * (1.0 - collected / F32(@gutter_capacity)))
-}
-
-// Returns 1 where a drop that has left can't be seen. One that was collected is between the
-// gutter's walls, until it meets the water. Any other falls behind the gutter.
-fn Camera.hidden_by_gutter(
-  self,
-  surface: Surface,
-  collected: F32,
-  course: Course,
-  point: Vec2,
-) -> F32 {
-  if point.y < F32(surface.height()) { return 0.0 }
-  inside = inside_gutter(surface, point.x)
-  if course != :into_gutter { return shading.step(0.0, inside) }
-  if inside < wall_width(surface) { return 1.0 }
-  saturate((point.y - @waterline(surface, collected)) / @framing.pixel + 0.5)
 }

@@ -1,7 +1,5 @@
-import ./design_file
 import ./helpers { Take, misted_for, surface_of }
 import ./lens { Lens }
-import ./surface { Design, Gutter, Side }
 
 fn Camera.picture(self, shot: Take) -> Image { @shoot(shot.state.surface, shot.scene()) }
 fn Camera.glass(self, shot: Take) -> Image { @without_drops(shot.state.surface, shot.scene()) }
@@ -193,36 +191,6 @@ test "a narrow gutter below a tall surface shows its water" {
 
   // It's 8 mm deep, so half full is about 4 mm below the surface.
   expect picture.at(2000, 67_000).b < 0.3 and picture.at(2000, 68_500).b > 0.4
-}
-
-type GutterWidth = Int where 1 <= it <= 30
-
-// This camera can only draw a gutter, and is much quicker to make than a real one.
-fn bare_camera() -> Camera {
-  (blank, design) = (Image.empty(), design_file.parse("size 1 1"))
-  Camera {
-    framing: Framing(design, 1126, none),
-    scenery: Scenery { sharp: blank, soft: blank, misted: blank },
-    coatings: Coatings(design, :left),
-    gutter_capacity: 1,
-  }
-}
-
-test "every gutter has a wall at each end, and is open for at least its middle half" (
-  height: Side,
-  width: GutterWidth,
-) {
-  design = Design { width: 40, height, slope: 90, gutter: Gutter { from: 5, to: 5 + width } }
-  halfway_down = F32(height * 100) * (1.0 + 1.0 / 16.0)
-  (micrometers_in, is_steel) = each(
-    (1, true),
-    (26 * width, false),
-    (50 * width, false),
-    (74 * width, false),
-    (100 * width - 1, true),
-  )
-  color = bare_camera().gutter_color(Surface(design), 0.0, F32(500 + micrometers_in), halfway_down)
-  expect (color.r > 0.3) == is_steel
 }
 
 test "a close-up is just its part of the whole picture, with the drops that its edges cut" {

@@ -1,6 +1,7 @@
 // Which part of the picture a frame shows. The picture is the surface and the gutter's strip below
 // it. Lengths here are in nanometers, since a close-up's pixel can be under a micrometer.
-import ./surface { Design, cell_size }
+import ./gutter
+import ./surface { Design }
 
 pub type Pixels = Int where 16 <= it <= 4096
 
@@ -42,9 +43,8 @@ pub Spot is FromText {
   }
 }
 
-// The gutter's strip is an eighth as deep as the surface is tall, in whole micrometers.
 pub fn picture_size(design: Design) -> (Int, Int) {
-  (design.width * nanometers_in_a_cell, design.height * cell_size * 9 / 8 * 1000)
+  (design.width * nanometers_in_a_cell, gutter.strip_bottom(design) * 1000)
 }
 
 pub fn View.fits(self, design: Design) -> Bool {

@@ -1,6 +1,7 @@
 // How a drop carries on in the pictures, once it has run over an edge and been counted. Lengths are
 // in micrometers.
 import ./drop { Drop, are_apart }
+import ./gutter
 import ./lens { Lens }
 import ./surface { Surface, cell_size }
 import ./world { Departure }
@@ -82,7 +83,7 @@ fn give_way(from: Drop, wanted: Drop, course: Course, others: [Drop]) -> Drop {
 
 pub fn Leaver.is_in_sight(self, surface: Surface) -> Bool {
   (low, high) = Lens.of(@drop, surface.pull()).bounds()
-  high.x > 0.0 and low.x < F32(surface.width()) and low.y < F32(surface.height() * 9 / 8)
+  high.x > 0.0 and low.x < F32(surface.width()) and low.y < F32(gutter.strip_bottom(surface.design))
 }
 
 // Whether a drop on the surface could touch one of this radius that has left.
