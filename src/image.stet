@@ -13,37 +13,16 @@ pub fn Image.painted(width: Size, height: Size, paint: pure fn(F32, F32) -> Rgb)
   Image { width, height, pixels }
 }
 
-// Blends the four values of a grid that are nearest to a point, which is given in the grid's cells.
-// The grid's edges go on forever.
-inline fn blend_cells<T: Owned>(
-  x: F32,
-  y: F32,
-  columns: Int,
-  rows: Int,
-  value: fn(Int, Int) -> T,
-  mix: fn(T, T, F32) -> T,
-) -> T {
-  left = (x - 0.5).to_int_clamped(0, columns - 1)
-  top = (y - 0.5).to_int_clamped(0, rows - 1)
-  (right, bottom) = (min(left + 1, columns - 1), min(top + 1, rows - 1))
-  across = shading.saturate(x - 0.5 - F32(left))
-  mix(
-    mix(value(left, top), value(right, top), across),
-    mix(value(left, bottom), value(right, bottom), across),
-    shading.saturate(y - 0.5 - F32(top)),
-  )
-}
-
-// Returns the color at a point, where the image runs from 0 to 1 in each direction.
+// Returns the color at a point, where the image runs from 0 to 1 in each direction. It's a blend of
+// the four nearest pixels, and the image's edges go on forever.
 pub fn Image.sample(self, u: F32, v: F32) -> Rgb {
-  blend_cells(
-    u * F32(@width),
-    v * F32(@height),
-    @width,
-    @height,
-    (column, row) => @pixels[row * @width + column],
-    (a, b, t) => a.mix(b, t),
-  )
+  (x, y) = (u * F32(@width) - 0.5, v * F32(@height) - 0.5)
+  (left, top) = (x.to_int_clamped(0, @width - 1), y.to_int_clamped(0, @height - 1))
+  (right, bottom) = (min(left + 1, @width - 1), min(top + 1, @height - 1))
+  (across, down) = (shading.saturate(x - F32(left)), shading.saturate(y - F32(top)))
+  upper = @pixels[top * @width + left].mix(@pixels[top * @width + right], across)
+  lower = @pixels[bottom * @width + left].mix(@pixels[bottom * @width + right], across)
+  upper.mix(lower, down)
 }
 
 // Two box blurs in each direction are close enough to a lens that's out of focus.
