@@ -1,22 +1,22 @@
 import ./helpers { Take }
 
-expect describe(Catch { drop: Drop(0, 0, 122_923), tick: 525 })
+expect describe(Arrival { drop: Drop(0, 0, 122_923), tick: 525 })
   == "drop of 122,923 nl collected at 8.75 s"
 
 expect describe(none) == "no drop collected"
 
 test "the time is to the nearest hundredth" {
   (tick, time) = each((1, "0.02"), (2, "0.03"), (59, "0.98"), (216_000, "3600.00"))
-  expect describe(Catch { drop: Drop(0, 0, 9), tick }) == "drop of 9 nl collected at {time} s"
+  expect describe(Arrival { drop: Drop(0, 0, 9), tick }) == "drop of 9 nl collected at {time} s"
 }
 
 // Each drop starts at its x and y, above a gutter from 0 to 30 mm. Returns the place of the best.
 fn best_of(drops: [(Int, Int, Int)], skipped_ticks: Int = 0) -> Int? {
-  var shot = Take("size 40 10\ngutter 0 30"), best: Catch? = none
+  var shot = Take("size 40 10\ngutter 0 30"), best: Arrival? = none
   for (x, y, water) in drops { shot.put(Drop(x, y, water)) }
   for _ in 0..3 {
     shot.run(1)
-    best = best_catch(best, shot.state, skipped_ticks)
+    best = best_arrival(best, shot.state, skipped_ticks)
   }
 
   expect shot.state.collected + shot.state.lost == drops.sum(each => each.2)

@@ -7,7 +7,7 @@ import unicode
 import ./camera { Camera }
 import ./design_file
 import ./film { Film, FrameRate, Slowdown, Timing }
-import ./following { Catch }
+import ./following { Arrival }
 import ./framing { Pixels, Spot, View }
 import ./surface { Design, Slope, Surface }
 import ./world { Drying, Mist, Weather, World, ticks_per_second }
@@ -166,7 +166,7 @@ fn after_another_tick(take state: World) -> World? {
 }
 
 // Runs and films the first seed, saves its files, and returns its totals and its followed drop.
-fn run_first_seed(trial: Trial, options: Options) -> (Tally, Catch?) {
+fn run_first_seed(trial: Trial, options: Options) -> (Tally, Arrival?) {
   claim if succeeds { is_run_alone(result.0, trial.design, options, options.seed) }
 
   // The folder may have been removed while earlier surfaces ran.
@@ -193,7 +193,7 @@ fn run_first_seed(trial: Trial, options: Options) -> (Tally, Catch?) {
     filming = Film(timing, camera, state, follows: options.follow)
   }
 
-  var tallies = List<Tally>(), best_catch: Catch? = none
+  var tallies = List<Tally>(), followed: Arrival? = none
   for tick in 1..timing.last_tick() + 1 {
     invariant world_after(trial.design, options.mist, options.drying, options.seed, tick - 1)
         is some(alone)
@@ -201,7 +201,7 @@ fn run_first_seed(trial: Trial, options: Options) -> (Tally, Catch?) {
 
     state.tick()
     if tick % ticks_per_second == 0 { tallies.push(Tally.of(state)) }
-    best_catch = following.best_catch(best_catch, state, timing.skipped_ticks())
+    followed = following.best_arrival(followed, state, timing.skipped_ticks())
     edit rolling = filming else continue
     rolling.watch(state)
     for frame in timing.frames_due(tick - 1) + 1..=timing.frames_due(tick) {
@@ -216,7 +216,7 @@ fn run_first_seed(trial: Trial, options: Options) -> (Tally, Catch?) {
 
   io.save("{folder}/yield.csv", yields.history(tallies))
   _ = take turn
-  (Tally.of(state), best_catch)
+  (Tally.of(state), followed)
 }
 
 fn run_unfilmed(design: Design, options: Options, seed: Int) -> Tally {
@@ -241,12 +241,12 @@ fn run_trial(trial: Trial, options: Options) -> Outcome {
     }
   }
 
-  (first, best_catch) = run_first_seed(trial, options)
+  (first, followed) = run_first_seed(trial, options)
   later = parallel.filled_by(
     options.seeds - 1,
     at => run_unfilmed(trial.design, options, options.seed + at + 1),
   )
-  Outcome { name: trial.name, runs: [first] + later, best_catch }
+  Outcome { name: trial.name, runs: [first] + later, followed }
 }
 
 fn run(options: Options) {

@@ -1,6 +1,6 @@
 // Where the camera points as it follows a drop. Lengths are in nanometers.
 import ./drop { Drop }
-import ./following { Catch }
+import ./following { Arrival }
 import ./framing { Extent, Framing, Spot }
 import ./scene { Scene }
 import ./stage { Stage }
@@ -10,7 +10,7 @@ import ./world { World }
 pub const settling_ticks = 15
 
 pub type Track {
-  pub readonly caught: Catch,
+  pub readonly arrival: Arrival,
   first_tick: Int,
   aims: List<Spot>,  // One for each tick from the first. The camera is still before and after them.
 }
@@ -24,20 +24,21 @@ pub fn Track.scout(
   skipped_ticks: Int,
   last_tick: Int,
 ) -> Track? {
-  caught = try choose(state, skipped_ticks, last_tick)
-  var path = path_of(caught, state, stage)
-  first_tick = caught.tick + 1 - path.size
-  path.grow_by(settling_ticks, place_of(caught.drop))
+  arrival = try choose(state, skipped_ticks, last_tick)
+  var path = path_of(arrival, state, stage)
+  first_tick = arrival.tick + 1 - path.size
+  path.grow_by(settling_ticks, place_of(arrival.drop))
   xs = smoothed(path.map(each => each.x), framing.across)
   ys = smoothed(path.map(each => each.y), framing.down)
-  Track { caught, first_tick, aims: List.filled_by(path.size, at => Spot { x: xs[at], y: ys[at] }) }
+  aims = List.filled_by(path.size, at => Spot { x: xs[at], y: ys[at] })
+  Track { arrival, first_tick, aims }
 }
 
-fn choose(take state: World, skipped_ticks: Int, last_tick: Int) -> Catch? {
-  var best: Catch? = none
+fn choose(take state: World, skipped_ticks: Int, last_tick: Int) -> Arrival? {
+  var best: Arrival? = none
   while state.ticks < last_tick {
     state.tick()
-    best = following.best_catch(best, state, skipped_ticks)
+    best = following.best_arrival(best, state, skipped_ticks)
   }
 
   best
@@ -45,10 +46,10 @@ fn choose(take state: World, skipped_ticks: Int, last_tick: Int) -> Catch? {
 
 // Returns where the drop is pictured in each tick, from now or from when it appears, until it's at
 // the gutter.
-fn path_of(caught: Catch, take state: World, take stage: Stage) -> List<Spot> {
+fn path_of(arrival: Arrival, take state: World, take stage: Stage) -> List<Spot> {
   var path = List<Spot>()
-  while state.ticks < caught.tick {
-    if state.drops.first_where(each => each.id == caught.drop.id) is some(drop) {
+  while state.ticks < arrival.tick {
+    if state.drops.first_where(each => each.id == arrival.drop.id) is some(drop) {
       path.push(place_of(drop))
     }
 
@@ -56,9 +57,9 @@ fn path_of(caught: Catch, take state: World, take stage: Stage) -> List<Spot> {
     stage.watch(state)
   }
 
-  leaver = stage.leavers.first_where(each => each.drop.id == caught.drop.id)
+  leaver = stage.leavers.first_where(each => each.drop.id == arrival.drop.id)
     else panic("it has just been collected")
-  path.push(Spot { ..place_of(caught.drop), x: 1000 * leaver.drop.x })
+  path.push(Spot { ..place_of(arrival.drop), x: 1000 * leaver.drop.x })
   path
 }
 
@@ -94,9 +95,9 @@ pub fn Track.aim(self, framing: Framing, scene: Scene, tick: Int, passed: Int, p
   (from, to) = (@aim_after(tick - 1), @aim_after(tick))
   x = from.x + (to.x - from.x) * passed / parts
   y = from.y + (to.y - from.y) * passed / parts
-  if tick > @caught.tick { return Spot { x, y } }
-  figure = scene.figures.first_where(each => each.id == @caught.drop.id) else return Spot { x, y }
-  drop_y = min(nanometers(figure.lens.center.y), place_of(@caught.drop).y)
+  if tick > @arrival.tick { return Spot { x, y } }
+  figure = scene.figures.first_where(each => each.id == @arrival.drop.id) else return Spot { x, y }
+  drop_y = min(nanometers(figure.lens.center.y), place_of(@arrival.drop).y)
   Spot {
     x: framing.across.keeping_in_middle(x, nanometers(figure.lens.center.x)),
     y: framing.down.keeping_in_middle(y, drop_y),

@@ -34,7 +34,7 @@ test "the camera follows the larger part of a merger, and not the one that was r
   shot.put(Drop(20_000, 20_000, 9000))
   framing = framing_of(shot, "8x8")
   track = track_of(shot, framing, 600) else panic("they reach the gutter together")
-  expect track.caught.drop.water > 12_000
+  expect track.arrival.drop.water > 12_000
   expect track.aim(framing, shot.scene(), 0, 1, 1) == Spot { x: 20_000_000, y: 20_000_000 }
 }
 
@@ -52,21 +52,21 @@ test "the camera waits for the drop, keeps it in the middle, and rests where it'
   var shot = Take("size 10 12\nrepel all", mist: 600, seed: seed)
   framing = framing_of(shot, ["1x1", "4x3", "9x2.5", "3x11"][seed.floor_mod(4)])
   track = track_of(shot, framing, 120) else panic("some drop is collected")
-  (id, gutter) = (track.caught.drop.id, place_of(track.caught.drop))
+  (id, gutter) = (track.arrival.drop.id, place_of(track.arrival.drop))
   var waiting = List<Spot>(), has_appeared = false
   for tick in 1..=120 + settling_ticks {
     collected = shot.state.collected
     moving = shot.next_motion()
-    if tick == track.caught.tick {
-      expect shot.state.collected - collected >= track.caught.drop.water
+    if tick == track.arrival.tick {
+      expect shot.state.collected - collected >= track.arrival.drop.water
     }
 
     for passed in 1..=3 {
       scene = moving.at(F32(passed) / 3.0)
       corner = framing.corner(track.aim(framing, scene, tick, passed, 3))
-      if tick > track.caught.tick + settling_ticks { expect corner == framing.corner(gutter) }
+      if tick > track.arrival.tick + settling_ticks { expect corner == framing.corner(gutter) }
       if not has_appeared { waiting.push(corner) }
-      if tick > track.caught.tick { continue }
+      if tick > track.arrival.tick { continue }
 
       center = scene.figures.first_where(each => each.id == id)?.lens.center else continue
       expect is_in_middle(framing.across, corner.x, nanometers(center.x))

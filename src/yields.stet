@@ -1,6 +1,6 @@
 // The tables that say where each surface's water went.
 import unicode
-import ./following { Catch }
+import ./following { Arrival }
 import ./rounding { divide_parts, nearest }
 import ./world { World }
 
@@ -95,8 +95,8 @@ fn Mean.of(runs: [Tally]) -> Mean {
   }
 }
 
-// `runs` has each seed's final totals, and `best_catch` is that of the first seed.
-pub data Outcome { name: Text, runs: List<Tally>, best_catch: Catch? = none } where runs.size > 0
+// `runs` has each seed's final totals, and `followed` is the first seed's drop.
+pub data Outcome { name: Text, runs: List<Tally>, followed: Arrival? = none } where runs.size > 0
 
 // Returns the share of the mist that reached the gutter, which doesn't favor a larger surface.
 fn Outcome.yield_percent(self) -> F64? {
@@ -110,7 +110,7 @@ fn ranked(outcomes: [Outcome]) -> List<Outcome> {
 
 // Returns a line about each surface's followed drop, in the order of the comparison.
 pub fn followed_drops(outcomes: [Outcome]) -> Text {
-  ranked(outcomes).map(each => "{each.name}: {following.describe(each.best_catch)}\n").join("")
+  ranked(outcomes).map(each => "{each.name}: {following.describe(each.followed)}\n").join("")
 }
 
 // Returns the table that compares the surfaces, with the best yield first.
