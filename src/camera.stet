@@ -1,8 +1,7 @@
 // Takes the picture of a surface, with the gutter below it, or a close-up of a part of that
 // picture. Lengths are in micrometers.
 import shading { Rgb, Vec2, rgb, saturate, smoothstep, vec2 }
-import ./backdrop { through_surface }
-import ./coatings { Coatings }
+import ./backdrop { Backdrop }
 import ./framing { Framing, Pixels, Spot, View }
 import ./gutter { Trough }
 import ./image { Image }
@@ -12,6 +11,7 @@ import ./scene { Figure, Hit, Scene }
 import ./scenery { Scenery }
 import ./stroke { Circle, Stroke }
 import ./surface { Surface, cell_size }
+import ./weave { Threads }
 
 // A frame is drawn in bands of this many rows, and its trails in square tiles.
 const tile_side = 16
@@ -19,13 +19,25 @@ const tile_side = 16
 pub type Camera {
   pub readonly framing: Framing,
   scenery: Scenery,
-  coatings: Coatings,
+  backdrop: Backdrop,
   trough: Trough,
 
   // These three change when the camera moves.
   corner: Vec2 = vec2(0.0, 0.0),
-  clear: Image = Image.empty(),  // The surface with no water on it.
-  damp: Image = Image.empty(),   // A pane that's misted over, or a mesh whose threads are all wet.
+  dry: Image = Image.empty(),  // The surface with no water on it.
+  moisture: Moisture = :misted_glass(Image.empty()),
+}
+
+// The surface at its most changed by water, apart from the drops.
+type Moisture = misted_glass(Image) | wet_threads(Image)
+
+// Returns the color of the frame's pixel `at`. A trail wipes a pane clear, and makes a mesh's
+// threads shine. Either fades as the trail dries.
+inline fn Moisture.over(self, dry: Rgb, at: Int, haze: F32, wetness: F32) -> Rgb {
+  match self {
+    :misted_glass(misted) => dry.mix(misted.pixels[at], haze * (1.0 - wetness * wetness))
+    :wet_threads(wet) => dry.mix(wet.pixels[at], wetness)
+  }
 }
 
 // A frame has `longer_side` pixels on its longer side. The gutter is drawn full when it holds
@@ -40,21 +52,27 @@ pub fn Camera.new(
   var camera = Camera {
     framing: Framing(surface.design, longer_side, view),
     scenery: Scenery(),
-    coatings: Coatings(surface.design, surface.hand),
+    backdrop: Backdrop(surface),
     trough: Trough(surface.design, gutter_capacity),
   }
 
-  camera.aim(surface, at else Spot.center_of(surface.design))
+  camera.aim(at else Spot.center_of(surface.design))
   camera
 }
 
-pub fn Camera.aim(edit self, surface: Surface, center: Spot) {
+pub fn Camera.aim(edit self, center: Spot) {
   start = @framing.corner(center)
   corner = vec2(F32(F64(start.x) / 1000.0), F32(F64(start.y) / 1000.0))
-  if corner == @corner and @clear.width > 0 { return }
+  if corner == @corner and @dry.width > 0 { return }
   @corner = corner
-  @clear = @backdrop(surface, is_damp: false)
-  @damp = @backdrop(surface, is_damp: true)
+  @dry = @unmisted(:dry)
+
+  // The holes of a mesh can't mist over, so only its threads change.
+  @moisture = if @backdrop.is_mesh() {
+    :wet_threads(@unmisted(:wet))
+  } else {
+    :misted_glass(@misted())
+  }
 }
 
 // Returns the point of the picture that's at a place in the frame, which is given in pixels.
@@ -65,23 +83,24 @@ fn Camera.straight_behind(self, point: Vec2) -> Vec2 {
   point.over(vec2(F32(@framing.across.picture / 1000), F32(@framing.down.picture / 1000)))
 }
 
-fn Camera.backdrop(self, surface: Surface, is_damp: Bool) -> Image {
+fn Camera.unmisted(self, threads: Threads) -> Image {
   Image.painted(@framing.columns, @framing.rows, (x, y) => {
     point = @point_at(x, y)
     far = @straight_behind(point)
-
-    // The holes of a mesh can't mist over, so only its threads look damp.
-    behind = if is_damp and surface.design.mesh is none {
-      @scenery.misted.sample(far.x, far.y).mix(rgb(0.78, 0.84, 0.9), 0.2)
-    } else {
-      @scenery.soft.sample(far.x, far.y) * 0.92
-    }
-
-    through_surface(surface, @coatings, behind, point.x, point.y, @framing.pixel, is_damp)
+    @backdrop.over(@scenery.soft.sample(far.x, far.y) * 0.92, point, @framing.pixel, threads)
   })
 }
 
-pub fn Camera.shoot(self, surface: Surface, scene: Scene) -> Image {
+fn Camera.misted(self) -> Image {
+  Image.painted(@framing.columns, @framing.rows, (x, y) => {
+    point = @point_at(x, y)
+    far = @straight_behind(point)
+    behind = @scenery.misted.sample(far.x, far.y).mix(rgb(0.78, 0.84, 0.9), 0.2)
+    @backdrop.over(behind, point, @framing.pixel)
+  })
+}
+
+pub fn Camera.shoot(self, scene: Scene) -> Image {
   var in_view = List<(Region, read Figure)>()
   for each in scene.figures {
     region = @pixels_around(each.bounds())
@@ -91,12 +110,12 @@ pub fn Camera.shoot(self, surface: Surface, scene: Scene) -> Image {
   // Running drops are drawn last, so that their tails pass over the beads that they shed. Going
   // by size too keeps drops that overlap from swapping places from one frame to the next.
   in_view.sort_by(((_, each)) => (each.is_running, each.lens.radius))
-  var picture = @without_drops(surface, scene)
+  var picture = @without_drops(scene)
   columns = @framing.columns
   picture.pixels.parallel_chunks(tile_side * columns, (first, edit band) => {
     (top, bottom) = (first / columns, (first + band.size) / columns)
     for (region, each) in in_view {
-      if region.meets_rows(top, bottom) { @draw_drop(surface, scene, each, region, top, edit band) }
+      if region.meets_rows(top, bottom) { @draw_drop(scene, each, region, top, edit band) }
     }
   })
 
@@ -134,7 +153,6 @@ fn Camera.pixels_around(self, box: (Vec2, Vec2)) -> Region {
 // Draws the part of a drop that's in a band of rows, which starts at `first_row`.
 fn Camera.draw_drop(
   self,
-  surface: Surface,
   scene: Scene,
   figure: Figure,
   region: Region,
@@ -155,7 +173,7 @@ fn Camera.draw_drop(
       }
 
       if hit.depth <= -0.5 * @framing.pixel { continue }
-      (color, cover) = @drop_color(surface, hit, point)
+      (color, cover) = @drop_color(hit, point)
       var opacity = cover
       if figure.course is some(course) {
         opacity *= 1.0 - @hidden_by_gutter(hit, course, point, scene.collected)
@@ -180,22 +198,21 @@ fn Camera.hidden_by_gutter(self, hit: Hit, course: Course, point: Vec2, collecte
 }
 
 // Returns the color of a drop at a point, and how much it hides what's behind.
-inline fn Camera.drop_color(self, surface: Surface, hit: Hit, point: Vec2) -> (Rgb, F32) {
+inline fn Camera.drop_color(self, hit: Hit, point: Vec2) -> (Rgb, F32) {
   (drop, at, pixel) = (hit.lens, hit.at, @framing.pixel)
   pixels = drop.radius / pixel
 
   // What's right under the drop is magnified, and faint beside the landscape.
   view = refract(@scenery, at, @straight_behind(drop.center), pixels)
   under = drop.center.mix(point, 0.6 + 0.25 * at.length_squared())
-  beneath = through_surface(surface, @coatings, view, under.x, under.y, pixel, is_under_drop: true)
-  seen = view.mix(beneath, 0.55)
+  seen = view.mix(@backdrop.under_drop(view, under, pixel), 0.55)
 
   // The smallest drops fade into the haze.
   opacity = drop.opacity(at) * saturate(pixels / 3.5)
   (add_reflections(seen, at, pixels), saturate(hit.depth / pixel + 0.5) * opacity)
 }
 
-fn Camera.without_drops(self, surface: Surface, scene: Scene) -> Image {
+fn Camera.without_drops(self, scene: Scene) -> Image {
   columns = @framing.columns
   var strokes = scene.strokes.map(each => (@pixels_around(each.bounds()), each))
   strokes.retain(((around, _)) => not around.is_empty())
@@ -207,8 +224,7 @@ fn Camera.without_drops(self, surface: Surface, scene: Scene) -> Image {
       (y, start) = (@point_at(0.0, F32(row) + 0.5).y, (row - top) * columns)
       for at in start..start + columns {
         band[at] = if y < @trough.top {
-          damp = dampness(surface, scene.haze, wetness[at])
-          @clear.pixels[first + at].mix(@damp.pixels[first + at], damp)
+          @moisture.over(@dry.pixels[first + at], first + at, scene.haze, wetness[at])
         } else {
           point = @point_at(F32(at - start) + 0.5, F32(row) + 0.5)
           @trough.color_at(point, scene.collected, @framing.pixel)
@@ -258,9 +274,4 @@ fn Camera.wet_tile(self, strokes: [Stroke], tile: Region, edit band: [F32]) {
         stroke.wetness_at(showing, point, softness)
     }
   }
-}
-
-// A trail wipes a pane clear, and makes a mesh's threads shine. Either fades as the trail dries.
-fn dampness(surface: Surface, haze: F32, wetness: F32) -> F32 {
-  if surface.design.mesh is none { haze * (1.0 - wetness * wetness) } else { wetness }
 }

@@ -1,8 +1,13 @@
 import ./helpers { Take, misted_for, surface_of }
 import ./lens { Lens }
 
-fn Camera.picture(self, shot: Take) -> Image { @shoot(shot.state.surface, shot.scene()) }
-fn Camera.glass(self, shot: Take) -> Image { @without_drops(shot.state.surface, shot.scene()) }
+fn Camera.picture(self, shot: Take) -> Image { @shoot(shot.scene()) }
+fn Camera.glass(self, shot: Take) -> Image { @without_drops(shot.scene()) }
+
+fn Camera.misted_glass(self) -> read Image {
+  :misted_glass(image) = @moisture else panic("it's a pane")
+  image
+}
 
 fn size_of(design: Str, longer_side: Pixels) -> (Int, Int) {
   shot = Take(design)
@@ -71,7 +76,12 @@ test "a fresh trail is clear in the picture, and the rest of the glass is misted
       at = row * 160 + column
       (seen, wetness) = (glass.pixels[at], shot.state.trails.wetness(column, row))
       if wetness == 0 or wetness == 100 {
-        expected = if wetness == 0 { camera.damp.pixels[at] } else { camera.clear.pixels[at] }
+        expected = if wetness == 0 {
+          camera.misted_glass().pixels[at]
+        } else {
+          camera.dry.pixels[at]
+        }
+
         if not is_close(seen, expected) {
           expect is_at_a_trails_edge(shot, column, row)
           continue
@@ -81,7 +91,7 @@ test "a fresh trail is clear in the picture, and the rest of the glass is misted
       if wetness == 100 {
         wiped += 1
       } else if wetness == 0 {
-        if not is_close(seen, camera.clear.pixels[at]) { misted += 1 }
+        if not is_close(seen, camera.dry.pixels[at]) { misted += 1 }
       }
     }
   }
@@ -108,7 +118,7 @@ test "the holes of a mesh don't mist over" {
   shot = misted_for(10, "size 16 16\nmesh 4 0.4")
   camera = Camera(shot.state.surface, 180, 1)
   (x, y) = (each(2000, 14_000), each(2000, 6000, 14_000))
-  expect is_close(camera.glass(shot).at(x, y), camera.clear.at(x, y))
+  expect is_close(camera.glass(shot).at(x, y), camera.dry.at(x, y))
 }
 
 fn level(color: Rgb) -> F32 { (color.r + color.g + color.b) / 3.0 }
@@ -199,7 +209,7 @@ test "a close-up is just its part of the whole picture, with the drops that its 
   var camera = Camera(shot.state.surface, 40, 200_000, View { width: 40, height: 30 })
   for top in 0..=150 by 5 {
     for left in 0..=120 by 3 {
-      camera.aim(shot.state.surface, Spot { x: (left + 20) * 100_000, y: (top + 15) * 100_000 })
+      camera.aim(Spot { x: (left + 20) * 100_000, y: (top + 15) * 100_000 })
       close = camera.picture(shot)
       expect (close.width, close.height) == (40, 30)
       for index, color in close.pixels {
@@ -230,14 +240,14 @@ test "in a close-up, a slanting trail's edge is straight to within a tenth of a 
   surface = surface_of("size 16 16")
   at = Spot { x: 6_000_000, y: 7_000_000 }
   camera = Camera(surface, 160, 1, View { width: 10, height: 10 }, at)
-  picture = camera.without_drops(surface, scene)
+  picture = camera.without_drops(scene)
   wiped = List.filled_by(
     160,
     row => List
       .filled_by(160, column => {
         index = row * 160 + column
-        (clear, damp) = (camera.clear.pixels[index].b, camera.damp.pixels[index].b)
-        ((picture.pixels[index].b - damp) / (clear - damp)).abs().sqrt()
+        (clear, misted) = (camera.dry.pixels[index].b, camera.misted_glass().pixels[index].b)
+        ((picture.pixels[index].b - misted) / (clear - misted)).abs().sqrt()
       })
       .sum(),
   )
@@ -250,7 +260,7 @@ test "a collected drop shows only above the gutter's water, and a lost one only 
   lens = Lens { center: vec2(8000.0, 34_000.0), radius: 1900.0, tail: 0.0, lean: 0.0 }
   figure = Figure { id: 1, lens, is_running: true, course }
   scene = Scene { figures: [figure], strokes: [], haze: 0.0, collected: 1.0 }
-  (picture, empty) = (camera.shoot(surface, scene), camera.without_drops(surface, scene))
+  (picture, empty) = (camera.shoot(scene), camera.without_drops(scene))
   shows = [(7000, 33_500), (7000, 34_500), (9000, 33_500), (9000, 34_500)].map(
     ((x, y)) => picture.at(x, y) != empty.at(x, y)
   )

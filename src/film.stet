@@ -84,8 +84,8 @@ pub fn Film.frame(edit self, state: World, number: Int) -> Image {
   }
 
   if @track is some(track) {
-    @camera.aim(state.surface, track.aim(@camera.framing, scene, state.ticks, passed, parts))
+    @camera.aim(track.aim(@camera.framing, scene, state.ticks, passed, parts))
   }
 
-  @camera.shoot(state.surface, scene)
+  @camera.shoot(scene)
 }

@@ -298,8 +298,7 @@ test "each frame is the picture of its own tick, at 30 a second unless --fps say
     camera = Camera(shot.state.surface, 36, gutter_capacity: 50_000)  // That's all the run's mist.
     for at, tick in ticks {
       shot.run(60 + tick - shot.state.ticks)
-      expect read_file_bytes("o/wax/{frame_name(at + 1)}")
-        == camera.shoot(shot.state.surface, shot.scene()).to_ppm()
+      expect read_file_bytes("o/wax/{frame_name(at + 1)}") == camera.shoot(shot.scene()).to_ppm()
     }
 
     expect shot.state.collected > 0

@@ -80,8 +80,8 @@ test "the picture doesn't jump just after a tick, or just before the next" {
   for _ in 0..10 {
     motion = shot.next_motion()
     for (whole, passed) in [(motion.before, F32(0.0001)), (motion.after, F32(0.9999))] {
-      near = camera.shoot(shot.state.surface, motion.at(passed))
-      for point in changes_between(camera.shoot(shot.state.surface, whole), near) {
+      near = camera.shoot(motion.at(passed))
+      for point in changes_between(camera.shoot(whole), near) {
         // Where a sag or a tail was drawn over another drop, the two may now be one.
         expect whole.figures.count(each => scene.Hit.of(each.lens, point).depth > -50.0) >= 2
       }
