@@ -13,7 +13,7 @@ pub type Backdrop {
 
 pub fn Backdrop.new(surface: Surface) -> Backdrop {
   (design, hand) = (surface.design, surface.hand)
-  weave = design.mesh.map(mesh => Weave(mesh, hand, design.width))
+  weave = design.mesh.map(mesh => Weave(mesh, design.upright_shift(hand)))
   Backdrop { design, coatings: Coatings(design, hand), weave }
 }
 

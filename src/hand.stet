@@ -32,10 +32,10 @@ pub fn Hand.for_pattern(self, pitch: Int, width: Size) -> Hand {
 // two cells. If its width in cells is odd, its sides then split cells, so it's moved by half a cell
 // to keep its width. Returns how many half cells that is, to the right. The cells and the pictures
 // both go by this.
-pub fn Hand.band_shift(self, width: Int) -> Int { @sign * (width % 2) }
+pub fn Hand.band_shift(self, width: Int) -> Int { @sign * width.floor_mod(2) }
 
 // A level band is its own mirror image, so it's moved down for either hand.
-pub fn level_band_shift(width: Int) -> Int { width % 2 }
+pub fn level_band_shift(width: Int) -> Int { width.floor_mod(2) }
 
 // An edge that slants splits only a cell here and there, so it's moved by just a hair. That's
 // enough to decide for a cell whose center is on the edge, as a whole band's shift does.

@@ -65,9 +65,10 @@ spec fn Mesh.is_between_threads(self, position: Int) -> Bool {
 }
 
 // Threads are bands. These return how many half cells the upright ones are moved to the right, and
-// the level ones down. `width` is the surface's.
-pub fn Mesh.upright_shift(self, hand: Hand, width: Side) -> Int {
-  hand.for_pattern(@pitch, width).band_shift(@thread)
+// the level ones down.
+pub fn Design.upright_shift(self, hand: Hand) -> Int {
+  mesh = @mesh else return 0
+  hand.for_pattern(mesh.pitch, @width).band_shift(mesh.thread)
 }
 
 pub fn Mesh.level_shift(self) -> Int { level_band_shift(@thread) }
@@ -84,11 +85,22 @@ fn Mesh.has_thread_at(self, position: Int, shift: Int) -> Bool {
   (position + (@thread - shift) / 2) % @pitch < @thread
 }
 
-fn Design.material_at(self, column: Int, row: Int, hand: Hand) -> Material {
-  claim if 0 <= column < @width and row >= 0 { (result == :hole) == @is_open(column, row, hand) }
+// Where a pitch divides the width, counting from the right edge mirrors each pitch by itself.
+proof fn pitches_are_mirrored(column: Int, width: Int, pitch: Int) {
+  claim if 0 <= column < width and pitch >= 1 and width % pitch == 0 {
+    (width - 1 - column) % pitch == pitch - 1 - column % pitch
+  }
+}
 
+// `shift` is the upright threads'. It's passed in, to save working it out for every cell.
+fn Design.material_at(self, column: Int, row: Int, hand: Hand, shift: Int) -> Material {
+  claim if 0 <= column < @width and row >= 0 and shift == @upright_shift(hand) {
+    (result == :hole) == @is_open(column, row, hand)
+  }
+
+  proof if @mesh is some(mesh) { pitches_are_mirrored(column, @width, mesh.pitch) }
   if @mesh is some(mesh)
-      and not mesh.has_thread_at(column, mesh.upright_shift(hand, @width))
+      and not mesh.has_thread_at(column, shift)
       and not mesh.has_thread_at(row, mesh.level_shift()) {
     return :hole
   }
@@ -100,9 +112,10 @@ pub fn Surface.new(take design: Design, seed: Int = 1) -> Surface {
   claim result.design == design and result.seed == seed
 
   hand = Hand.of(seed)
+  shift = design.upright_shift(hand)
   cells = List.filled_by(
     design.width * design.height,
-    at => design.material_at(at % design.width, at / design.width, hand),
+    at => design.material_at(at % design.width, at / design.width, hand, shift),
   )
   holes = cells.count(cell => cell == :hole)
   Surface { design, seed, hand, cells, holes }

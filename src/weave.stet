@@ -1,7 +1,6 @@
 // The picture of a mesh's threads. Lengths are in micrometers.
-import shading { Rgb, Vec2, gray, rgb, smoothstep }
-import ./hand { Hand }
-import ./surface { Mesh, Side, cell_size }
+import shading { Rgb, Vec2, gray, rgb, smoothstep, vec2 }
+import ./surface { Mesh, cell_size }
 
 pub type Threads = dry | wet
 
@@ -17,14 +16,14 @@ pub type Weave {
   origin: Vec2,
 }
 
-// `width` is the surface's.
-pub fn Weave.new(mesh: Mesh, hand: Hand, width: Side) -> Weave {
+// The upright threads are moved `upright_shift` half cells to the right.
+pub fn Weave.new(mesh: Mesh, upright_shift: Int) -> Weave {
   half_cell = F32(cell_size / 2)
   Weave {
     pitch: F32(mesh.pitch * cell_size),
     radius: F32(mesh.thread) * half_cell,
     share: F32(mesh.thread) / F32(mesh.pitch),
-    origin: shading.vec2(F32(mesh.upright_shift(hand, width)), F32(mesh.level_shift())) * half_cell,
+    origin: vec2(F32(upright_shift), F32(mesh.level_shift())) * half_cell,
   }
 }
 
