@@ -3,102 +3,21 @@ import cli
 import io
 import parallel
 import system
-import unicode
 import ./camera { Camera }
-import ./design_file
-import ./film { Film, FrameRate, Slowdown, Timing }
+import ./film { Film }
 import ./following { Arrival }
-import ./framing { Pixels, Spot, View }
-import ./surface { Design, Slope, Surface }
+import ./options { Options }
+import ./surface { Design, Surface }
+import ./trial { BadInput, Trial }
 import ./world { Drying, Mist, Weather, World, ticks_per_second }
 import ./yields { Outcome, Tally }
-
-// Gathers mist into drops on each surface, and compares how much water reaches the gutter.
-data Options {
-  designs: DesignFiles,
-  out: cli.File,          // where to make a folder for each surface
-  seconds: Seconds = 20,  // how long the mist blows
-  mist: Mist = 80,        // nanoliters a second, toward each square millimeter
-  drying: Drying = 6,     // nanoliters a second, from each millimeter of a drop's radius
-  slope: Slope?,          // degrees from level, in place of each design's own
-  seed: Int = 1,          // another seed gives other mist, and other flaws
-  seeds: SeedCount = 1,   // compare the means of this many seeds, from --seed up
-  fps: FrameRate = 30,    // frames for each second
-  pixels: Pixels = 800,   // the longer side of a frame
-  skip: Size = 0,         // seconds to wait before the first frame
-  view: View?,            // film a close-up of this many millimeters, such as 16x9
-  at: Spot?,              // the view's center, in millimeters from the top left, such as 24,10.5
-  follow: Bool,           // move the view with the largest drop that's collected
-  slow: Slowdown?,        // take this many times as many frames
-  no_frames: Bool,        // write only the yield tables
-}
-  where skip < seconds, "--skip has to be less than --seconds",
-    seed <= Int.max_value() - (seeds - 1), "--seeds would run past the largest seed",
-    not follow or at is none, "--at can't be used with --follow",
-    at is none or view is not none, "--at needs --view",
-    not follow or view is not none, "--follow needs --view",
-    (seconds - skip) * fps * (slow else 1) <= most_frames, "--slow would take over 999,999 frames"
-
-Options is cli.Cli {
-  designs as "DESIGN", out as "-o --out FOLDER", view as "--view WxH", at as "--at X,Y"
-}
-
-type DesignFiles = List<cli.File> where it.size > 0
-type Seconds = Int where 1 <= it <= 3600
-type SeedCount = Int where 1 <= it <= 1000
-
-// A frame's name has six digits.
-const most_frames = 999_999
-
-// Something is wrong with a design, with how it's named, or with how it's to be framed.
-type BadInput { message: Text }
-
-type Trial { name: Text, design: Design }
-
-// A surface is named after its file, without the folder or a final .txt.
-fn surface_name(file: Str) -> Text {
-  (whole, after_slash) = file.cut_last('/')
-  name = after_slash else whole
-  (stem, some(extension)) = name.cut_last('.') else return name
-  is_dropped = extension.equals_no_case_ascii("txt") and not stem.trim_chars(".").is_empty()
-  if is_dropped { stem } else { name }
-}
-
-fn read_design(file: cli.File) -> Design {
-  text = io.read_text(file.path()) catch e { fail BadInput { message: "{e.unquoted()}" } }
-  design_file.parse(text) catch mistake {
-    place = if mistake.line_number is some(number) { ":{number}" } else { "" }
-    fail BadInput { message: "{file.text()}{place}: {mistake.problem.message}" }
-  }
-}
-
-fn check_framing(options: Options, file: Str, design: Design) {
-  (width, height) = framing.picture_size(design)
-  picture = "the picture of {file}, which is {F64(width) / 1e6} by {F64(height) / 1e6} mm"
-  if options.view is some(view) and not view.fits(design) {
-    fail BadInput { message: "--view is larger than {picture}" }
-  }
-
-  if options.at is some(at) and not at.is_in_picture(design) {
-    fail BadInput { message: "--at is outside {picture}" }
-  }
-}
 
 // Reads every design before any is run, so that a mistake in the last doesn't waste a long wait.
 fn read_trials(options: Options) -> List<Trial> {
   var trials = List<Trial>()
   for file in options.designs {
-    var design = read_design(file)
-    if options.slope is some(slope) { design.slope = slope }
-    check_framing(options, file.text(), design)
-
-    // Some disks ignore case, and one surface's results would overwrite the other's.
-    name = surface_name(file.text())
-    if trials.any(other => unicode.name_key(other.name) == unicode.name_key(name)) {
-      fail BadInput { message: "two designs are both named {name}" }
-    }
-
-    trials.push(Trial { name, design })
+    text = io.read_text(file.path()) catch e { fail BadInput { message: "{e.unquoted()}" } }
+    trials.push(Trial.of(file.text(), text, options, earlier: trials))
   }
 
   trials
@@ -174,12 +93,7 @@ fn run_first_seed(trial: Trial, options: Options) -> (Tally, Arrival?) {
   io.make_folders(folder)
 
   var state = dry_world(trial.design, options, options.seed)
-  timing = Timing {
-    seconds: options.seconds,
-    skip: options.skip,
-    fps: options.fps,
-    slow: options.slow,
-  }
+  timing = options.timing()
 
   var filming: Film? = none
 
