@@ -6,11 +6,21 @@ import server/scenarios {
 }
 import ./helpers { Take }
 
+const net = "size 8 8\nmesh 2 0.5\n"
+
+// The weather of many tests, and the rest of the row that net.txt and pane.txt each get in it.
+const shower = "--seconds 10 --mist 300"
+const net_in_shower = "130,159      17,419       1,630  4,738    106,372  55.4%"
+const pane_in_shower = "110,436      10,897       2,538      0     97,001  50.5%"
+
+// Runs a scene on a machine that has the program, and a few designs.
 fn with_tool(scene: fn()) {
   files: List<(Str, [u8])> = [
     ("glass.txt", "size 5 5"),
     ("wax.txt", "size 5 5\nrepel all\ngutter 0 3"),
     ("bad.txt", "size 5 5\nrepel disc 1"),
+    ("pane.txt", "size 8 8\n"),
+    ("net.txt", net),
   ]
   scenarios.run(main, autostart: false, files: files, scene)
 }
@@ -70,10 +80,18 @@ test "--slope gives the yield of a design with that slope, whether it's steeper 
   })
 }
 
-// `rows` is the whole table that the command should print, without the note below it.
-fn comparison(rows: [Str]) -> CommandResult {
-  note = "Water is in nanoliters. Yield is the share of the mist that reached the gutter."
-  CommandResult { exit_code: 0, stdout: "{rows.join("\n")}\n\n{note}\n" }
+// Returns all that a command prints, if `rows` is its table. `seeds` are the first and the last of
+// several, and `drops` are the lines of --follow.
+fn comparison(rows: [Str], seeds: (Int, Int)? = none, drops: [Str] = []) -> CommandResult {
+  var stdout = "{rows.join("\n")}\n\n"
+  stdout += "Water is in nanoliters. Yield is the share of the mist that reached the gutter.\n"
+  if seeds is some((first, last)) {
+    stdout += "Each row is the mean of seeds {first} to {last}. "
+    stdout += "The saved files are of seed {first}.\n"
+  }
+
+  for line in drops { stdout += "{line}\n" }
+  CommandResult { exit_code: 0, stdout }
 }
 
 fn expect_comparison(options: Str, rows: [Str]) {
@@ -158,12 +176,11 @@ test "at other seeds too, a yield doesn't depend on the other surfaces or on fil
 
 test "mist blows through a net, and around a mesh with no holes" with scenarios {
   with_tool(() => {
-    write_file("net.txt", "size 8 8\nmesh 2 0.5")
     write_file("solid.txt", "size 8 8\nmesh 30 20")
-    expect_comparison("net.txt solid.txt --seconds 10 --mist 300", [
+    expect_comparison("net.txt solid.txt {shower}", [
       "surface   caught  on surface  evaporated   lost  collected  yield",
-      "net      130,159      17,419       1,630  4,738    106,372  55.4%",
-      "solid    110,436      10,897       2,538      0     97,001  50.5%",
+      "net      {net_in_shower}",
+      "solid    {pane_in_shower}",
     ])
   })
 }
@@ -227,37 +244,33 @@ test "output that can't be saved is reported" with scenarios {
   with_tool(() => { expect run_command("glass.txt --out wax.txt").exit_code == 3 })
 }
 
-fn frame(number: Int) -> List<u8>? { read_file_bytes("o/wax/frame-00000{number}.ppm") }
-
 const short_film = "wax.txt --out o --seconds 3 --mist 1000 --pixels 36"
 
 test "frames are numbered from 1, and filming doesn't change the yield" with scenarios {
   with_tool(() => {
     expect run_command("{short_film} --fps 2") == run_command("wax.txt --out unfilmed {downpour}")
     expect yield_table("o/wax") == yield_table("unfilmed/wax")
-    for number in 1..=6 {
-      bytes = frame(number) else panic("it's missing")
+    frames = film_in("o/wax")
+    expect frames.size == 6 and film_in("unfilmed/wax").is_empty()
+    for bytes in frames {
       expect bytes.starts_with("P6\n32 36\n255\n") and bytes.size == 13 + 32 * 36 * 3
     }
-
-    expect frame(0) is none and frame(7) is none
-    expect read_file_bytes("unfilmed/wax/frame-000001.ppm") is none
   })
 }
 
 test "a shorter film replaces the whole of a longer one, and nothing else" with scenarios {
   with_tool(() => {
     _ = run_command("{short_film} --fps 2")
-    ending = frame(6)
+    longer = film_in("o/wax")
     others = ["frame-1.ppm", "frame-000009.ppm.bak", "frame-poster.ppm", "000009"]
     for name in others { write_file("o/wax/{name}", "mine") }
 
     _ = run_command("{short_film} --no-frames")
-    expect frame(6) is not none
+    expect longer.size == 6 and film_in("o/wax") == longer
 
     _ = run_command("{short_film} --fps 1 --skip 1")
-    expect frame(2) == ending and frame(1) != ending
-    expect frame(3) is none and frame(6) is none
+    shorter = film_in("o/wax")
+    expect shorter.size == 2 and shorter[1] == longer[5] and shorter[0] != longer[5]
     for name in others { expect read_file("o/wax/{name}") == "mine" }
   })
 }
@@ -273,13 +286,13 @@ test "each frame is the picture of its own tick, at 30 a second unless --fps say
 
     var shot = Take("size 5 5\nrepel all\ngutter 0 3", mist: 1000, drying: 6)
     camera = Camera(shot.state.surface, 36, gutter_capacity: 50_000)  // That's all the run's mist.
+    frames = film_in("o/wax")
     for at, tick in ticks {
       shot.run(60 + tick - shot.state.ticks)
-      expect read_file_bytes("o/wax/{frame_name(at + 1)}") == camera.shoot(shot.scene()).to_ppm()
+      expect frames[at] == camera.shoot(shot.scene()).to_ppm()
     }
 
-    expect shot.state.collected > 0
-    expect read_file_bytes("o/wax/{frame_name(ticks.size + 1)}") is none
+    expect shot.state.collected > 0 and frames.size == ticks.size
   })
 }
 
@@ -289,13 +302,11 @@ fn warning(folder: Str) -> Text {
 
 test "--no-frames says that the frames beside its table are from an earlier run" with scenarios {
   with_tool(() => {
-    write_file("net.txt", "size 8 8\nmesh 2 0.5\n")
-    expect run_command("net.txt --out out --seconds 10 --mist 300 --fps 2 --pixels 64")
-      == comparison([
-        "surface   caught  on surface  evaporated   lost  collected  yield",
-        "net      130,159      17,419       1,630  4,738    106,372  55.4%",
-      ])
-    last_frame = read_file_bytes("out/net/frame-000020.ppm") else panic("it's missing")
+    expect run_command("net.txt --out out {shower} --fps 2 --pixels 64") == comparison([
+      "surface   caught  on surface  evaporated   lost  collected  yield",
+      "net      {net_in_shower}",
+    ])
+    frames = film_in("out/net")
 
     printed = comparison([
       "surface  caught  on surface  evaporated  lost  collected  yield",
@@ -304,17 +315,18 @@ test "--no-frames says that the frames beside its table are from an earlier run"
     expect run_command("net.txt --out out --no-frames --seconds 5 --mist 20")
       == CommandResult { ..printed, stderr: warning("out/net") }
     expect yield_table("out/net").lines().size == 1 + 5
-    expect read_file_bytes("out/net/frame-000020.ppm") == last_frame
+    expect frames.size == 20 and film_in("out/net") == frames
   })
 }
 
 test "a film that fails partway has no table" with scenarios {
   with_tool(() => {
     _ = run_command("{short_film} --fps 1 --seed 2")
-    earlier = frame(1)
+    earlier = film_in("o/wax")
     main_host().edit_disk(disk => { disk.denied = ["o/wax/frame-000005.ppm"] })
     expect run_command("{short_film} --fps 2").exit_code == 3
-    expect frame(1) != earlier and frame(4) is not none
+    left = film_in("o/wax")
+    expect left.size == 4 and left[0] != earlier[0]
     expect read_file("o/wax/yield.csv") is none
   })
 }
@@ -322,7 +334,6 @@ test "a film that fails partway has no table" with scenarios {
 test "--no-frames warns once for each surface that has a frame, and for no other file"
     with scenarios {
   with_tool(() => {
-    write_file("pane.txt", "size 8 8\n")
     write_file("out/pane/frame-000007.ppm", "P6\n1 1\n255\nabc")
     others = ["frame-1.ppm", "frame-000009.ppm.bak", "frame-poster.ppm", "000009", "yield.csv.old"]
     for name in others { write_file("out/glass/{name}", "mine") }
@@ -331,7 +342,7 @@ test "--no-frames warns once for each surface that has a frame, and for no other
       "surface   caught  on surface  evaporated  lost  collected  yield",
       "pane     111,130      34,642       2,123     0     74,365  38.7%",
     ])
-    expect run_command("pane.txt --out out --no-frames --seconds 10 --mist 300 --slope 30")
+    expect run_command("pane.txt --out out --no-frames {shower} --slope 30")
       == CommandResult { ..printed, stderr: warning("out/pane") }
 
     // These have the very options of the film.
@@ -343,19 +354,30 @@ test "--no-frames warns once for each surface that has a frame, and for no other
   })
 }
 
-// What a surface's folder holds. No run in these tests takes more than three frames.
-data Results { table_text: Text?, frames: List<List<u8>?> }
+// What a surface's folder holds. Each frame is under its number.
+data Results { table_text: Text?, frames: Map<Int, List<u8>> }
 
 fn results_in(folder: Str) -> Results {
-  Results {
-    table_text: read_file("{folder}/yield.csv"),
-    frames: [1, 2, 3].map(number => read_file_bytes("{folder}/{frame_name(number)}")),
+  var frames = Map<Int, List<u8>>()
+  for path in main_host().edit_disk(disk => disk.files.keys()) {
+    digits = path.strip_prefix("{folder}/frame-")?.strip_suffix(".ppm") else continue
+    if digits.size == 6 and digits.parse_digits(10) is some(number) {
+      frames[number] = read_file_bytes(path) else panic("it's listed")
+    }
   }
+
+  Results { table_text: read_file("{folder}/yield.csv"), frames }
+}
+
+// Returns a folder's frames in order, which have to be numbered from 1 with no gaps.
+fn film_in(folder: Str) -> List<List<u8>> {
+  frames = results_in(folder).frames
+  List.filled_by(frames.size, at => frames.get(at + 1) else panic("a frame is missing"))
 }
 
 // An earlier run's three frames, and its table.
 fn leave_earlier_results(folder: Str) -> Results {
-  for number in 1..=3 { write_file("{folder}/{frame_name(number)}", "earlier") }
+  for number in 1..=3 { write_file("{folder}/frame-00000{number}.ppm", "earlier") }
   write_file("{folder}/yield.csv", "earlier")
   results_in(folder)
 }
@@ -389,7 +411,7 @@ test "a power cut never leaves a table beside another run's frames" with scenari
     if left.table_text == earlier.table_text {
       expect left == earlier
     } else if left.table_text is not none {
-      expect not left.frames.has(earlier.frames[0])
+      expect not left.frames.values().has(earlier.frames[1])
     }
   })
 }
@@ -427,9 +449,9 @@ test "a mistake leaves an earlier run's frames and table as they were" with scen
 
 // Each of these has a table of its own length, and frames of its own size.
 table Job    | options: Str                      | table_rows: Int | frame_sizes: Str {
-  small_film | "--seconds 1 --fps 2 --pixels 16" | 1               | "685 685 0"
+  small_film | "--seconds 1 --fps 2 --pixels 16" | 1               | "685 685"
   large_film | "--seconds 3 --fps 1 --pixels 18" | 3               | "877 877 877"
-  table_only | "--seconds 2 --no-frames"         | 2               | "0 0 0"
+  table_only | "--seconds 2 --no-frames"         | 2               | ""
 }
 
 // Starts `second` while `first` is paused at one of its file operations, and returns false if it
@@ -445,7 +467,7 @@ fn expect_no_silent_mix(first: Job, second: Job, operation: Int) -> Bool {
 
   rows = yield_table("o/wax").lines().size - 1
   (owner, run) = if rows == first.table_rows { (first, first_run) } else { (second, second_run) }
-  sizes = results_in("o/wax").frames.map(bytes => "{bytes?.size else 0}").join(" ")
+  sizes = film_in("o/wax").map(bytes => "{bytes.size}").join(" ")
   expect rows == owner.table_rows
   expect run.stderr == if sizes == owner.frame_sizes { "" } else { warning("o/wax") }
   true
@@ -479,19 +501,10 @@ test "a disk with no locks still gets its results" with scenarios {
   })
 }
 
-fn frames_of(folder: Str) -> List<List<u8>> {
-  var frames = List<List<u8>>()
-  while read_file_bytes("{folder}/{frame_name(frames.size + 1)}") is some(bytes) {
-    frames.push(bytes)
-  }
-
-  frames
-}
-
 // Returns the frames of a film of wax.txt, whose picture is 5 by 5.625 mm.
 fn film_with(options: Str) -> List<List<u8>> {
   expect run_command("wax.txt --out o --seconds 2 --mist 1000 --pixels 20 {options}").exit_code == 0
-  frames_of("o/wax")
+  film_in("o/wax")
 }
 
 test "a view is on the surface's center, unless --at says, and stays inside the picture"
@@ -516,7 +529,6 @@ test "a view of the whole picture is an ordinary film" with scenarios {
 test "a mistake in a camera option is named, and changes nothing" with scenarios {
   with_tool(() => {
     write_file("wide.txt", "size 24 24\n")
-    write_file("pane.txt", "size 8 8\n")
     earlier = leave_earlier_results("out/wide")
     mistakes: List<(Str, Str)> = [
       ("--view 8x9.1", "--view"),
@@ -591,46 +603,43 @@ test "a slow close-up has the yield table that the ordinary film has" with scena
       "surface   caught  on surface  evaporated    lost  collected  yield",
       "pane     198,887      55,208      16,446  21,964    105,269  30.5%",
     ])
-    expect frames_of("out/pane").size == 160
+    expect film_in("out/pane").size == 160
     _ = run_command("pane.txt --out plain --seconds 30 --no-frames")
     expect yield_table("out/pane") == yield_table("plain/pane")
   })
 }
 
-fn followed(rows: [Str], lines: [Str]) -> CommandResult {
-  printed = comparison(rows)
-  CommandResult { ..printed, stdout: "{printed.stdout}{lines.join("\n")}\n" }
-}
-
 test "--follow ends with each surface's drop, in the table's order, even with --no-frames"
     with scenarios {
   with_tool(() => {
-    write_file("pane.txt", "size 8 8\n")
-    write_file("net.txt", "size 8 8\nmesh 2 0.5\n")
-    options = "--no-frames --seconds 10 --mist 300 --view 4x3 --follow"
-    expect run_command("pane.txt net.txt --out out {options}") == followed(
-      [
-        "surface   caught  on surface  evaporated   lost  collected  yield",
-        "net      130,159      17,419       1,630  4,738    106,372  55.4%",
-        "pane     110,436      10,897       2,538      0     97,001  50.5%",
-      ],
-      ["net: drop of 20,997 nl collected at 2.80 s", "pane: drop of 17,752 nl collected at 6.48 s"],
-    )
+    options = "--no-frames {shower} --view 4x3 --follow"
+    expect run_command("pane.txt net.txt --out out {options}")
+      == comparison(
+        [
+          "surface   caught  on surface  evaporated   lost  collected  yield",
+          "net      {net_in_shower}",
+          "pane     {pane_in_shower}",
+        ],
+        drops: [
+          "net: drop of 20,997 nl collected at 2.80 s",
+          "pane: drop of 17,752 nl collected at 6.48 s",
+        ],
+      )
   })
 }
 
 test "a drop that's collected in the skipped seconds isn't followed" with scenarios {
   with_tool(() => {
-    write_file("net.txt", "size 8 8\nmesh 2 0.5\n")
     options = "--mist 300 --skip 8 --fps 10 --pixels 64 --view 8x9 --follow --slow 12"
-    expect run_command("net.txt --out out --seconds 10 {options}") == followed(
-      [
-        "surface   caught  on surface  evaporated   lost  collected  yield",
-        "net      130,159      17,419       1,630  4,738    106,372  55.4%",
-      ],
-      ["net: drop of 9,603 nl collected at 8.63 s"],
-    )
-    expect frames_of("out/net").size == 240
+    expect run_command("net.txt --out out --seconds 10 {options}")
+      == comparison(
+        [
+          "surface   caught  on surface  evaporated   lost  collected  yield",
+          "net      {net_in_shower}",
+        ],
+        drops: ["net: drop of 9,603 nl collected at 8.63 s"],
+      )
+    expect film_in("out/net").size == 240
   })
 }
 
@@ -639,18 +648,19 @@ test "a drop that misses the gutter isn't followed, and there may be none to fol
   with_tool(() => {
     write_file("level.txt", "size 8 8\nslope 0\n")
     write_file("narrow.txt", "size 12 12\ngutter 0 4\n")
-    options = "--seconds 10 --mist 300 --fps 2 --pixels 64 --view 4x4"
-    expect run_command("level.txt narrow.txt --out out {options} --follow") == followed(
-      [
-        "surface   caught  on surface  evaporated     lost  collected  yield",
-        "narrow   248,175      34,708       5,476  154,371     53,620  12.4%",
-        "level    112,173     110,402       1,771        0          0   0.0%",
-      ],
-      ["narrow: drop of 23,459 nl collected at 5.97 s", "level: no drop collected"],
-    )
+    options = "{shower} --fps 2 --pixels 64 --view 4x4"
+    expect run_command("level.txt narrow.txt --out out {options} --follow")
+      == comparison(
+        [
+          "surface   caught  on surface  evaporated     lost  collected  yield",
+          "narrow   248,175      34,708       5,476  154,371     53,620  12.4%",
+          "level    112,173     110,402       1,771        0          0   0.0%",
+        ],
+        drops: ["narrow: drop of 23,459 nl collected at 5.97 s", "level: no drop collected"],
+      )
 
     _ = run_command("level.txt narrow.txt --out still {options}")
-    expect frames_of("out/level") == frames_of("still/level")
+    expect film_in("out/level") == film_in("still/level")
     expect yield_table("out/narrow") == yield_table("still/narrow")
   })
 }
@@ -669,35 +679,31 @@ test "the film follows the drop that's printed, to where it reaches the gutter" 
     [departure] = shot.state.departures else panic("one drop left")
     expect departure.is_collected and departure.to.water == 23_459
     _ = run_command("narrow.txt --out still {options} --at {F64(departure.to.x) / 1000.0},12")
-    (moving, still) = (frames_of("o/narrow"), frames_of("still/narrow"))
+    (moving, still) = (film_in("o/narrow"), film_in("still/narrow"))
     expect moving[58 + 15..] == still[58 + 15..] and moving[40] != still[40]
   })
 }
 
-fn averaged(first: Int, last: Int, rows: [Str], drop_lines: [Str] = []) -> CommandResult {
-  note = "Each row is the mean of seeds {first} to {last}. The saved files are of seed {first}."
-  followed(rows, [note[..]] + drop_lines)
-}
-
-const shower = "--out out --seconds 10 --mist 300"
-
 test "--seeds prints each surface's means, and says which seeds they're of" with scenarios {
   with_tool(() => {
-    write_file("pane.txt", "size 8 8\n")
-    write_file("net.txt", "size 8 8\nmesh 2 0.5\n")
-    expect run_command("pane.txt net.txt {shower} --no-frames --seeds 5") == averaged(1, 5, [
-      "surface   caught  on surface  evaporated    lost  collected  yield",
-      "net      130,630      17,164       1,611  15,052     96,803  50.4%",
-      "pane     110,437      14,608       2,538       0     93,291  48.6%",
-    ])
-    expect run_command("pane.txt -o o --no-frames --seconds 2 --seed -3 --seeds 2")
-      == averaged(-3, -2, [
+    expect run_command("pane.txt net.txt --out out {shower} --no-frames --seeds 5") == comparison(
+      [
+        "surface   caught  on surface  evaporated    lost  collected  yield",
+        "net      130,630      17,164       1,611  15,052     96,803  50.4%",
+        "pane     110,437      14,608       2,538       0     93,291  48.6%",
+      ],
+      seeds: (1, 5),
+    )
+    expect run_command("pane.txt -o o --no-frames --seconds 2 --seed -3 --seeds 2") == comparison(
+      [
         "surface  caught  on surface  evaporated  lost  collected  yield",
         "pane      5,576       4,933         643     0          0   0.0%",
-      ])
-    expect_comparison("net.txt --seconds 10 --mist 300 --seeds 1", [
+      ],
+      seeds: (-3, -2),
+    )
+    expect_comparison("net.txt {shower} --seeds 1", [
       "surface   caught  on surface  evaporated   lost  collected  yield",
-      "net      130,159      17,419       1,630  4,738    106,372  55.4%",
+      "net      {net_in_shower}",
     ])
   })
 }
@@ -707,21 +713,30 @@ test "where the mist alone decides a run, the means are of each seed's mist" wit
     write_level("small", 6)
     write_level("large", 8)
     write_level("level", 8)
-    options = "{shower} --drying 0"
-    expect run_command("small.txt large.txt {options} --no-frames --seeds 5") == averaged(1, 5, [
-      "surface   caught  on surface  evaporated  lost  collected  yield",
-      "small     64,806      64,806           0     0          0   0.0%",
-      "large    115,210     115,210           0     0          0   0.0%",
-    ])
-    expect run_command("level.txt {options} --no-frames --seed 2 --seeds 3") == averaged(2, 4, [
-      "surface   caught  on surface  evaporated  lost  collected  yield",
-      "level    115,350     115,350           0     0          0   0.0%",
-    ])
+    options = "--out out {shower} --drying 0"
+    expect run_command("small.txt large.txt {options} --no-frames --seeds 5") == comparison(
+      [
+        "surface   caught  on surface  evaporated  lost  collected  yield",
+        "small     64,806      64,806           0     0          0   0.0%",
+        "large    115,210     115,210           0     0          0   0.0%",
+      ],
+      seeds: (1, 5),
+    )
+    expect run_command("level.txt {options} --no-frames --seed 2 --seeds 3") == comparison(
+      [
+        "surface   caught  on surface  evaporated  lost  collected  yield",
+        "level    115,350     115,350           0     0          0   0.0%",
+      ],
+      seeds: (2, 4),
+    )
     expect run_command("level.txt -o out --no-frames --seconds 2 --drying 0 --seed -3 --seeds 2")
-      == averaged(-3, -2, [
-        "surface  caught  on surface  evaporated  lost  collected  yield",
-        "level     6,093       6,093           0     0          0   0.0%",
-      ])
+      == comparison(
+        [
+          "surface  caught  on surface  evaporated  lost  collected  yield",
+          "level     6,093       6,093           0     0          0   0.0%",
+        ],
+        seeds: (-3, -2),
+      )
 
     rows = [
       "surface   caught  on surface  evaporated  lost  collected  yield",
@@ -729,7 +744,7 @@ test "where the mist alone decides a run, the means are of each seed's mist" wit
     ]
     filming = "--skip 8 --fps 2 --pixels 64 --view 4x3 --follow"
     expect run_command("level.txt {options} {filming} --seeds 3")
-      == averaged(1, 3, rows, ["level: no drop collected"])
+      == comparison(rows, seeds: (1, 3), drops: ["level: no drop collected"])
   })
 }
 
@@ -738,35 +753,34 @@ test "surfaces are ranked by all the seeds, and their --follow lines come in tha
   with_tool(() => {
     write_file("left.txt", "size 8 8\ngutter 0 4\n")
     write_file("right.txt", "size 8 8\ngutter 4 8\n")
-    command = "left.txt right.txt {shower} --no-frames --seed 2"
+    command = "left.txt right.txt --out out {shower} --no-frames --seed 2"
     rows = [
       "surface   caught  on surface  evaporated    lost  collected  yield",
       "left     110,559      16,210       2,535  37,549     54,265  28.3%",
       "right    110,559      16,210       2,535  54,265     37,549  19.6%",
     ]
-    expect run_command("{command} --seeds 3") == averaged(2, 4, rows)
+    expect run_command("{command} --seeds 3") == comparison(rows, seeds: (2, 4))
 
     alone = run_command("{command} --view 4x3 --follow").stdout
     [.., better, worse] = alone.lines() else panic("each has a line")
     expect better.starts_with("right: ") and worse.starts_with("left: ")
     expect run_command("{command} --view 4x3 --follow --seeds 3")
-      == averaged(2, 4, rows, [worse, better])
+      == comparison(rows, seeds: (2, 4), drops: [worse, better])
   })
 }
 
 test "the frames, yield.csv and the followed drop are those of the first seed" with scenarios {
   with_tool(() => {
-    write_file("net.txt", "size 8 8\nmesh 2 0.5\n")
-    command = "net.txt --seconds 10 --mist 300 --skip 8 --fps 2 --pixels 64 --view 4x3 --follow"
+    command = "net.txt {shower} --skip 8 --fps 2 --pixels 64 --view 4x3 --follow"
     rows = [
       "surface   caught  on surface  evaporated    lost  collected  yield",
       "net      131,096      20,343       1,628  15,785     93,340  48.6%",
     ]
     expect run_command("{command} --out out --seeds 3")
-      == averaged(1, 3, rows, ["net: drop of 9,603 nl collected at 8.63 s"])
+      == comparison(rows, seeds: (1, 3), drops: ["net: drop of 9,603 nl collected at 8.63 s"])
 
     _ = run_command("{command} --out alone")
-    expect frames_of("out/net").size == 4 and frames_of("out/net") == frames_of("alone/net")
+    expect film_in("out/net").size == 4 and film_in("out/net") == film_in("alone/net")
     expect yield_table("out/net") == yield_table("alone/net")
   })
 }
@@ -774,11 +788,13 @@ test "the frames, yield.csv and the followed drop are those of the first seed" w
 // The nearest to the mean of what was collected, 91,386.5, would make the parts 1 nl too much.
 test "a row of means adds up, even where the nearest amounts wouldn't" with scenarios {
   with_tool(() => {
-    write_file("pane.txt", "size 8 8\n")
-    expect run_command("pane.txt {shower} --no-frames --seeds 2") == averaged(1, 2, [
-      "surface   caught  on surface  evaporated  lost  collected  yield",
-      "pane     110,482      16,548       2,548     0     91,386  47.6%",
-    ])
+    expect run_command("pane.txt --out out {shower} --no-frames --seeds 2") == comparison(
+      [
+        "surface   caught  on surface  evaporated  lost  collected  yield",
+        "pane     110,482      16,548       2,548     0     91,386  47.6%",
+      ],
+      seeds: (1, 2),
+    )
   })
 }
 
@@ -820,11 +836,14 @@ test "there may be 1000 seeds, and without mist they have no yield" with scenari
     write_file("pane.txt", "size 1 1\n")
     write_file("net.txt", "size 1 1\nmesh 1 0.5\n")
     options = "--out out --no-frames --seconds 1 --mist 0 --seeds 1000"
-    expect run_command("pane.txt net.txt {options}") == averaged(1, 1000, [
-      "surface  caught  on surface  evaporated  lost  collected  yield",
-      "pane          0           0           0     0          0      -",
-      "net           0           0           0     0          0      -",
-    ])
+    expect run_command("pane.txt net.txt {options}") == comparison(
+      [
+        "surface  caught  on surface  evaporated  lost  collected  yield",
+        "pane          0           0           0     0          0      -",
+        "net           0           0           0     0          0      -",
+      ],
+      seeds: (1, 1000),
+    )
   })
 }
 
@@ -876,17 +895,17 @@ test "seed 1 keeps its numbers, even where they favor the left" with scenarios {
 
 test "designs whose names differ only after a dot keep their own films" with scenarios {
   with_tool(() => {
-    write_file("mesh0.5", "size 8 8\nmesh 2 0.5\n")
+    write_file("mesh0.5", net)
     write_file("mesh0.8", "size 8 8\nmesh 2 0.8\n")
     _ = run_command("mesh0.5 --out out --seconds 1 --fps 3 --pixels 16")
     _ = run_command("mesh0.8 --out out --seconds 1 --fps 2 --pixels 16")
-    expect frames_of("out/mesh0.5").size == 3 and frames_of("out/mesh0.8").size == 2
+    expect film_in("out/mesh0.5").size == 3 and film_in("out/mesh0.8").size == 2
 
-    expect run_command("mesh0.5 mesh0.8 {shower} --no-frames").stdout
+    expect run_command("mesh0.5 mesh0.8 --out out {shower} --no-frames").stdout
       == comparison([
         "surface   caught  on surface  evaporated   lost  collected  yield",
         "mesh0.8  133,485      18,500       1,957      0    113,028  58.9%",
-        "mesh0.5  130,159      17,419       1,630  4,738    106,372  55.4%",
+        "mesh0.5  {net_in_shower}",
       ]).stdout
 
     printed = comparison([
@@ -901,14 +920,14 @@ test "designs whose names differ only after a dot keep their own films" with sce
 test "a surface's name loses only a final .txt, in any case" with scenarios {
   with_tool(() => {
     write_file("glass.design", "size 8 8\n")
-    write_file("drafts/net.v2.TXT", "size 8 8\nmesh 2 0.5\n")
-    expect_comparison("glass.design drafts/net.v2.TXT --seconds 10 --mist 300", [
+    write_file("drafts/net.v2.TXT", net)
+    expect_comparison("glass.design drafts/net.v2.TXT {shower}", [
       "surface        caught  on surface  evaporated   lost  collected  yield",
-      "net.v2        130,159      17,419       1,630  4,738    106,372  55.4%",
-      "glass.design  110,436      10,897       2,538      0     97,001  50.5%",
+      "net.v2        {net_in_shower}",
+      "glass.design  {pane_in_shower}",
     ])
 
-    write_file("mesh0.5", "size 8 8\nmesh 2 0.5\n")
+    write_file("mesh0.5", net)
     write_file("Mesh0.5.txt", "size 8 8\nmesh 2 0.8\n")
     expect run_command("mesh0.5 Mesh0.5.txt --out out --no-frames --seconds 1")
       == refusal("two designs are both named Mesh0.5")
@@ -917,8 +936,7 @@ test "a surface's name loses only a final .txt, in any case" with scenarios {
 
 test "a folder that can't be made is named before any surface is run" with scenarios {
   with_tool(() => {
-    write_file("pane.txt", "size 8 8\n")
-    write_file("blocked.txt", "size 8 8\nmesh 2 0.5\n")
+    write_file("blocked.txt", net)
     write_file("out/blocked", "not a folder\n")
     for options in ["--seconds 1 --seeds 2", "--seconds 3600 --seeds 1000"] {
       run = run_command("pane.txt blocked.txt --out out --no-frames {options}")
@@ -930,7 +948,6 @@ test "a folder that can't be made is named before any surface is run" with scena
 
 test "a mistake in a design is reported before a folder that can't be made" with scenarios {
   with_tool(() => {
-    write_file("pane.txt", "size 8 8\n")
     write_file("bad.txt", "size 0 8\n")
     write_file("out/pane", "not a folder\n")
     expect run_command("pane.txt bad.txt --out out --no-frames --seconds 1")
@@ -980,7 +997,7 @@ test "a design with every kind of patch, and CR LF at the ends of its lines, kee
 
       """
     write_file("every.txt", design.replace("\n", "\r\n"))
-    expect_comparison("every.txt --seconds 10 --mist 300", [
+    expect_comparison("every.txt {shower}", [
       "surface   caught  on surface  evaporated    lost  collected  yield",
       "every    206,935      21,324       4,251  40,478    140,882  39.1%",
     ])
@@ -999,7 +1016,7 @@ test "a right-handed seed keeps its numbers, where threads, lines and edges spli
       plain polygon 1 4 5 4 3 6
       """
     write_file("pane.txt", pane)
-    write_file("net.txt", "size 8 8\nmesh 2 0.5\ngutter 4 8\nattract dots 2 0.5\n")
+    write_file("net.txt", "{net}gutter 4 8\nattract dots 2 0.5\n")
     options = "--seconds 8 --mist 500 --seed 2 --fps 1 --pixels 64"
     expect run_command("pane.txt net.txt --out out {options}") == comparison([
       "surface   caught  on surface  evaporated     lost  collected  yield",
@@ -1011,19 +1028,20 @@ test "a right-handed seed keeps its numbers, where threads, lines and edges spli
 
 test "with --seeds and --follow, the line about the seeds comes before the drops'" with scenarios {
   with_tool(() => {
-    write_file("pane.txt", "size 8 8\n")
-    write_file("net.txt", "size 8 8\nmesh 2 0.5\n")
     options = "--no-frames --seeds 2 --view 4x3 --follow"
-    expect run_command("pane.txt net.txt {shower} {options}") == averaged(
-      1,
-      2,
-      [
-        "surface   caught  on surface  evaporated   lost  collected  yield",
-        "net      131,151      18,483       1,628  8,391    102,649  53.5%",
-        "pane     110,482      16,548       2,548      0     91,386  47.6%",
-      ],
-      ["net: drop of 20,997 nl collected at 2.80 s", "pane: drop of 17,752 nl collected at 6.48 s"],
-    )
+    expect run_command("pane.txt net.txt --out out {shower} {options}")
+      == comparison(
+        [
+          "surface   caught  on surface  evaporated   lost  collected  yield",
+          "net      131,151      18,483       1,628  8,391    102,649  53.5%",
+          "pane     110,482      16,548       2,548      0     91,386  47.6%",
+        ],
+        seeds: (1, 2),
+        drops: [
+          "net: drop of 20,997 nl collected at 2.80 s",
+          "pane: drop of 17,752 nl collected at 6.48 s",
+        ],
+      )
   })
 }
 
@@ -1064,11 +1082,10 @@ test "a gutter that's too wide is refused at its own line, though the size comes
 test "a design that's missing, or an --at below the picture, stops a film before it starts"
     with scenarios {
   with_tool(() => {
-    write_file("pane.txt", "size 8 8\n")
     expect run_command("pane.txt missing.txt --out out --seconds 1")
       == refusal("missing.txt: no such file or folder")
     expect run_command("pane.txt --out out --seconds 1 --view 4x3 --at 4,9.1")
       == refusal("--at is outside the picture of pane.txt, which is 8 by 9 mm")
-    expect frames_of("out/pane").is_empty()
+    expect film_in("out/pane").is_empty()
   })
 }
