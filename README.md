@@ -1,15 +1,22 @@
 # Droplets Gather and Run
 
-Makes close-up footage of mist gathering on a pane or a mesh. Droplets grow, merge, break loose and
-sweep trails down the surface, each bending the landscape behind it like a lens. Tables say how much
-water reached the gutter.
+This command makes close-up footage of mist gathering on a pane or a mesh, for an exhibit on
+harvesting fog. You draw surfaces with patches that attract or repel water. Droplets then grow,
+merge, break loose and sweep trails down each one, bending the landscape behind them like lenses.
+Tables say how much water reached the gutter, so that you can compare your designs.
+
+The numbers come from a simple model that's tuned to look right, and don't predict what a real
+collector would yield. Within that model, it's proved that all the water is accounted for, that a
+merged drop holds the sum of its parts, and that a resting drop stays put until it merges or
+outweighs its grip. The pictures are only tested. [What's proved](#whats-proved) has the whole list.
 
 ## Run it
 Build it with `stet build`, which writes `tmp/main`. Then compare the sample surfaces:
 
     tmp/main surfaces/*.txt --out out --no-frames --seconds 60
 
-That prints nanoliters, and the yield, which is the share of the mist that reached the gutter:
+That prints a row for each surface, with the best first. Water is in nanoliters, and the yield is
+the share of the mist that reached the gutter:
 
     surface     caught  on surface  evaporated     lost  collected  yield
     net      4,598,350     296,453     198,786  397,477  3,705,634  50.3%
@@ -17,28 +24,44 @@ That prints nanoliters, and the yield, which is the share of the mist that reach
     beetle   4,060,100     257,037     324,369  502,132  2,976,562  40.4%
     leaf     4,030,156     220,064     318,215  777,602  2,714,275  36.8%
 
-Or film one, in thicker mist and at a gentler slope:
+You can also film a surface. This films the leaf, in thicker mist and at a gentler slope:
 
     tmp/main surfaces/leaf.txt --out out --mist 120 --slope 60 --seconds 12
 
 Each surface gets a folder with its name, such as `out/leaf/`. It holds `yield.csv`, with the
 running totals after each second, and `frame-000001.ppm` onward. A frame is about 1.4 MB, so this
-film takes 500 MB.
+film takes 500 MB. Filming a surface again replaces its earlier film.
 
-A surface's name is its file's name, less only a final `.txt`, in any case. So `mesh0.5` and
-`glass.design` stay whole, and `net.v2.TXT` is `net.v2`. A name that would be left empty, or all
-dots, stays whole. **Designs of one name from different folders share their results' folder**, so
-filming `new/leaf.txt` replaces the film of `old/leaf.txt`, unless it has its own `--out`. One run
-refuses to take both.
+## Draw a surface
+A design is a text file. Lengths are in millimeters, to one decimal place, from the top left corner.
 
-**Filming again replaces all of that folder's frames.** It removes the old table first and writes
-the new one last, so a film that's interrupted, or fails, has no table. `--no-frames` replaces only
-the table. If the folder has frames, it says on standard error that they're from an earlier run,
-even if the options are the same. Other files are left alone. Frames aren't synced to the disk, so
-film again if the power fails during a run or just after it.
+    size 48 32        # Width and height, from 1 to 500. Only this line is required.
+    slope 75          # Degrees from level. The default is 90, upright.
+    gutter 14 34      # From and to, along the bottom. The default is all of it.
+    mesh 2 0.5        # The pitch and the thread's width. Without this, it's a solid pane.
 
-A run waits while another is filming into the same surface's folder. On a disk with no locks, or
-from two machines, it can't tell, so give each run its own `--out` there.
+    # A patch is attract, repel or plain, and then a shape. Later ones cover earlier ones.
+    repel all
+    attract stripes 8 1                # pitch, width
+    attract dots 5 1.2                 # pitch, radius
+    plain rect 0 0 48 4                # x, y, width, height
+    attract disc 24 16 3               # x, y, radius
+    attract line 1 1 24 20 1.2         # x, y, x, y, width
+    attract polygon 20 24 28 24 24 32  # three or more corners
+
+Patches that attract look blue. They draw in mist, steer running drops and grip hard. Patches that
+repel look brown. They catch less, and let drops go while they're small.
+
+Save the design above as `mine.txt`. This takes one picture of it, after five seconds of mist:
+
+    tmp/main mine.txt --out out --seconds 5 --skip 4 --fps 1
+
+On a pane, a trail is a clear streak in the misted glass. On a mesh, it makes the threads shine in
+their own color, and never tints a hole. Either fades as the trail dries.
+
+## Options
+Every run needs one or more designs, and `--out` with the folder for the results. The rest are
+optional.
 
 | Option | Default | Range | |
 |-|-|-|-|
@@ -60,40 +83,12 @@ from two machines, it can't tell, so give each run its own `--out` there.
 `--mist` is what blows toward each square millimeter of the surface, at any slope. A real surface
 that's laid back in a level wind would meet less.
 
+## Settle a close comparison
 Water runs off in waves, so compare surfaces over a minute or more. Even then, the seed counts for a
 lot, and most on a small surface. At `--seconds 60`, over seeds 1 to 12, each sample's yields spread
 over 3 to 6 points, and `size 12 16` with `gutter 0 6` ranges from 14.3% to 25.2%. So **a comparison
-needs several seeds**, as shown below, unless the gap is wider than that. The numbers come from a
-simple model that's tuned to look right, and don't predict what a real collector would yield.
+needs several seeds**, unless the gap is wider than that.
 
-**At gentle slopes, a drop that's wider than the gutter is collected whole**, since only its center
-counts. That flatters a narrow gutter. With `size 24 16`, `slope 2` and `gutter 8 16`, at
-`--seconds 60 --mist 300`, a drop 15 mm wide goes into the 8 mm gutter, and nothing is ever lost.
-
-A run's time grows with its area and its seconds. Thinner mist saves little, unless it's very thin,
-because small droplets then stay longer. These were measured with `--no-frames`, and a slower
-machine may take twice as long:
-
-| Surface | Seconds of mist | `--mist` | Takes |
-|-|-|-|-|
-| `glass.txt` | 60 | 1 | 1 s |
-| `glass.txt` | 60 | 8 | 6 s |
-| `glass.txt` | 60 | 80 | 7 s |
-| `glass.txt` | 60 | 1000 | 18 s |
-| A pane 100 mm square | 10 | 80 | 9 s |
-| A pane 200 mm square | 1 | 80 | 7 s |
-| A pane 500 mm square | 1 | 80 | 35 to 47 s, and 79 s on a slower machine |
-| A pane 500 mm square | 3 | 80 | 150 s |
-
-A sample surface takes about 15 seconds to film at the defaults, on four cores. Each thousand
-patches or polygon corners adds 5 to 8 seconds at the start, on a surface that's 200 mm square.
-
-It exits with 2 for a mistake in an option or a design, and with 3 if it can't write its output.
-Mistakes are looked for first, and change nothing. Then every surface's folder is made, before any
-surface is run. If one can't be, it's named, and every frame and table stays as it was, though empty
-folders may be left.
-
-## Settle a close comparison
 With one seed, surfaces of one size have the same flaw at the same place, which may happen to suit
 one design better. At the defaults, glass beats the beetle at seed 1, by 36.9% to 36.6%. `--seeds`
 runs every surface at several seeds in a row, starting with `--seed`:
@@ -117,23 +112,6 @@ Only the first seed is filmed. The frames, `yield.csv` and the followed drops ar
 command gives without `--seeds`. The later seeds are run side by side, one on each core, and each
 needs its own memory, which is about 430 MB for a surface that's 500 mm square, in the default mist.
 The example takes about 30 seconds on four cores.
-
-### Left and right
-Over many seeds, mirror images differ only by chance. Where the model has to choose a side, half of
-the seeds choose the left and half the right. So any one seed leans, and **seed 1, the default,
-still favors the left** on small or narrow surfaces, and most at gentle slopes. Take `size 8 8` and
-`slope 5`, with a gutter under one half:
-
-| Options | `gutter 0 4` | `gutter 4 8` |
-|-|-|-|
-| `--seconds 30 --mist 1000`, at seed 1 | 46.8% | 11.5% |
-| `--seconds 10 --mist 1000 --seeds 1000` | 17.0% | 17.7% |
-| `--seconds 120 --seeds 1000` | 17.9% | 17.2% |
-
-A seed also leans where a thread, a line, a stripe or a polygon's edge splits the surface's 0.1 mm
-cells, as a thread of 0.5 mm does. It's moved half a cell aside, which may favor either side. To
-compare mirror images, use `--seeds`. A mesh, stripes and dots repeat from the left edge, so they're
-only their own mirror image if the pitch divides the width.
 
 ## Film a close-up
 The picture is the surface, and below it the gutter's strip, which is an eighth as tall. `--view`
@@ -168,32 +146,6 @@ skip up to three times.
 water moves in steps of a sixtieth of a second, and the frames between steps glide from one to the
 next. None of these options changes a yield table.
 
-## Draw a surface
-A design is a text file. Lengths are in millimeters, to one decimal place, from the top left corner.
-
-    size 48 32        # Width and height, from 1 to 500. Only this line is required.
-    slope 75          # Degrees from level. The default is 90, upright.
-    gutter 14 34      # From and to, along the bottom. The default is all of it.
-    mesh 2 0.5        # The pitch and the thread's width. Without this, it's a solid pane.
-
-    # A patch is attract, repel or plain, and then a shape. Later ones cover earlier ones.
-    repel all
-    attract stripes 8 1                # pitch, width
-    attract dots 5 1.2                 # pitch, radius
-    plain rect 0 0 48 4                # x, y, width, height
-    attract disc 24 16 3               # x, y, radius
-    attract line 1 1 24 20 1.2         # x, y, x, y, width
-    attract polygon 20 24 28 24 24 32  # three or more corners
-
-Patches that attract look blue. They draw in mist, steer running drops and grip hard. Patches that
-repel look brown. They catch less, and let drops go while they're small.
-
-On a pane, a trail is a clear streak in the misted glass. On a mesh, it makes the threads shine in
-their own color, and never tints a hole. Either fades as the trail dries.
-
-Where a mesh's threads are too fine for the frame's pixels, they dim the landscape evenly, as in a
-larger picture that's scaled down. Patches and trails still show on them.
-
 ## How much mist blows around
 Wind that can't get through a surface goes around it, and takes some of the mist along. Take the
 percentage of the surface's area that is holes, as drawn and within its edges. Drops and patches
@@ -207,6 +159,78 @@ below 0. It's rounded to the nearest whole percent, with a half going up. On `si
 | `mesh 2 1.4` | 9% | 33% |
 | `mesh 2 0.8` | 36% | 11% |
 | `mesh 2 0.5`, or any mesh that's at least half holes | 56.25% | 0% |
+
+## Warnings and limits
+### Gentle slopes
+**At gentle slopes, a drop that's wider than the gutter is collected whole**, since only its center
+counts. That flatters a narrow gutter. With `size 24 16`, `slope 2` and `gutter 8 16`, at
+`--seconds 60 --mist 300`, a drop 15 mm wide goes into the 8 mm gutter, and nothing is ever lost.
+
+### Left and right
+Over many seeds, mirror images differ only by chance. Where the model has to choose a side, half of
+the seeds choose the left and half the right. So any one seed leans, and **seed 1, the default,
+still favors the left** on small or narrow surfaces, and most at gentle slopes. Take `size 8 8` and
+`slope 5`, with a gutter under one half:
+
+| Options | `gutter 0 4` | `gutter 4 8` |
+|-|-|-|
+| `--seconds 30 --mist 1000`, at seed 1 | 46.8% | 11.5% |
+| `--seconds 10 --mist 1000 --seeds 1000` | 17.0% | 17.7% |
+| `--seconds 120 --seeds 1000` | 17.9% | 17.2% |
+
+A seed also leans where a thread, a line, a stripe or a polygon's edge splits the surface's 0.1 mm
+cells, as a thread of 0.5 mm does. It's moved half a cell aside, which may favor either side. To
+compare mirror images, use `--seeds`. A mesh, stripes and dots repeat from the left edge, so they're
+only their own mirror image if the pitch divides the width.
+
+### Fine patterns
+Where a mesh's threads are too fine for the frame's pixels, they dim the landscape evenly, as in a
+larger picture that's scaled down. Patches and trails still show on them.
+
+**On a pane, patches that repeat about every pixel can show false bands.** For example,
+`size 400 260` with `repel all` and `attract stripes 0.6 0.3` shows them at 800 pixels. They're only
+in the picture, and don't affect the water.
+
+### Time
+A run's time grows with its area and its seconds. Thinner mist saves little, unless it's very thin,
+because small droplets then stay longer. These were measured with `--no-frames`, and a slower
+machine may take twice as long:
+
+| Surface | Seconds of mist | `--mist` | Takes |
+|-|-|-|-|
+| `glass.txt` | 60 | 1 | 1 s |
+| `glass.txt` | 60 | 8 | 6 s |
+| `glass.txt` | 60 | 80 | 7 s |
+| `glass.txt` | 60 | 1000 | 18 s |
+| A pane 100 mm square | 10 | 80 | 9 s |
+| A pane 200 mm square | 1 | 80 | 7 s |
+| A pane 500 mm square | 1 | 80 | 35 to 47 s, and 79 s on a slower machine |
+| A pane 500 mm square | 3 | 80 | 150 s |
+
+A sample surface takes about 15 seconds to film at the defaults, on four cores. Each thousand
+patches or polygon corners adds 5 to 8 seconds at the start, on a surface that's 200 mm square.
+
+### Names and folders
+A surface's name is its file's name, less only a final `.txt`, in any case. So `mesh0.5` and
+`glass.design` stay whole, and `net.v2.TXT` is `net.v2`. A name that would be left empty, or all
+dots, stays whole. **Designs of one name from different folders share their results' folder**, so
+filming `new/leaf.txt` replaces the film of `old/leaf.txt`, unless it has its own `--out`. One run
+refuses to take both.
+
+**Filming again replaces all of that folder's frames.** It removes the old table first and writes
+the new one last, so a film that's interrupted, or fails, has no table. `--no-frames` replaces only
+the table. If the folder has frames, it says on standard error that they're from an earlier run,
+even if the options are the same. Other files are left alone. Frames aren't synced to the disk, so
+film again if the power fails during a run or just after it.
+
+A run waits while another is filming into the same surface's folder. On a disk with no locks, or
+from two machines, it can't tell, so give each run its own `--out` there.
+
+### Exit codes
+The command exits with 2 for a mistake in an option or a design, and with 3 if it can't write its
+output. Mistakes are looked for first, and change nothing. Then every surface's folder is made,
+before any surface is run. If one can't be, it's named, and every frame and table stays as it was,
+though empty folders may be left.
 
 ## What's proved
 Each step is a sixtieth of a second. In it, mist lands, drops dry, drops run, and then those that
